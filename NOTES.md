@@ -1,0 +1,21 @@
+# Notes
+
+## Open questions about the spec
+- **Does "the improvement they buy" mean the most improvement, or the most for the money?** The
+  ranking puts the most improvement first, and the cheaper of two that improve as much. A budget
+  leaves out what the village can't afford.
+- **Is a network solved if a junction that has no tap is cut off?** It is, since the spec only names
+  taps. That junction is shown as isolated, with no pressure.
+
+## Rules that must always hold
+1. No water appears or vanishes: what enters a junction is what leaves it or is drawn there, within
+   0.000001 L/s.
+2. A network that hasn't settled is never shown as solved: along every open pipe, the head falls by
+   that pipe's friction loss, within 0.000001 m.
+3. A network with a tap that no open pipes join to a tank is never shown as solved.
+4. No power from C is used until it has been found finite and plausible.
+5. A tap that has less than the minimum pressure is never shown as fine.
+6. A replacement is only recommended after the whole network has been solved again with it, and
+   found better.
+7. A recommended replacement never turns a good tap weak or a running tap dry, and never costs more
+   than the budget.
