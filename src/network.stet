@@ -1,0 +1,67 @@
+// A water network: tanks, junctions and taps, and the pipes between them.
+
+pub type Finite = F64 where it.is_finite()
+pub type Positive = F64 where it.is_finite() and it > 0.0
+pub type NonNegative = F64 where it.is_finite() and it >= 0.0
+
+// Friction grows at least in proportion to the flow, which is the laminar case.
+pub type FlowExponent = F64 where it.is_finite() and it >= 1.0
+
+// The head that a pipe loses, in metres, is
+//
+//     factor × length × flow^flow_exponent / (diameter^diameter_exponent × roughness^roughness_exponent)
+//
+// with the length and the diameter in metres and the flow in cubic metres a second, since published
+// coefficients are for those units.
+pub data Formula {
+  factor: Positive,
+  flow_exponent: FlowExponent,
+  diameter_exponent: Positive,
+  roughness_exponent: Finite,
+}
+
+// A tap holds its demand, in litres a second.
+pub type Kind = tank | junction | tap(NonNegative)
+
+// The height is in metres above any one datum. A tank's is the level of its water.
+pub data Node { name: Text, height: Finite, kind: Kind }
+
+pub fn Node.demand(self) -> F64 {
+  if @kind is :tap(demand) { demand } else { 0.0 }
+}
+
+// The inside of a pipe. The diameter is in millimetres.
+pub data Bore { diameter: Positive, roughness: Positive }
+
+// The ends are positions in the network's nodes, and a flow is positive if it runs from `from` to
+// `to`. The length is in metres.
+pub data Pipe {
+  name: Text,
+  from: Size,
+  to: Size,
+  length: Positive,
+  bore: Bore,
+  is_open: Bool = true,
+}
+
+pub type Network {
+  pub readonly formula: Formula,
+  pub readonly nodes: List<Node> = [],
+  pub readonly pipes: List<Pipe> = [],
+}
+  // Every pipe joins two different nodes of this network.
+  claim every pipe in @pipes {
+    pipe.from < @nodes.size and pipe.to < @nodes.size and pipe.from != pipe.to
+  }
+
+pub fn Network.new(formula: Formula) -> Network { Network { formula } }
+
+pub fn Network.add_node(edit self, take node: Node) { @nodes.push(node) }
+
+pub fn Network.add_pipe(edit self, take pipe: Pipe) {
+  require pipe.from < @nodes.size, pipe.to < @nodes.size, pipe.from != pipe.to
+
+  @pipes.push(pipe)
+}
+
+pub fn Network.close(edit self, pipe: Size) { @pipes[pipe].is_open = false }

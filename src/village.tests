@@ -1,0 +1,90 @@
+const sample = """
+  # A comment, and then a blank line.
+
+  friction factor=10.67 flow=1.852 diameter=4.87 roughness=1.85
+  tank Hill level=120
+  junction Fork height=-3.5  # below the datum
+  tap School demand=0.25 height=96
+  pipe Main Hill Fork length=400 diameter=50 roughness=140
+  pipe Lane School Fork length=80.5 diameter=25 roughness=120
+  close Lane
+  """
+
+fn mistake_in(text: Str) -> Text {
+  _ = Village.read(text) catch e {
+    return if e.line_number is some(number) { "{number}: {e.message}" } else { e.message }
+  }
+
+  "no mistake"
+}
+
+// What's wrong with the sample once this is added, as its tenth line.
+fn mistake_adding(line: Str) -> Text { mistake_in("{sample}\n{line}") }
+
+test "a village is read as it's written" {
+  network = Village.read(sample).network
+  expect network.formula == Formula {
+    factor: 10.67,
+    flow_exponent: 1.852,
+    diameter_exponent: 4.87,
+    roughness_exponent: 1.85,
+  }
+
+  expect network.nodes == [
+    Node { name: "Hill", height: 120.0, kind: :tank },
+    Node { name: "Fork", height: -3.5, kind: :junction },
+    Node { name: "School", height: 96.0, kind: :tap(0.25) },
+  ]
+
+  main = Bore { diameter: 50.0, roughness: 140.0 }
+  lane = Bore { diameter: 25.0, roughness: 120.0 }
+  expect network.pipes == [
+    Pipe { name: "Main", from: 0, to: 1, length: 400.0, bore: main },
+    Pipe { name: "Lane", from: 2, to: 1, length: 80.5, bore: lane, is_open: false },
+  ]
+}
+
+test "a file from a Windows editor reads the same" {
+  windows = "\u{feff}" + sample.replace("\n", "\r\n").replace(" ", "\t")
+  expect Village.read(windows) == Village.read(sample)
+}
+
+test "a line has to fit its form" {
+  expect mistake_adding("pump P")
+    .starts_with("10: a line can't begin with pump, only with: friction")
+  expect mistake_adding(each("tank T", "tank level=1", "tank T U level=1", "tank T height=1"))
+    == "10: expected: tank NAME level=M"
+  expect mistake_adding("tank T level=1 depth=2") == "10: expected: tank NAME level=M"
+  expect mistake_adding("tank T level=1 level=2") == "10: level is given twice"
+  expect mistake_adding("tank \u{1b}T level=1") == "10: there's a control character in this line"
+}
+
+test "a number has to be in its range" {
+  expect mistake_adding("tank T level={each("", "1,5", "nan", "inf", "1e999")}")
+    == "10: level has to be a number, such as 12.5"
+  expect mistake_adding("tap T height=1 demand=-1") == "10: demand can't be negative"
+  expect mistake_adding("pipe P Hill Fork length=0 diameter=1 roughness=1")
+    == "10: length has to be more than 0"
+  expect mistake_adding("pipe P Hill Fork length=1 diameter=-1 roughness=1")
+    == "10: diameter has to be more than 0"
+  expect mistake_in(sample.replace("flow=1.852", "flow=0.54"))
+    == "3: the flow's exponent has to be at least 1"
+}
+
+test "a name is declared once, before it's used" {
+  size = "length=1 diameter=1 roughness=1"
+  expect mistake_adding("junction Hill height=1")
+    == "10: there's already a tank, junction or tap named Hill"
+  expect mistake_adding("pipe Main Hill Fork {size}") == "10: there's already a pipe named Main"
+  expect mistake_adding("pipe P Hill Well {size}")
+    == "10: no tank, junction or tap above is named Well"
+  expect mistake_adding("pipe P Hill Hill {size}") == "10: a pipe can't end where it starts"
+  expect mistake_adding("close Drain") == "10: no pipe above is named Drain"
+}
+
+test "a village has one formula, and a tank" {
+  formula = "friction factor=1 flow=2 diameter=5 roughness=0"
+  expect mistake_in("").starts_with("a line is missing: friction")
+  expect mistake_adding(formula) == "10: there's already a friction line"
+  expect mistake_in(formula) == "a line is missing: tank NAME level=M"
+}
