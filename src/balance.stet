@@ -1,0 +1,95 @@
+// Corrects the flows around a network's circuits until their head losses balance.
+//
+// This is Hardy Cross's method with all of the circuits corrected together, by Newton's method, so
+// that those which share a pipe don't undo each other's corrections. It only proposes an answer,
+// which may not have settled.
+import math
+import ./forest { Forest }
+import ./friction { Friction }
+import ./linear
+import ./network { Network }
+
+pub data Estimate { flows: List<F64>, heads: List<F64>, rounds: Size }
+
+// The imbalance to aim for, in metres.
+const goal = 1e-9
+
+// A pipe's slope is taken at no less than this share of the worst imbalance. That keeps the early
+// corrections moderate, and fades as the network settles.
+const least_loss_share = 0.01
+
+// How precisely each round's linear equations are solved.
+const correction_precision = 1e-4
+
+const max_halvings = 60
+
+type Problem {
+  network: read Network,
+  forest: read Forest,
+  friction: read Friction,
+  demands: List<F64>,
+  levels: List<F64>,
+}
+
+// A choice of flows for the links, and what follows from it.
+type State { link_flows: List<F64>, flows: List<F64>, losses: List<F64>, imbalances: List<F64> }
+
+pub fn settle(network: Network, forest: Forest, friction: Friction, max_rounds: Size) -> Estimate {
+  demands = network.nodes.map(node => node.demand())
+  levels = network.nodes.map(node => F64(node.height))
+  problem = Problem { network, forest, friction, demands, levels }
+
+  // The trees start out carrying all of the demand.
+  var state = problem.state_at(List.filled(forest.links.size, 0.0)), rounds = 0
+  while state.worst_imbalance() > goal and rounds < max_rounds {
+    state = problem.corrected(state) else break
+    rounds += 1
+  }
+
+  Estimate { flows: state.flows, heads: forest.heads(levels, state.losses), rounds }
+}
+
+fn State.worst_imbalance(self) -> F64 {
+  var worst = 0.0
+  for imbalance in @imbalances { worst = worst.max_ignoring_nan(imbalance.abs()) }
+  worst
+}
+
+fn Problem.state_at(self, take link_flows: List<F64>) -> State {
+  flows = @forest.flows(@network, @demands, link_flows)
+  losses = @friction.losses(flows)
+  imbalances = @forest.imbalances(@network, @levels, losses)
+  State { link_flows, flows, losses, imbalances }
+}
+
+// Applies as much of the correction as doesn't overshoot, or returns none if no share of it helps.
+fn Problem.corrected(self, state: State) -> State? {
+  correction = @correction(state)
+  if not correction.all(flow => flow.is_finite()) { return none }
+
+  // The imbalances push in the correction's direction, and push back once it has gone too far.
+  push = math.dot(state.imbalances, correction)
+  var share = 1.0
+  for _ in 0..max_halvings {
+    next = @state_at(linear.add_scaled(state.link_flows, share, correction))
+    if math.dot(next.imbalances, correction) >= -push / 2.0 { return next }
+    share /= 2.0
+  }
+
+  none
+}
+
+// The change in each link's flow that would cancel every imbalance if the slopes stayed as they
+// are.
+fn Problem.correction(self, state: State) -> List<F64> {
+  slopes = @friction.slopes(state.flows, state.losses, state.worst_imbalance() * least_loss_share)
+  link_slopes = @forest.links.map(link => slopes[link])
+
+  // A correction changes no demand and no level.
+  zeros = List.filled(@network.nodes.size, 0.0)
+  linear.solve(state.imbalances, link_slopes, correction_precision, link_changes => {
+    changes = @forest.flows(@network, zeros, link_changes)
+    losses_saved = List.filled_by(changes.size, pipe => -slopes[pipe] * changes[pipe])
+    @forest.imbalances(@network, zeros, losses_saved)
+  })
+}

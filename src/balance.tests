@@ -1,0 +1,69 @@
+// Each answer here is worked out by hand.
+import ./samples { are_near, network_of, square_law, unit_bore }
+
+fn estimate_for(lines: Str, max_rounds: Size = 20) -> Estimate {
+  network = network_of(square_law, lines)
+  friction = Friction.of(network)
+  settle(network, Forest.grow(network, friction.resistances), friction, max_rounds)
+}
+
+const parallel_pipes = """
+  tank A level=100
+  tap B height=0 demand=3
+  pipe Short A B length=1 {unit_bore}
+  pipe Long B A length=4 {unit_bore}
+  """
+
+test "a network without loops needs no correction" {
+  estimate = estimate_for("""
+    tank A level=100
+    tap B height=0 demand=1
+    tap C height=0 demand=2
+    pipe AB A B length=2 {unit_bore}
+    pipe BC B C length=3 {unit_bore}
+    """)
+  expect estimate.rounds == 0 and estimate.flows == [3.0, 2.0]
+  expect are_near(estimate.heads, [100.0, 82.0, 70.0], 1e-9)
+}
+
+test "the first flows already meet demand" {
+  expect estimate_for(parallel_pipes, max_rounds: 0).flows == [3.0, 0.0]
+}
+
+test "parallel pipes share the flow so that they lose the same head" {
+  estimate = estimate_for(parallel_pipes)
+  expect are_near(estimate.flows, [2.0, -1.0], 1e-9)
+  expect are_near(estimate.heads, [100.0, 96.0], 1e-9)
+}
+
+test "a high tank feeds a tap and fills a low tank" {
+  estimate = estimate_for("""
+    tank High level=100
+    tank Low level=83
+    tap B height=0 demand=1
+    pipe In High B length=1 {unit_bore}
+    pipe Out Low B length=2 {unit_bore}
+    """)
+  expect are_near(estimate.flows, [3.0, -2.0], 1e-9)
+  expect are_near(estimate.heads, [100.0, 83.0, 91.0], 1e-9)
+}
+
+test "water starts from rest between two tanks" {
+  estimate = estimate_for("tank A level=10\ntank B level=19\npipe P A B length=1e-6 {unit_bore}")
+  expect are_near(estimate.flows, [-3000.0], 1e-6)
+}
+
+test "the pipe across a symmetric loop carries nothing" {
+  estimate = estimate_for("""
+    tank A level=100
+    junction L height=0
+    junction R height=0
+    tap B height=0 demand=4
+    pipe AL A L length=1 {unit_bore}
+    pipe AR A R length=1 {unit_bore}
+    pipe LB L B length=1 {unit_bore}
+    pipe RB R B length=1 {unit_bore}
+    pipe LR L R length=0.5 {unit_bore}
+    """)
+  expect are_near(estimate.flows, [2.0, 2.0, 2.0, 2.0, 0.0], 1e-9)
+}
