@@ -71,7 +71,7 @@ fn Problem.corrected(self, state: State) -> State? {
   push = math.dot(state.imbalances, correction)
   var share = 1.0
   for _ in 0..max_halvings {
-    next = @state_at(linear.add_scaled(state.link_flows, share, correction))
+    next = @state_at(linear.add_scaled(copy state.link_flows, share, correction))
     if math.dot(next.imbalances, correction) >= -push / 2.0 { return next }
     share /= 2.0
   }

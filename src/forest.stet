@@ -4,7 +4,7 @@
 // open pipe between those nodes is a *link*. A link within one tree closes a loop, and a link
 // between two trees completes a path from tank to tank. Both are called *circuits*. Once the links'
 // flows are chosen, there's just one way for the trees to meet every demand.
-import ./network { Network }
+import ./network { Network, is_fed }
 
 // How a node hangs from its parent. The direction is 1 if the pipe points at the node, or else -1.
 data Branch { node: Size, parent: Size, pipe: Size, direction: F64 }
@@ -22,6 +22,11 @@ pub type Forest {
 // pipes, and leaves the circuits sharing little resistance, so that correcting one hardly upsets
 // another.
 pub fn Forest.grow(network: Network, resistances: [F64]) -> Forest {
+  claim result.depths.size == network.nodes.size
+  claim every node, found in result.depths {
+    if found is some(depth) { is_fed(network, node, depth) }
+  }
+
   var pipes_at = List.filled(network.nodes.size, List<Size>())
   for index, pipe in network.pipes {
     pipes_at[pipe.from].push(index)
@@ -36,6 +41,11 @@ pub fn Forest.grow(network: Network, resistances: [F64]) -> Forest {
 
   var branches = List<Branch>(), is_branch = List.filled(network.pipes.size, false)
   while frontier.pop((a, b) => is_easier(a, b, resistances)) is some(index) {
+    invariant depths.size == network.nodes.size
+    invariant every node, found in depths {
+      if found is some(depth) { is_fed(network, node, depth) }
+    }
+
     pipe = network.pipes[index]
     if not pipe.is_open { continue }
     (branch, parent_depth) = match (depths[pipe.from], depths[pipe.to]) {

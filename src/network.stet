@@ -65,3 +65,15 @@ pub fn Network.add_pipe(edit self, take pipe: Pipe) {
 }
 
 pub fn Network.close(edit self, pipe: Size) { @pipes[pipe].is_open = false }
+
+// Whether water can reach the node from a tank, through at most `steps` open pipes.
+pub spec fn is_fed(network: Network, node: Int, steps: Int) -> Bool {
+  if not 0 <= node < network.nodes.size { return false }
+  if network.nodes[node].kind is :tank { return true }
+  if steps <= 0 { return false }
+  any pipe in network.pipes {
+    pipe.is_open
+      and ((pipe.to == node and is_fed(network, pipe.from, steps - 1))
+        or (pipe.from == node and is_fed(network, pipe.to, steps - 1)))
+  }
+}

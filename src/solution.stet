@@ -1,0 +1,172 @@
+// Solves a network. A Solution can only be made here, from an answer that has passed every check,
+// so whatever shows one is showing a network that's really solved.
+import ./balance { Estimate }
+import ./forest { Forest }
+import ./friction { ExtremePipe, Friction }
+import ./network { Network, Node, Pipe, is_fed }
+import ./powers { PowerError }
+
+pub const flow_tolerance = 1e-6  // litres a second
+pub const head_tolerance = 1e-6  // metres
+
+// Networks settle in a few dozen rounds at most, so one that needs more isn't going to.
+const default_max_rounds = 200
+
+pub type Unsolved =
+  | cut_off(taps: List<Text>)
+  | unbalanced_junction(name: Text)
+  | unsettled_pipe(name: Text)
+  | extreme_pipe(name: Text)
+  | bad_power(PowerError)
+
+// Flows are in litres a second. Losses and heads are in metres, and an isolated junction has no
+// head.
+pub type Solution {
+  pub readonly network: Network,
+  pub readonly forest: Forest,
+  pub readonly flows: List<F64>,
+  pub readonly losses: List<F64>,
+  pub readonly heads: List<F64?>,
+  pub readonly rounds: Size,
+}
+  claim @flows.size == @network.pipes.size and @losses.size == @network.pipes.size
+  claim @heads.size == @network.nodes.size and @forest.depths.size == @network.nodes.size
+
+  // What enters a junction or a tap is what leaves it or is drawn there.
+  claim every i, node in @network.nodes {
+    node.kind is :tank
+      or (inflow(@network.pipes, @flows, i, @flows.size) - node.demand()).abs() <= flow_tolerance
+  }
+
+  // A closed pipe carries nothing, and the head falls along an open one by its loss.
+  claim every i, pipe in @network.pipes {
+    match (pipe.is_open, @heads[pipe.from], @heads[pipe.to]) {
+      (true, some(start), some(end)) => (start - end - @losses[i]).abs() <= head_tolerance
+      (false, _, _) | (true, none, none) => @flows[i] == 0.0
+      else => false
+    }
+  }
+
+  // A tank's head is its level.
+  claim every i, node in @network.nodes {
+    if node.kind is :tank { @heads[i] == some(node.height) }
+  }
+
+  // Every tap has a head, and open pipes join it to a tank.
+  claim every i, node in @network.nodes {
+    if node.kind is :tap(_) {
+      @heads[i] is not none and @forest.depths[i] is some(depth) and is_fed(@network, i, depth)
+    }
+  }
+
+// What the first `count` pipes bring to the node, less what they take from it.
+spec fn inflow(pipes: [Pipe], flows: [F64], node: Int, count: Int) -> F64 {
+  if count <= 0 or count > pipes.size or count > flows.size { return 0.0 }
+  before = inflow(pipes, flows, node, count - 1)
+  if pipes[count - 1].to == node { return before + flows[count - 1] }
+  if pipes[count - 1].from == node { before - flows[count - 1] } else { before }
+}
+
+pub fn solve(network: Network, max_rounds: Size = default_max_rounds) -> Solution {
+  claim if succeeds { identical(result.network, network) }
+
+  {
+    friction = Friction.of(network)
+    forest = Forest.grow(network, friction.resistances)
+    refuse_cut_off_taps(network, forest)
+    checked(network, forest, friction, balance.settle(network, forest, friction, max_rounds))
+  } catch e {
+    fail match e {
+      Unsolved(reason) => reason
+      ExtremePipe(pipe) => Unsolved.extreme_pipe(pipe.name)
+      PowerError(error) => Unsolved.bad_power(error)
+    }
+  }
+}
+
+fn refuse_cut_off_taps(network: Network, forest: Forest) {
+  require forest.depths.size == network.nodes.size
+
+  claim if succeeds {
+    every i, node in network.nodes {
+      if node.kind is :tap(_) { forest.depths[i] is not none }
+    }
+  }
+
+  var taps = List<Text>()
+  for i, node in network.nodes {
+    if node.kind is :tap(_) and forest.depths[i] is none { taps.push(node.name) }
+  }
+
+  if not taps.is_empty() { fail Unsolved.cut_off(taps) }
+}
+
+// Checks the estimate pipe by pipe and node by node. It makes no use of the circuits, so a loop
+// that was missed would be caught too.
+fn checked(
+  network: Network,
+  take forest: Forest,
+  friction: Friction,
+  estimate: Estimate,
+) -> Solution {
+  proved require forest.depths.size == network.nodes.size
+  proved require every i, node in network.nodes {
+    if node.kind is :tap(_) {
+      forest.depths[i] is some(depth) and is_fed(network, i, depth)
+    }
+  }
+
+  claim if succeeds { identical(result.network, network) }
+
+  flows = estimate.flows
+  losses = friction.losses(flows)
+  heads: List<F64?> = List.filled_by(network.nodes.size, i => {
+    if network.nodes[i].kind is :tank { return some(F64(network.nodes[i].height)) }
+    if forest.depths[i] is none { none } else { some(estimate.heads[i]) }
+  })
+
+  for i, pipe in network.pipes {
+    if not is_settled(pipe, flows[i], losses[i], heads) { fail Unsolved.unsettled_pipe(pipe.name) }
+  }
+
+  inflows = inflows_of(network, flows)
+  for i, node in network.nodes {
+    if node.kind is not :tank and not inflows[i].is_near(node.demand(), flow_tolerance) {
+      fail Unsolved.unbalanced_junction(node.name)
+    }
+  }
+
+  Solution { network, forest, flows, losses, heads, rounds: estimate.rounds }
+}
+
+fn is_settled(pipe: Pipe, flow: F64, loss: F64, heads: [F64?]) -> Bool {
+  if not pipe.is_open { return flow == 0.0 }
+  match (heads[pipe.from], heads[pipe.to]) {
+    (some(start), some(end)) => (start - end).is_near(loss, head_tolerance)
+    (none, none) => flow == 0.0
+    else => false
+  }
+}
+
+// What the pipes bring to each node, less what they take from it.
+pub fn inflows_of(network: Network, flows: [F64]) -> List<F64> {
+  require flows.size == network.pipes.size
+
+  claim result.size == network.nodes.size
+  claim every node, total in result {
+    identical(total, inflow(network.pipes, flows, node, flows.size))
+  }
+
+  var inflows = List.filled(network.nodes.size, 0.0)
+  for i, pipe in network.pipes {
+    invariant inflows.size == network.nodes.size
+    invariant every node, total in inflows {
+      identical(total, inflow(network.pipes, flows, node, i))
+    }
+
+    inflows[pipe.to] += flows[i]
+    inflows[pipe.from] -= flows[i]
+  }
+
+  inflows
+}
