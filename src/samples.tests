@@ -1,5 +1,6 @@
 // Networks for other modules' tests.
-import ./network { Network }
+import random
+import ./network { Bore, Formula, Network, Node, Pipe }
 import ./village { Village }
 
 pub const hazen_williams = "friction factor=10.67 flow=1.852 diameter=4.87 roughness=1.852"
@@ -20,4 +21,48 @@ pub fn are_near(actual: [F64], expected: [F64], tolerance: F64) -> Bool {
   }
 
   true
+}
+
+// A tangle of up to four tanks, with parallel, closed and dead-end pipes, from a 1 m stub of 500 mm
+// to 5 km of 12 mm. Some of its taps may be cut off.
+pub fn random_network(seed: u32, max_nodes: Size) -> Network {
+  var rng = random.new(seed)
+  flow_exponent = [1.0, 1.75, 1.852, 2.0][rng.below(4)]
+  var network = Network.new(Formula {
+    factor: 10.67,
+    flow_exponent,
+    diameter_exponent: 4.87,
+    roughness_exponent: 1.852,
+  })
+
+  tank_count = 1 + rng.below(4)
+  node_count = tank_count + 1 + rng.below(max_nodes)
+  for i in 0..node_count {
+    network.add_node(
+      if i < tank_count {
+        Node { name: "N{i}", height: 80.0 + 5.0 * F64(rng.below(8)), kind: :tank }
+      } else if rng.chance(0.4) {
+        Node { name: "N{i}", height: 70.0 * rng.float(), kind: :junction }
+      } else {
+        Node { name: "N{i}", height: 90.0 * rng.float(), kind: :tap(0.05 * F64(rng.below(10))) }
+      }
+    )
+  }
+
+  // The first pipes join each node to an earlier one, and the rest go anywhere.
+  for i in 1..node_count + rng.below(2 * node_count) {
+    to = if i < node_count { i } else { 1 + rng.below(node_count - 1) }
+    from = rng.below(to)
+    is_reversed = rng.chance(0.5)
+    network.add_pipe(Pipe {
+      name: "P{i}",
+      from: if is_reversed { to } else { from },
+      to: if is_reversed { from } else { to },
+      length: 5000.0.pow(rng.float()),
+      bore: Bore { diameter: 12.0 * 42.0.pow(rng.float()), roughness: 80.0 + 70.0 * rng.float() },
+      is_open: rng.chance(0.9),
+    })
+  }
+
+  network
 }

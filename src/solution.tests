@@ -1,5 +1,6 @@
+import ./network { Formula }
 import ./glibc { Glibc }
-import ./samples { are_near, network_of, square_law, unit_bore }
+import ./samples { are_near, network_of, random_network, square_law, unit_bore }
 
 // Its flows are 2 and -1, and the tap's head is 96.
 const parallel_pipes = """
@@ -64,4 +65,69 @@ test "the check refuses water in a closed pipe" {
   expect check_answer(village("close Long"), [2.0, -1.0], [100.0, 96.0]) fails :unsettled_pipe(
     "Long"
   )
+}
+
+// The model below is written from the spec, and uses neither C nor the solver's code.
+
+fn model_cut_off_taps(network: Network) -> List<Text> {
+  var has_water = network.nodes.map(node => node.kind is :tank)
+  for _ in network.nodes {
+    for pipe in network.pipes {
+      if pipe.is_open and (has_water[pipe.from] or has_water[pipe.to]) {
+        has_water[pipe.from] = true
+        has_water[pipe.to] = true
+      }
+    }
+  }
+
+  var taps = List<Text>()
+  for i, node in network.nodes {
+    if node.kind is :tap(_) and not has_water[i] { taps.push(node.name) }
+  }
+
+  taps
+}
+
+fn model_loss(formula: Formula, pipe: Pipe, flow: F64) -> F64 {
+  formula.factor * pipe.length * flow.sign() * (flow.abs() / 1000.0).pow(formula.flow_exponent)
+    * (pipe.bore.diameter / 1000.0).pow(-formula.diameter_exponent)
+    * pipe.bore.roughness.pow(-formula.roughness_exponent)
+}
+
+// Only one set of flows obeys both laws, so this shows that the answer is the right one.
+fn expect_lawful(solution: Solution) {
+  network = solution.network
+  var spare = network.nodes.map(node => if node.kind is :tap(demand) { -demand } else { 0.0 })
+  for i, pipe in network.pipes {
+    spare[pipe.from] -= solution.flows[i]
+    spare[pipe.to] += solution.flows[i]
+    if pipe.is_open and solution.heads[pipe.from] is some(start) {
+      loss = model_loss(network.formula, pipe, solution.flows[i])
+      expect solution.heads[pipe.to] is some(end) and end.is_near(start - loss, 1e-6)
+    } else {
+      expect solution.flows[i] == 0.0
+    }
+  }
+
+  highest_tank = network.nodes.filter(node => node.kind is :tank).max_by(node => node.height)
+    else panic("there's a tank")
+  for i, node in network.nodes {
+    if node.kind is not :tank { expect spare[i].is_near(0.0, 1e-6) }
+
+    // Gravity never lifts water above where it started.
+    if solution.heads[i] is some(head) { expect head <= highest_tank.height + 1e-6 }
+  }
+}
+
+fn expect_right_answer(network: Network) {
+  cut_off = model_cut_off_taps(network)
+  if cut_off.is_empty() {
+    expect_lawful(solve(network, max_rounds: 40))
+  } else {
+    expect solve(network) fails :cut_off(taps) and taps == cut_off
+  }
+}
+
+test "any network settles by the laws, unless its taps are cut off" (seed: u32) {
+  expect_right_answer(random_network(seed, each(4, 30)))
 }
