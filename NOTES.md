@@ -14,7 +14,7 @@
    that pipe's friction loss, within 0.000001 m.
 3. A network with a tap that no open pipes join to a tank is never shown as solved.
 4. No power from C is used until it has been found finite and plausible.
-5. A tap that has less than the minimum pressure is never shown as fine.
+5. A tap that has less than the minimum pressure, to the nearest centimetre, is never shown as ok.
 6. A replacement is only recommended after the whole network has been solved again with it, and
    found better.
 7. A recommended replacement never turns a good tap weak or a running tap dry, and never costs more

@@ -17,6 +17,7 @@ pub type Unsolved =
   | unbalanced_junction(name: Text)
   | unsettled_pipe(name: Text)
   | extreme_pipe(name: Text)
+  | extreme_pressure(name: Text)
   | bad_power(PowerError)
 
 // Flows are in litres a second. Losses and heads are in metres, and an isolated junction has no

@@ -1,0 +1,95 @@
+// Judges the pressure at each junction and tap of a solved network.
+import ./network { Kind, Network }
+import ./solution { Solution, Unsolved }
+
+// Pressures are metres of water, rounded to the centimetre before they're judged, so that a report
+// never calls 7.00 m less than 7.00 m.
+pub type Metres = Decimal(2)
+
+// Beyond this, a float's rounding comes close to the tolerance that heads are checked to.
+pub type Pressure = Metres where -1_000_000_000 <= it <= 1_000_000_000
+pub type Minimum = Metres where 0 < it <= 1_000_000_000
+
+// Only a tap is weak or dry, and only a junction is under suction.
+pub table Status | severity: Int {
+  ok             | 0
+  weak           | 1
+  dry            | 2
+  suction        | 2
+}
+
+// The shortfall is how much more pressure it would take to be ok.
+pub data Reading { pressure: Pressure, status: Status, shortfall: Metres }
+
+// There's a reading for each node, except tanks and isolated junctions.
+pub type Survey {
+  pub readonly solution: Solution,
+  pub readonly minimum: Minimum,
+  pub readonly readings: List<Reading?>,
+}
+  claim @readings.size == @solution.network.nodes.size
+
+  // Every tap has a reading, which is ok exactly if it reaches the minimum.
+  claim every i, node in @solution.network.nodes {
+    if node.kind is :tap(_) {
+      @readings[i] is some(reading) and (reading.status == :ok) == (reading.pressure >= @minimum)
+    }
+  }
+
+  // A reading is the head above the ground there, to the nearest centimetre.
+  claim every i, node in @solution.network.nodes {
+    if @readings[i] is some(reading) {
+      @solution.heads[i] is some(head) and is_rounded(head - node.height, reading.pressure)
+    }
+  }
+
+spec fn is_rounded(exact: F64, rounded: Pressure) -> Bool {
+  (F64(rounded.units) - exact * 100.0).abs() <= 0.501
+}
+
+pub fn Survey.of(network: Network, minimum: Minimum) -> Survey {
+  claim if succeeds {
+    identical(result.solution.network, network) and result.minimum == minimum
+  }
+
+  solved = solution.solve(network)
+  var readings = List<Reading?>()
+  for i, node in network.nodes {
+    if node.kind is not :tank and solved.heads[i] is some(head) {
+      pressure = round(head - node.height) else fail Unsolved.extreme_pressure(node.name)
+      readings.push(judge(node.kind, pressure, minimum))
+    } else {
+      readings.push(none)
+    }
+  }
+
+  Survey { solution: solved, minimum, readings }
+}
+
+fn round(metres: F64) -> Pressure? {
+  claim if result is some(pressure) { is_rounded(metres, pressure) }
+
+  if not metres.abs() <= 1e9 { return none }
+  Pressure.of(Metres.units(try (metres * 100.0).round().to_int()))
+}
+
+// A tap needs the minimum. A junction only has to stay out of suction, which draws in air and dirt.
+fn judge(kind: Kind, pressure: Pressure, minimum: Minimum) -> Reading {
+  // Nothing that isn't ok is left out of the shortfall.
+  claim result.shortfall >= 0 and (result.shortfall == 0) == (result.status == :ok)
+
+  is_tap = kind is :tap(_)
+  needed: Metres = if is_tap { minimum } else { 0 }
+  if pressure >= needed { return Reading { pressure, status: :ok, shortfall: 0 } }
+  status: Status = if not is_tap { :suction } else if pressure > 0 { :weak } else { :dry }
+  Reading { pressure, status, shortfall: needed - pressure }
+}
+
+// The pressure that's missing, added up over the network.
+pub fn Survey.shortfall(self) -> Metres {
+  @readings.sum(found => if found is some(reading) { reading.shortfall } else { Metres.units(0) })
+}
+
+pub fn Survey.count(self, status: Status) -> Int {
+  @readings.count(found => found is some(reading) and reading.status == status)
+}
