@@ -4,6 +4,7 @@ import ./network { Finite, NonNegative, Positive }
 // The form is what the user is shown, and also what a line is checked against.
 pub table Keyword | form: Str {
   friction        | "friction factor=K flow=EXPONENT diameter=EXPONENT roughness=EXPONENT"
+  pressure        | "pressure minimum=M"
   tank            | "tank NAME level=M"
   junction        | "junction NAME height=M"
   tap             | "tap NAME height=M demand=L/S"
@@ -70,7 +71,7 @@ pub fn Statement.mistake(self, take message: Text) -> Mistake {
   Mistake { line_number: @line_number, message }
 }
 
-fn Statement.value(self, key: Str) -> Str {
+pub fn Statement.value(self, key: Str) -> Str {
   @values.get(key) else panic("the key is in the keyword's form")
 }
 

@@ -1,15 +1,16 @@
 // Reads a village file. README.md describes the format.
 import ./network { Bore, FlowExponent, Formula, Kind, Network, Node, Pipe }
 import ./statement { Keyword, Mistake, Statement }
+import ./survey { Metres, Minimum }
 
-pub data Village { network: Network }
+pub data Village { network: Network, minimum: Minimum }
 
 pub fn Village.read(text: Str) -> Village {
   statements = statement.read_all(text)
   var draft = Draft { network: Network.new(read_formula(only(statements, :friction))) }
   for line in statements {
     match line.keyword {
-      :friction => {}
+      :friction | :pressure => {}
       :tank => draft.add_node(line, "level", :tank)
       :junction => draft.add_node(line, "height", :junction)
       :tap => draft.add_node(line, "height", :tap(line.non_negative("demand")))
@@ -19,7 +20,7 @@ pub fn Village.read(text: Str) -> Village {
   }
 
   if not draft.network.nodes.any(node => node.kind is :tank) { fail missing(:tank) }
-  Village { network: draft.network }
+  Village { network: draft.network, minimum: read_minimum(only(statements, :pressure)) }
 }
 
 // Returns the statement with this keyword, which the file has to have exactly once.
@@ -43,6 +44,14 @@ fn read_formula(line: Statement) -> Formula {
     diameter_exponent: line.positive("diameter"),
     roughness_exponent: line.number("roughness"),
   }
+}
+
+fn read_minimum(line: Statement) -> Minimum {
+  if Metres.read(line.value("minimum")) is some(metres) and Minimum.of(metres) is some(minimum) {
+    return minimum
+  }
+
+  fail line.mistake("minimum has to be from 0.01 to 1000000000, with two decimals at most")
 }
 
 fn read_bore(line: Statement) -> Bore {

@@ -1,5 +1,5 @@
 const sample = """
-  # A comment, and then a blank line.
+  pressure minimum=7.5  # The next line is blank.
 
   friction factor=10.67 flow=1.852 diameter=4.87 roughness=1.85
   tank Hill level=120
@@ -22,6 +22,7 @@ fn mistake_in(text: Str) -> Text {
 fn mistake_adding(line: Str) -> Text { mistake_in("{sample}\n{line}") }
 
 test "a village is read as it's written" {
+  expect Village.read(sample).minimum == 7.5
   network = Village.read(sample).network
   expect network.formula == Formula {
     factor: 10.67,
@@ -67,6 +68,8 @@ test "a number has to be in its range" {
     == "10: length has to be more than 0"
   expect mistake_adding("pipe P Hill Fork length=1 diameter=-1 roughness=1")
     == "10: diameter has to be more than 0"
+  expect mistake_in(sample.replace("7.5", each("0", "7.001", "2000000000", "high")))
+    == "1: minimum has to be from 0.01 to 1000000000, with two decimals at most"
   expect mistake_in(sample.replace("flow=1.852", "flow=0.54"))
     == "3: the flow's exponent has to be at least 1"
 }
