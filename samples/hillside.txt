@@ -27,3 +27,13 @@ pipe Chapel-Rd Clinic   Chapel   length=160 diameter=32 roughness=140
 pipe Ridge-Rd  Ridge    Market   length=540 diameter=25 roughness=100
 pipe Steps     Chapel   Terraces length=140 diameter=25 roughness=100
 pipe Spur      Terraces School   length=190 diameter=25 roughness=140
+
+scenario growth from=base
+  scale demand=1.25
+
+scenario repair from=base
+  close Mill-Lane
+
+scenario extension from=base
+  tap  Orchard height=116 demand=0.10
+  pipe Orchard-Rd Chapel Orchard length=260 diameter=25 roughness=140

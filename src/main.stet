@@ -8,9 +8,14 @@ import ./village { Village }
 
 // Finds the flows and pressures in a village's gravity-fed water network.
 type Command =
-  | solve(village: cli.File)  // show the flows, the pressures and the weak taps
+  | solve(village: cli.File, Choice)  // show the flows, the pressures and the weak taps
+
+data Choice {
+  scenario: Text = village.base,  // the scenario to use
+}
 
 Command is cli.Cli
+Choice is cli.Cli { scenario as "-s --scenario NAME" }
 
 data Failure { exit_code: u8, message: Text }
 
@@ -29,7 +34,7 @@ fn main() -> u8 {
 
 fn run(command: Command) {
   match command {
-    :solve(file) => print(report.solved(survey_of(read_village(file))))
+    :solve(file, choice) => print(report.solved(survey_of(read_village(file), choice.scenario)))
   }
 }
 
@@ -49,8 +54,13 @@ fn read_village(file: cli.File) -> Village {
   }
 }
 
-fn survey_of(village: Village) -> Survey {
-  Survey.of(village.network, village.minimum) catch reason {
+fn survey_of(village: Village, scenario: Str) -> Survey {
+  network = village.scenarios.get(scenario) else {
+    known = village.scenarios.keys().join(", ")
+    fail Failure { exit_code: bad_input, message: "no scenario is named {scenario}, only: {known}" }
+  }
+
+  Survey.of(network, village.minimum) catch reason {
     fail Failure { exit_code: not_solved, message: "not solved: {report.explain(reason)}" }
   }
 }

@@ -78,3 +78,10 @@ test "a mistake is reported with its file and line" {
   expect Log.lines
     == ["balancer: v:8: no pipe above is named Tap", "balancer: nowhere: no such file or folder"]
 }
+
+test "solve takes a scenario" {
+  expect run_on("solve v --scenario shut", "scenario shut from=base\nclose Out") == 0
+  expect Stdout.out.contains("Well      86.00       1.000   99.00       13.00  ok\n")
+  expect run_on("solve v -s open", "scenario shut from=base") == 2
+  expect Log.lines == ["balancer: no scenario is named open, only: base, shut"]
+}

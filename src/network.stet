@@ -64,7 +64,13 @@ pub fn Network.add_pipe(edit self, take pipe: Pipe) {
   @pipes.push(pipe)
 }
 
-pub fn Network.close(edit self, pipe: Size) { @pipes[pipe].is_open = false }
+pub fn Network.set_open(edit self, pipe: Size, is_open: Bool) { @pipes[pipe].is_open = is_open }
+
+pub fn Network.set_height(edit self, node: Size, height: Finite) { @nodes[node].height = height }
+
+pub fn Network.set_demand(edit self, tap: Size, demand: NonNegative) {
+  @nodes[tap].kind = :tap(demand)
+}
 
 // Whether water can reach the node from a tank, through at most `steps` open pipes.
 pub spec fn is_fed(network: Network, node: Int, steps: Int) -> Bool {

@@ -11,7 +11,7 @@ pub const square_law = "friction factor=1e6 flow=2 diameter=5 roughness=0"
 pub const unit_bore = "diameter=1000 roughness=1"
 
 pub fn network_of(formula: Str, lines: Str) -> Network {
-  Village.read("{formula}\npressure minimum=7\n{lines}").network
+  Village.read("{formula}\npressure minimum=7\n{lines}").scenarios[village.base]
 }
 
 pub fn are_near(actual: [F64], expected: [F64], tolerance: F64) -> Bool {

@@ -10,6 +10,11 @@ pub table Keyword | form: Str {
   tap             | "tap NAME height=M demand=L/S"
   pipe            | "pipe NAME FROM TO length=M diameter=MM roughness=NUMBER"
   close           | "close PIPE"
+  open            | "open PIPE"
+  scale           | "scale demand=FACTOR"
+  demand          | "demand TAP to=L/S"
+  level           | "level TANK to=M"
+  scenario        | "scenario NAME from=SCENARIO"
 }
 
 // It has exactly the names and the keys that its keyword's form has.

@@ -1,26 +1,50 @@
 // Reads a village file. README.md describes the format.
-import ./network { Bore, FlowExponent, Formula, Kind, Network, Node, Pipe }
+import ./network { Bore, FlowExponent, Formula, Kind, Network, Node, NonNegative, Pipe }
 import ./statement { Keyword, Mistake, Statement }
 import ./survey { Metres, Minimum }
 
-pub data Village { network: Network, minimum: Minimum }
+// The first scenario is the network as it stands, which is named "base".
+pub data Village { scenarios: Map<Text, Network>, minimum: Minimum }
+
+pub const base = "base"
 
 pub fn Village.read(text: Str) -> Village {
   statements = statement.read_all(text)
-  var draft = Draft { network: Network.new(read_formula(only(statements, :friction))) }
+  var draft = Draft { name: base, network: Network.new(read_formula(only(statements, :friction))) }
+  var finished = Map<Text, Draft>()
   for line in statements {
     match line.keyword {
-      :friction | :pressure => {}
+      :friction | :pressure => if draft.name != base {
+        fail line.mistake("this line is for every scenario, so it goes above the first one")
+      }
       :tank => draft.add_node(line, "level", :tank)
       :junction => draft.add_node(line, "height", :junction)
       :tap => draft.add_node(line, "height", :tap(line.non_negative("demand")))
       :pipe => draft.add_pipe(line)
-      :close => draft.network.close(draft.find_pipe(line, line.names[0]))
+      :close => draft.network.set_open(draft.find_pipe(line, line.names[0]), false)
+      :open => draft.network.set_open(draft.find_pipe(line, line.names[0]), true)
+      :scale => draft.scale_demands(line)
+      :demand => draft.set_demand(line)
+      :level => draft.set_level(line)
+      :scenario => {
+        finished[draft.name] = draft
+        draft = start_scenario(line, finished)
+      }
     }
   }
 
-  if not draft.network.nodes.any(node => node.kind is :tank) { fail missing(:tank) }
-  Village { network: draft.network, minimum: read_minimum(only(statements, :pressure)) }
+  finished[draft.name] = draft
+  scenarios = Map.of_pairs(finished.map((name, scenario) => (name, scenario.network)))
+  if not scenarios[base].nodes.any(node => node.kind is :tank) { fail missing(:tank) }
+  Village { scenarios, minimum: read_minimum(only(statements, :pressure)) }
+}
+
+fn start_scenario(line: Statement, finished: Map<Text, Draft>) -> Draft {
+  name = line.names[0]
+  if finished.has(name) { fail line.mistake("there's already a scenario named {name}") }
+  parent = finished.get(line.value("from"))
+    else fail line.mistake("from has to be {base}, or the name of a scenario above")
+  Draft { ..parent, name }
 }
 
 // Returns the statement with this keyword, which the file has to have exactly once.
@@ -58,8 +82,13 @@ fn read_bore(line: Statement) -> Bore {
   Bore { diameter: line.positive("diameter"), roughness: line.positive("roughness") }
 }
 
-// A network that's being read, with the position of each name in it.
-type Draft { network: Network, nodes: Map<Text, Size> = Map(), pipes: Map<Text, Size> = Map() }
+// A scenario that's being read, with the position of each name in its network.
+type Draft {
+  name: Text,
+  network: Network,
+  nodes: Map<Text, Size> = Map(),
+  pipes: Map<Text, Size> = Map(),
+}
 
 fn Draft.find_node(self, line: Statement, name: Str) -> Size {
   @nodes.get(name) else fail line.mistake("no tank, junction or tap above is named {name}")
@@ -87,4 +116,25 @@ fn Draft.add_pipe(edit self, line: Statement) {
   if from == to { fail line.mistake("a pipe can't end where it starts") }
   @pipes[name] = @network.pipes.size
   @network.add_pipe(Pipe { name, from, to, length: line.positive("length"), bore: read_bore(line) })
+}
+
+fn Draft.scale_demands(edit self, line: Statement) {
+  factor = line.non_negative("demand")
+  for i in 0..@network.nodes.size {
+    :tap(demand) = @network.nodes[i].kind else continue
+    scaled = NonNegative.of(demand * factor) else fail line.mistake("a demand becomes too large")
+    @network.set_demand(i, scaled)
+  }
+}
+
+fn Draft.set_demand(edit self, line: Statement) {
+  tap = @find_node(line, line.names[0])
+  if @network.nodes[tap].kind is not :tap(_) { fail line.mistake("{line.names[0]} isn't a tap") }
+  @network.set_demand(tap, line.non_negative("to"))
+}
+
+fn Draft.set_level(edit self, line: Statement) {
+  tank = @find_node(line, line.names[0])
+  if @network.nodes[tank].kind is not :tank { fail line.mistake("{line.names[0]} isn't a tank") }
+  @network.set_height(tank, line.number("to"))
 }

@@ -23,7 +23,7 @@ fn mistake_adding(line: Str) -> Text { mistake_in("{sample}\n{line}") }
 
 test "a village is read as it's written" {
   expect Village.read(sample).minimum == 7.5
-  network = Village.read(sample).network
+  network = Village.read(sample).scenarios[base]
   expect network.formula == Formula {
     factor: 10.67,
     flow_exponent: 1.852,
@@ -90,4 +90,45 @@ test "a village has one formula, and a tank" {
   expect mistake_in("").starts_with("a line is missing: friction")
   expect mistake_adding(formula) == "10: there's already a friction line"
   expect mistake_in(formula) == "a line is missing: tank NAME level=M"
+}
+
+test "a scenario changes a copy of the one that it's from, line by line" {
+  scenarios = Village.read("""
+    {sample}
+    scenario growth from=base
+      scale demand=2
+      tap Farm height=90 demand=0.125
+      open Lane
+    scenario drought from=growth
+      level Hill to=118
+      demand School to=0.375
+      close Main
+    scenario same from=base
+    """).scenarios
+  expect scenarios.keys() == ["base", "growth", "drought", "same"]
+  expect scenarios[base] == Village.read(sample).scenarios[base]
+    and scenarios["same"] == scenarios[base]
+
+  growth = scenarios["growth"]
+  expect growth.nodes.map(node => node.demand()) == [0.0, 0.0, 0.5, 0.125]
+  expect growth.nodes[0].height == 120.0 and growth.pipes.map(pipe => pipe.is_open) == [true, true]
+
+  drought = scenarios["drought"]
+  expect drought.nodes.map(node => node.demand()) == [0.0, 0.0, 0.375, 0.125]
+  expect drought.nodes[0].height == 118.0
+    and drought.pipes.map(pipe => pipe.is_open) == [false, true]
+}
+
+test "a scenario's mistakes are reported" {
+  expect mistake_adding("scenario base from=base") == "10: there's already a scenario named base"
+  expect mistake_adding("scenario a from=a")
+    == "10: from has to be base, or the name of a scenario above"
+  expect mistake_adding("demand Hill to=1") == "10: Hill isn't a tap"
+  expect mistake_adding("level School to=1") == "10: School isn't a tank"
+  expect mistake_adding("scale demand=1e300\nscale demand=1e300")
+    == "11: a demand becomes too large"
+  expect mistake_in("{sample.cut('\n').1 else ""}\nscenario a from=base\npressure minimum=9")
+    == "10: this line is for every scenario, so it goes above the first one"
+  expect mistake_adding("scenario a from=base\ntank T level=1\nscenario b from=base\nlevel T to=2")
+    == "13: no tank, junction or tap above is named T"
 }
