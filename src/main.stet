@@ -2,6 +2,7 @@
 import cli
 import io
 import system
+import ./comparison { Comparison }
 import ./report
 import ./survey { Survey }
 import ./village { Village }
@@ -9,6 +10,7 @@ import ./village { Village }
 // Finds the flows and pressures in a village's gravity-fed water network.
 type Command =
   | solve(village: cli.File, Choice)  // show the flows, the pressures and the weak taps
+  | compare(village: cli.File)        // show every scenario's pressures side by side
 
 data Choice {
   scenario: Text = village.base,  // the scenario to use
@@ -35,6 +37,17 @@ fn main() -> u8 {
 fn run(command: Command) {
   match command {
     :solve(file, choice) => print(report.solved(survey_of(read_village(file), choice.scenario)))
+    :compare(file) => compare(read_village(file))
+  }
+}
+
+// The scenarios that are solved are shown even if others aren't.
+fn compare(village: Village) {
+  comparison = Comparison.of(village)
+  print(comparison.report())
+  failures = comparison.failures()
+  if not failures.is_empty() {
+    fail Failure { exit_code: not_solved, message: failures.join(". ") }
   }
 }
 

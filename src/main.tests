@@ -85,3 +85,42 @@ test "solve takes a scenario" {
   expect run_on("solve v -s open", "scenario shut from=base") == 2
   expect Log.lines == ["balancer: no scenario is named open, only: base, shut"]
 }
+
+const scenarios = """
+  scenario shut from=base
+    close Out
+  scenario longer from=shut
+    tap Top height=97 demand=1
+    pipe Up Well Top length=1 {unit_bore}
+  """
+
+test "compare sets the scenarios side by side" {
+  expect run_on("compare v", scenarios) == 0
+  expect Stdout.out == """
+    Pressure m      base         shut    longer
+    Well            5.00  WEAK  13.00     10.00
+    Top                -            -     -2.00  DRY
+
+    Solved           yes          yes       yes
+    Demand L/s     1.000        1.000     2.000
+    Weak taps          1            0         0
+    Dry taps           0            0         1
+    Under suction      0            0         0
+    Shortfall m     2.00         0.00      9.00
+
+    {report.below_zero_warning}
+    """
+}
+
+test "compare has no figures for a scenario that isn't solved" {
+  expect run_on("compare v", "scenario burst from=base\nclose In\nclose Out") == 1
+  expect Stdout.out.starts_with("""
+    Pressure m      base        burst
+    Well            5.00  WEAK      ?
+
+    Solved           yes           NO
+    Demand L/s     1.000            ?
+    """)
+  expect Log.lines
+    == ["balancer: burst is not solved: these taps are cut off from every tank: Well"]
+}

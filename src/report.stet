@@ -88,11 +88,11 @@ fn verdict(survey: Survey) -> Text {
     return "Every tap has at least {survey.minimum} m of pressure.\n"
   }
 
-  if survey.count(:dry) + survey.count(:suction) > 0 { text += below_zero_warning }
+  if survey.is_below_zero() { text += below_zero_warning }
   text
 }
 
-const below_zero_warning = """
+pub const below_zero_warning = """
   Gravity can't deliver these demands. The figures assume that every tap draws in full, so a
   pressure below zero is head that's missing, and the taps beyond it may not run either.
 
@@ -117,12 +117,12 @@ fn names_with(survey: Survey, status: Status) -> List<Text> {
 }
 
 // Trouble is in capitals, so that it stands out in a long table.
-fn label(status: Status) -> Text {
+pub fn label(status: Status) -> Text {
   if status is :ok { "ok" } else { status.name.upper_ascii() }
 }
 
 // Rounding first keeps a tiny negative number from printing as -0.00.
-fn fixed(number: F64, places: Int) -> Text { (number.round_to(places) + 0.0).to_fixed(places) }
+pub fn fixed(number: F64, places: Int) -> Text { (number.round_to(places) + 0.0).to_fixed(places) }
 
 pub fn explain(reason: Unsolved) -> Text {
   hint = "check the formula and the units"

@@ -93,3 +93,7 @@ pub fn Survey.shortfall(self) -> Metres {
 pub fn Survey.count(self, status: Status) -> Int {
   @readings.count(found => found is some(reading) and reading.status == status)
 }
+
+pub fn Survey.is_below_zero(self) -> Bool {
+  @readings.any(found => found is some(reading) and reading.pressure < 0)
+}

@@ -22,6 +22,9 @@ expect_text() {
 expect_exit 0 "$PROGRAM" solve "$samples/hillside.txt"
 expect_text out 'Weak taps, under 7.00 m: Terraces, School'
 
+expect_exit 0 "$PROGRAM" compare "$samples/hillside.txt"
+expect_text out Orchard
+
 # With the diameters in metres by mistake, the losses are too large to balance.
 sed 's/diameter=\([0-9][0-9]\) /diameter=0.0\1 /' "$samples/hillside.txt" > metres.txt
 expect_exit 1 "$PROGRAM" solve metres.txt
