@@ -112,3 +112,35 @@ pub fn Forest.imbalances(self, network: Network, levels: [F64], losses: [F64]) -
   heads = @heads(levels, losses)
   @links.map(link => heads[network.pipes[link].from] - heads[network.pipes[link].to] - losses[link])
 }
+
+// A pipe on a walk. The direction is 1 if the walk goes the way that the pipe points, or else -1.
+pub data Leg { pipe: Size, direction: F64 }
+
+// A walk from one node to another. A loop ends where it starts, and a path joins two tanks.
+pub data Circuit { start: Size, legs: List<Leg>, end: Size }
+
+// Spells out each link's circuit, by climbing from the link's ends until they meet or reach tanks.
+pub fn Forest.circuits(self, network: Network) -> List<Circuit> {
+  var branch_to = List<Branch?>.filled(network.nodes.size, none)
+  for branch in @branches { branch_to[branch.node] = branch }
+
+  @links.map(link => {
+    var start = network.pipes[link].from, end = network.pipes[link].to
+    var down = List<Leg>(), up = List<Leg>()
+    while start != end {
+      if @depth(start) > @depth(end) {
+        branch = branch_to[start] else panic("only a tank has no branch")
+        down.push(Leg { pipe: branch.pipe, direction: branch.direction })
+        start = branch.parent
+      } else {
+        branch = branch_to[end] else break
+        up.push(Leg { pipe: branch.pipe, direction: -branch.direction })
+        end = branch.parent
+      }
+    }
+
+    Circuit { start, legs: down.reversed() + [Leg { pipe: link, direction: 1.0 }] + up, end }
+  })
+}
+
+fn Forest.depth(self, node: Size) -> Size { @depths[node] else panic("a circuit has water") }

@@ -10,6 +10,7 @@ import ./village { Village }
 // Finds the flows and pressures in a village's gravity-fed water network.
 type Command =
   | solve(village: cli.File, Choice)  // show the flows, the pressures and the weak taps
+  | loops(village: cli.File, Choice)  // show the losses around each loop and between tanks
   | compare(village: cli.File)        // show every scenario's pressures side by side
 
 data Choice {
@@ -37,6 +38,9 @@ fn main() -> u8 {
 fn run(command: Command) {
   match command {
     :solve(file, choice) => print(report.solved(survey_of(read_village(file), choice.scenario)))
+    :loops(file, choice) => {
+      print(report.circuits(survey_of(read_village(file), choice.scenario).solution))
+    }
     :compare(file) => compare(read_village(file))
   }
 }

@@ -124,3 +124,19 @@ test "compare has no figures for a scenario that isn't solved" {
   expect Log.lines
     == ["balancer: burst is not solved: these taps are cut off from every tank: Well"]
 }
+
+test "loops shows the losses along each circuit" {
+  expect run_on("loops v", "pipe Twin High Well length=1 {unit_bore}\nclose Out") == 0
+  expect run_on("loops v") == 0
+  expect run_on("loops v", "close Out") == 0
+  expect Stdout.out == """
+    Loop from High, where the losses add up to 0 m:
+      Twin   0.250
+      In    -0.250
+    Path from Low to High, where the losses add up to -17.000 m:
+      Out  -8.000
+      In   -9.000
+    There are no loops, and no paths between tanks.
+
+    """
+}

@@ -1,4 +1,4 @@
-// Writes the reports. They take a Survey, so they can't show figures for an unsolved network.
+// Writes the reports. They take a Survey or a Solution, so an unsolved network has no figures.
 import math { pi }
 import unicode { Align }
 import ./network { Pipe }
@@ -114,6 +114,30 @@ fn names_with(survey: Survey, status: Status) -> List<Text> {
   }
 
   names
+}
+
+// Lists each circuit with its pipes' losses, so that the balance can be checked by hand.
+pub fn circuits(solved: Solution) -> Text {
+  network = solved.network
+  var text = ""
+  for circuit in solved.forest.circuits(network) {
+    start = network.nodes[circuit.start]
+    end = network.nodes[circuit.end]
+    text += if circuit.start == circuit.end {
+      "Loop from {start.name}, where the losses add up to 0 m:\n"
+    } else {
+      fall = fixed(start.height - end.height, 3)
+      "Path from {start.name} to {end.name}, where the losses add up to {fall} m:\n"
+    }
+
+    rows: List<List<Text>> = circuit.legs.map(leg => {
+      ["", network.pipes[leg.pipe].name, fixed(leg.direction * solved.losses[leg.pipe], 3)]
+    })
+
+    text += unicode.format_table(rows, [:left, :left, :right])
+  }
+
+  if text.is_empty() { "There are no loops, and no paths between tanks.\n" } else { text }
 }
 
 // Trouble is in capitals, so that it stands out in a long table.

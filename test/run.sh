@@ -22,6 +22,9 @@ expect_text() {
 expect_exit 0 "$PROGRAM" solve "$samples/hillside.txt"
 expect_text out 'Weak taps, under 7.00 m: Terraces, School'
 
+expect_exit 0 "$PROGRAM" loops "$samples/hillside.txt"
+expect_text out 'Path from Ridge to Spring'
+
 expect_exit 0 "$PROGRAM" compare "$samples/hillside.txt"
 expect_text out Orchard
 
