@@ -28,6 +28,12 @@ pipe Ridge-Rd  Ridge    Market   length=540 diameter=25 roughness=100
 pipe Steps     Chapel   Terraces length=140 diameter=25 roughness=100
 pipe Spur      Terraces School   length=190 diameter=25 roughness=140
 
+# The price list, laid and backfilled, for a metre.
+product PE32 diameter=28 roughness=140 price=2.10
+product PE40 diameter=35 roughness=140 price=2.90
+product PE50 diameter=44 roughness=140 price=4.20
+product PE63 diameter=55 roughness=140 price=6.30
+
 scenario growth from=base
   scale demand=1.25
 

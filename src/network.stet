@@ -33,6 +33,9 @@ pub fn Node.demand(self) -> F64 {
 // The inside of a pipe. The diameter is in millimetres.
 pub data Bore { diameter: Positive, roughness: Positive }
 
+// A pipe that's for sale. The price is for a metre.
+pub data Product { name: Text, bore: Bore, price: NonNegative }
+
 // The ends are positions in the network's nodes, and a flow is positive if it runs from `from` to
 // `to`. The length is in metres.
 pub data Pipe {
@@ -65,6 +68,8 @@ pub fn Network.add_pipe(edit self, take pipe: Pipe) {
 }
 
 pub fn Network.set_open(edit self, pipe: Size, is_open: Bool) { @pipes[pipe].is_open = is_open }
+
+pub fn Network.set_bore(edit self, pipe: Size, bore: Bore) { @pipes[pipe].bore = bore }
 
 pub fn Network.set_height(edit self, node: Size, height: Finite) { @nodes[node].height = height }
 

@@ -9,6 +9,8 @@ pub table Keyword | form: Str {
   junction        | "junction NAME height=M"
   tap             | "tap NAME height=M demand=L/S"
   pipe            | "pipe NAME FROM TO length=M diameter=MM roughness=NUMBER"
+  product         | "product NAME diameter=MM roughness=NUMBER price=PER-METRE"
+  replace         | "replace PIPE PRODUCT"
   close           | "close PIPE"
   open            | "open PIPE"
   scale           | "scale demand=FACTOR"

@@ -1,17 +1,17 @@
 // Reads a village file. README.md describes the format.
-import ./network { Bore, FlowExponent, Formula, Kind, Network, Node, NonNegative, Pipe }
+import ./network { Bore, FlowExponent, Formula, Kind, Network, Node, NonNegative, Pipe, Product }
 import ./statement { Keyword, Mistake, Statement }
 import ./survey { Metres, Minimum }
 
 // The first scenario is the network as it stands, which is named "base".
-pub data Village { scenarios: Map<Text, Network>, minimum: Minimum }
+pub data Village { scenarios: Map<Text, Network>, minimum: Minimum, products: List<Product> }
 
 pub const base = "base"
 
 pub fn Village.read(text: Str) -> Village {
   statements = statement.read_all(text)
   var draft = Draft { name: base, network: Network.new(read_formula(only(statements, :friction))) }
-  var finished = Map<Text, Draft>()
+  var finished = Map<Text, Draft>(), products = Map<Text, Product>()
   for line in statements {
     match line.keyword {
       :friction | :pressure => if draft.name != base {
@@ -21,6 +21,8 @@ pub fn Village.read(text: Str) -> Village {
       :junction => draft.add_node(line, "height", :junction)
       :tap => draft.add_node(line, "height", :tap(line.non_negative("demand")))
       :pipe => draft.add_pipe(line)
+      :product => add_product(edit products, line)
+      :replace => draft.replace_pipe(line, products)
       :close => draft.network.set_open(draft.find_pipe(line, line.names[0]), false)
       :open => draft.network.set_open(draft.find_pipe(line, line.names[0]), true)
       :scale => draft.scale_demands(line)
@@ -36,7 +38,8 @@ pub fn Village.read(text: Str) -> Village {
   finished[draft.name] = draft
   scenarios = Map.of_pairs(finished.map((name, scenario) => (name, scenario.network)))
   if not scenarios[base].nodes.any(node => node.kind is :tank) { fail missing(:tank) }
-  Village { scenarios, minimum: read_minimum(only(statements, :pressure)) }
+  minimum = read_minimum(only(statements, :pressure))
+  Village { scenarios, minimum, products: products.values() }
 }
 
 fn start_scenario(line: Statement, finished: Map<Text, Draft>) -> Draft {
@@ -82,6 +85,12 @@ fn read_bore(line: Statement) -> Bore {
   Bore { diameter: line.positive("diameter"), roughness: line.positive("roughness") }
 }
 
+fn add_product(edit products: Map<Text, Product>, line: Statement) {
+  name = line.names[0]
+  if products.has(name) { fail line.mistake("there's already a product named {name}") }
+  products[name] = Product { name, bore: read_bore(line), price: line.non_negative("price") }
+}
+
 // A scenario that's being read, with the position of each name in its network.
 type Draft {
   name: Text,
@@ -116,6 +125,13 @@ fn Draft.add_pipe(edit self, line: Statement) {
   if from == to { fail line.mistake("a pipe can't end where it starts") }
   @pipes[name] = @network.pipes.size
   @network.add_pipe(Pipe { name, from, to, length: line.positive("length"), bore: read_bore(line) })
+}
+
+fn Draft.replace_pipe(edit self, line: Statement, products: Map<Text, Product>) {
+  pipe = @find_pipe(line, line.names[0])
+  name = line.names[1]
+  product = products.get(name) else fail line.mistake("no product above is named {name}")
+  @network.set_bore(pipe, product.bore)
 }
 
 fn Draft.scale_demands(edit self, line: Statement) {

@@ -132,3 +132,20 @@ test "a scenario's mistakes are reported" {
   expect mistake_adding("scenario a from=base\ntank T level=1\nscenario b from=base\nlevel T to=2")
     == "13: no tank, junction or tap above is named T"
 }
+
+const product = "product PE63 diameter=55.4 roughness=150 price=4.2"
+
+test "a scenario can replace a pipe from the price list" {
+  village = Village.read("{sample}\n{product}\nscenario new from=base\nreplace Main PE63")
+  bore = Bore { diameter: 55.4, roughness: 150.0 }
+  expect village.products == [Product { name: "PE63", bore, price: 4.2 }]
+
+  pipes = village.scenarios[base].pipes
+  expect village.scenarios["new"].pipes == [Pipe { ..pipes[0], bore }, pipes[1]]
+}
+
+test "the price list's mistakes are reported" {
+  expect mistake_adding("{product}\n{product}") == "11: there's already a product named PE63"
+  expect mistake_adding(product.replace("4.2", "-1")) == "10: price can't be negative"
+  expect mistake_adding("replace Main PE63") == "10: no product above is named PE63"
+}
