@@ -29,10 +29,15 @@ pub type Survey {
 }
   claim @readings.size == @solution.network.nodes.size
 
-  // Every tap has a reading, which is ok exactly if it reaches the minimum.
+  // Every tap has a reading, which is ok if it reaches the minimum, and else weak or dry.
   claim every i, node in @solution.network.nodes {
     if node.kind is :tap(_) {
-      @readings[i] is some(reading) and (reading.status == :ok) == (reading.pressure >= @minimum)
+      @readings[i] is some(reading) and match reading.status {
+        :ok => reading.pressure >= @minimum
+        :weak => 0 < reading.pressure < @minimum
+        :dry => reading.pressure <= 0
+        :suction => false
+      }
     }
   }
 

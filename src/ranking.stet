@@ -1,0 +1,139 @@
+// Tries every product in place of every open pipe, and ranks the replacements that help.
+import ./network { Bore, Network, Pipe, Product }
+import ./solution { Unsolved }
+import ./survey { Metres, Survey }
+
+pub type Money = Decimal(2)
+
+// `after` is the whole network, solved with the new pipe, and `gain` is the shortfall that's gone.
+pub data Replacement { pipe: Size, product: Product, cost: Money, gain: Metres, after: Survey }
+
+pub data Ranking {
+  best: List<Replacement> = [],
+
+  // How many of the replacements that were tried ended in each way.
+  helpful: Size = 0,
+  useless: Size = 0,
+  harmful: Size = 0,
+  over_budget: Size = 0,
+  not_solved: Size = 0,
+}
+
+// The cost of this replacement is too large to count.
+pub data ExtremeCost { pipe: Text, product: Text }
+
+type Trial = helpful(Replacement) | useless | harmful | over_budget | not_solved
+
+// Keeps the `top` best: those that gain most, and of two that gain as much, the cheaper.
+pub fn rank(before: Survey, products: [Product], budget: Money?, top: Size) -> Ranking {
+  claim if succeeds {
+    every replacement in result.best { is_sound(replacement, before, budget) }
+  }
+
+  claim if succeeds {
+    every i in 1..result.best.size { ranks_as_high(result.best[i - 1], result.best[i]) }
+  }
+
+  var ranking = Ranking {}
+  for index, pipe in before.solution.network.pipes {
+    if not pipe.is_open { continue }
+    for product in products {
+      match try_replacing(before, index, product, budget) {
+        :helpful(replacement) => {
+          ranking.helpful += 1
+          ranking.best.push(replacement)
+          ranking.best.sort_by(each => (-each.gain, each.cost))
+          ranking.best.truncate(top)
+        }
+        :useless => ranking.useless += 1
+        :harmful => ranking.harmful += 1
+        :over_budget => ranking.over_budget += 1
+        :not_solved => ranking.not_solved += 1
+      }
+    }
+  }
+
+  ranking
+}
+
+fn try_replacing(before: Survey, pipe: Size, product: Product, budget: Money?) -> Trial {
+  claim if succeeds and result is :helpful(replacement) { is_sound(replacement, before, budget) }
+
+  cost = cost_of(before.solution.network.pipes[pipe], product)
+  if budget is some(limit) and cost > limit { return :over_budget }
+
+  var network = copy before.solution.network
+  network.set_bore(pipe, product.bore)
+  after = Survey.of(network, before.minimum) catch reason {
+    // If the C library is wrong, then no answer can be trusted, and not just this one.
+    if reason is :bad_power(:implausible(_, _, _) | :miscounted(_, _)) { fail reason }
+    return :not_solved
+  }
+
+  gain = before.shortfall() - after.shortfall()
+  if gain <= 0 { return :useless }
+  if worsens_any(before, after) { return :harmful }
+  :helpful(Replacement { pipe, product, cost, gain, after })
+}
+
+fn cost_of(pipe: Pipe, product: Product) -> Money {
+  Money.from_float(product.price * pipe.length, :half_up)
+    else fail ExtremeCost { pipe: pipe.name, product: product.name }
+}
+
+// A wider pipe draws more water its way, which can take pressure from taps elsewhere.
+fn worsens_any(before: Survey, after: Survey) -> Bool {
+  require after.readings.size == before.readings.size
+
+  claim result or every i, found in before.readings {
+    if found is some(was) {
+      after.readings[i] is some(now) and now.status.severity <= was.status.severity
+    }
+  }
+
+  for i, found in before.readings {
+    was = found else continue
+    now = after.readings[i] else panic("a new bore doesn't cut anything off")
+    if now.status.severity > was.status.severity { return true }
+  }
+
+  false
+}
+
+spec fn is_sound(replacement: Replacement, before: Survey, budget: Money?) -> Bool {
+  after = replacement.after
+  is_replaced(
+    before.solution.network, replacement.pipe, replacement.product.bore, after.solution.network,
+  )
+    and after.minimum == before.minimum
+    and replacement.gain > 0
+    and replacement.gain == before.shortfall() - after.shortfall()
+    and harms_nobody(before, after)
+    and if budget is some(limit) { replacement.cost <= limit }
+}
+
+// Whether the two networks differ only in that this pipe has this bore.
+spec fn is_replaced(before: Network, pipe: Int, bore: Bore, after: Network) -> Bool {
+  identical(after.formula, before.formula)
+    and identical(after.nodes, before.nodes)
+    and after.pipes.size == before.pipes.size
+    and 0 <= pipe < before.pipes.size
+    and every i, was in before.pipes {
+      identical(after.pipes[i], if i == pipe { Pipe { ..was, bore } } else { was })
+    }
+}
+
+// A tap that had the minimum still has it, and one that ran still runs.
+spec fn harms_nobody(before: Survey, after: Survey) -> Bool {
+  after.readings.size == before.readings.size and every i, node in before.solution.network.nodes {
+    if node.kind is :tap(_) and before.readings[i] is some(was) {
+      after.readings[i] is some(now)
+        and (was.pressure < before.minimum or now.pressure >= before.minimum)
+        and (was.pressure <= 0 or now.pressure > 0)
+    }
+  }
+}
+
+spec fn ranks_as_high(a: Replacement, b: Replacement) -> Bool {
+  a.gain > b.gain or (a.gain == b.gain and a.cost <= b.cost)
+}

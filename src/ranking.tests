@@ -1,0 +1,117 @@
+import ./glibc { Glibc }
+import ./samples { network_of, random_network }
+import ./survey { Minimum }
+
+// A pipe loses its length times the square of its flow, divided by its roughness number.
+const formula = "friction factor=1e6 flow=2 diameter=5 roughness=1"
+const worn = "diameter=1000 roughness=1"
+
+fn product(name: Str, roughness: F64, price: F64) -> Product {
+  Product { name, bore: Bore { diameter: 1000.0, roughness }, price }
+}
+
+const price_list: List<Product> = [
+  product("Best", 10.0, 9.0),
+  product("Good", 4.0, 5.0),
+  product("Fair", 2.0, 1.5),
+  product("Poor", 0.5, 0.1),
+]
+
+// The pipes lose 8 m and 2 m, which leaves the tap 6 m short.
+fn weak_tap() -> Survey {
+  lines = """
+    tank A level=100
+    junction B height=0
+    tap C height=89 demand=1
+    pipe Long A B length=8 {worn}
+    pipe Short B C length=2 {worn}
+    pipe Spare A C length=1 {worn}
+    close Spare
+    """
+  Survey.of(network_of(formula, lines), 7)
+}
+
+fn summary(ranking: Ranking) -> List<Text> {
+  ranking.best.map(each => "{each.pipe} {each.product.name} gains {each.gain} for {each.cost}")
+}
+
+test "the most gain comes first, and then the lower cost" {
+  ranking = rank(weak_tap(), price_list, none, 10)
+  expect summary(ranking) == [
+    "0 Good gains 6.00 for 40.00",
+    "0 Best gains 6.00 for 72.00",
+    "0 Fair gains 4.00 for 12.00",
+    "1 Best gains 1.80 for 18.00",
+    "1 Good gains 1.50 for 10.00",
+    "1 Fair gains 1.00 for 3.00",
+  ]
+  expect ranking.helpful == 6 and ranking.useless == 2
+}
+
+test "a budget can be spent to the last cent" {
+  ranking = rank(weak_tap(), price_list, 12, 2)
+  expect summary(ranking) == ["0 Fair gains 4.00 for 12.00", "1 Good gains 1.50 for 10.00"]
+  expect ranking.helpful == 3 and ranking.over_budget == 3
+  expect summary(rank(weak_tap(), price_list, 11.99, 1)) == ["1 Good gains 1.50 for 10.00"]
+}
+
+test "a replacement that helps one tap by making another weak isn't recommended" {
+  // Far is 27 m short. A better pipe to it would draw more through Feed, and Near has none to
+  // spare.
+  lines = """
+    tank High level=100
+    tank Low level=50
+    tap Near height=92 demand=0
+    tap Far height=79 demand=0
+    pipe Feed High Near length=1 {worn}
+    pipe Across Near Far length=40 {worn}
+    pipe Drain Far Low length=9 {worn}
+    """
+  ranking = rank(Survey.of(network_of(formula, lines), 7), [product("Best", 10.0, 9.0)], none, 10)
+  expect ranking.harmful == 1 and ranking.best.map(each => each.pipe) == [0]
+}
+
+test "a replacement that can't be solved is counted, and never recommended" {
+  ranking = rank(weak_tap(), [product("Blocked", 1e-30, 1.0)], none, 10)
+  expect ranking.best.is_empty() and ranking.not_solved == 2
+}
+
+test "a wrong power from C stops the ranking" {
+  before = weak_tap()
+  Glibc.pow.answer_next([1.0, 1.0, 2.0])
+  expect rank(before, price_list, none, 10) fails Unsolved.bad_power(_)
+}
+
+test "a cost that can't be counted is refused" {
+  expect rank(weak_tap(), [product("Gold", 9.0, 1e300)], none, 10) fails ExtremeCost {
+    pipe: "Long",
+    product: "Gold",
+  }
+}
+
+test "the best of any network is what solving every replacement would find" (seed: u32) {
+  network = random_network(seed, 4)
+  minimum: Minimum = 40
+  before = Survey.of(network, minimum) catch :cut_off(_) { return }
+  wide = Product { name: "Wide", bore: Bore { diameter: 60.0, roughness: 140.0 }, price: 2.0 }
+
+  var gains = List<Metres>()
+  for pipe in 0..network.pipes.size {
+    var changed = copy network
+    changed.set_bore(pipe, wide.bore)
+    after = Survey.of(changed, minimum)
+    var is_fair = true
+    for i, found in before.readings {
+      if found is some(was) and after.readings[i] is some(now) {
+        if was.status is :ok and now.status is not :ok { is_fair = false }
+        if was.status is :weak and now.status is :dry { is_fair = false }
+      }
+    }
+
+    gain = before.shortfall() - after.shortfall()
+    if is_fair and gain > 0 { gains.push(gain) }
+  }
+
+  expect rank(before, [wide], none, 3).best.map(each => each.gain)
+    == gains.sorted().reversed().first_items(3)
+}
