@@ -2,23 +2,37 @@
 import cli
 import io
 import system
+import ./advice
 import ./comparison { Comparison }
+import ./ranking { ExtremeCost, Money }
 import ./report
+import ./solution { Unsolved }
 import ./survey { Survey }
 import ./village { Village }
 
 // Finds the flows and pressures in a village's gravity-fed water network.
 type Command =
-  | solve(village: cli.File, Choice)  // show the flows, the pressures and the weak taps
-  | loops(village: cli.File, Choice)  // show the losses around each loop and between tanks
-  | compare(village: cli.File)        // show every scenario's pressures side by side
+  | solve(village: cli.File, Choice)    // show the flows, the pressures and the weak taps
+  | loops(village: cli.File, Choice)    // show the losses around each loop and between tanks
+  | compare(village: cli.File)          // show every scenario's pressures side by side
+  | suggest(village: cli.File, Search)  // rank the pipe replacements that help
 
 data Choice {
   scenario: Text = village.base,  // the scenario to use
 }
 
+data Search {
+  scenario: Text = village.base,  // the scenario to improve
+  budget: Budget?,                // the most that a replacement may cost
+  top: Top = 10,                  // how many replacements to list
+}
+
+type Budget = Money where it >= 0
+type Top = Int where it >= 1
+
 Command is cli.Cli
 Choice is cli.Cli { scenario as "-s --scenario NAME" }
+Search is cli.Cli { scenario as "-s --scenario NAME", budget as "--budget COST" }
 
 data Failure { exit_code: u8, message: Text }
 
@@ -42,6 +56,7 @@ fn run(command: Command) {
       print(report.circuits(survey_of(read_village(file), choice.scenario).solution))
     }
     :compare(file) => compare(read_village(file))
+    :suggest(file, search) => suggest(read_village(file), search)
   }
 }
 
@@ -53,6 +68,30 @@ fn compare(village: Village) {
   if not failures.is_empty() {
     fail Failure { exit_code: not_solved, message: failures.join(". ") }
   }
+}
+
+fn suggest(village: Village, search: Search) {
+  if village.products.is_empty() {
+    fail Failure { exit_code: bad_input, message: "the file has no product lines to choose from" }
+  }
+
+  before = survey_of(village, search.scenario)
+  if before.shortfall() == 0 {
+    print("{report.verdict(before)}Nothing needs replacing.\n")
+    return
+  }
+
+  ranked = ranking.rank(before, village.products, search.budget, search.top) catch e {
+    fail match e {
+      Unsolved(reason) => not_solved_for(reason)
+      ExtremeCost(cost) => Failure {
+        exit_code: bad_input,
+        message: "the cost of {cost.product} for pipe {cost.pipe} is too large to count",
+      }
+    }
+  }
+
+  print(advice.advise(before, ranked))
 }
 
 fn read_village(file: cli.File) -> Village {
@@ -77,9 +116,11 @@ fn survey_of(village: Village, scenario: Str) -> Survey {
     fail Failure { exit_code: bad_input, message: "no scenario is named {scenario}, only: {known}" }
   }
 
-  Survey.of(network, village.minimum) catch reason {
-    fail Failure { exit_code: not_solved, message: "not solved: {report.explain(reason)}" }
-  }
+  Survey.of(network, village.minimum) catch reason { fail not_solved_for(reason) }
+}
+
+fn not_solved_for(reason: Unsolved) -> Failure {
+  Failure { exit_code: not_solved, message: "not solved: {report.explain(reason)}" }
 }
 
 fn print(text: Str) {

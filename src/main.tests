@@ -140,3 +140,45 @@ test "loops shows the losses along each circuit" {
 
     """
 }
+
+const price_list = """
+  product Wide diameter=2000 roughness=1 price=30
+  product Same diameter=1000 roughness=1 price=5
+  """
+
+test "suggest ranks the replacements" {
+  // A wide In loses 1/32 as much, which leaves Well with plenty. A wide Out only drains it.
+  expect run_on("suggest v", price_list) == 0
+  expect Stdout.out == """
+    Weak taps, under 7.00 m: Well
+    The shortfall, which adds up all the pressure that's missing, is 2.00 m.
+
+    Pipe  Product   Cost  Gain m  Cost per m gained  Still short
+    In    Wide     30.00    2.00              15.00  none
+
+    Each replacement was tried alone, by solving the whole network again:
+      1 would help
+      3 would gain nothing
+
+    """
+}
+
+test "suggest keeps to the budget" {
+  expect run_on("suggest v --budget 29.99", price_list) == 0
+  expect Stdout.out.contains("No single replacement can be recommended.")
+  expect Stdout.out.contains("2 would cost more than the budget")
+}
+
+test "suggest leaves a good network alone" {
+  expect run_on("suggest v -s shut", "{price_list}\n{scenarios}") == 0
+  expect Stdout.out == "Every tap has at least 7.00 m of pressure.\nNothing needs replacing.\n"
+}
+
+test "suggest needs a price list, a solved network and sensible options" {
+  expect run_on("suggest v") == 2
+  expect run_on("suggest v", "{price_list}\nclose In\nclose Out") == 1
+  expect run_on("suggest v", "product Gold {unit_bore} price=1e300") == 2
+  expect run_on("suggest v --top 0", price_list) == 2
+  expect run_on("suggest v --budget=-1", price_list) == 2
+  expect Stdout.out == ""
+}

@@ -25,7 +25,7 @@ pub data ExtremeCost { pipe: Text, product: Text }
 type Trial = helpful(Replacement) | useless | harmful | over_budget | not_solved
 
 // Keeps the `top` best: those that gain most, and of two that gain as much, the cheaper.
-pub fn rank(before: Survey, products: [Product], budget: Money?, top: Size) -> Ranking {
+pub fn rank(before: Survey, products: [Product], budget: Money?, top: Int) -> Ranking {
   claim if succeeds {
     every replacement in result.best { is_sound(replacement, before, budget) }
   }

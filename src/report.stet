@@ -77,10 +77,10 @@ fn speed(pipe: Pipe, flow: F64) -> F64 {
   flow.abs() * 1000.0 / square_millimetres
 }
 
-fn verdict(survey: Survey) -> Text {
+pub fn verdict(survey: Survey) -> Text {
   var text = ""
   for status in [Status.weak, :dry, :suction] {
-    names = names_with(survey, status)
+    names = names_where(survey, each => each == status)
     if not names.is_empty() { text += "{meaning(status, survey)}: {names.join(", ")}\n" }
   }
 
@@ -107,10 +107,10 @@ fn meaning(status: Status, survey: Survey) -> Text {
   }
 }
 
-fn names_with(survey: Survey, status: Status) -> List<Text> {
+pub fn names_where(survey: Survey, is_wanted: fn(Status) -> Bool) -> List<Text> {
   var names = List<Text>()
   for i, node in survey.solution.network.nodes {
-    if survey.readings[i]?.status == status { names.push(node.name) }
+    if survey.readings[i] is some(reading) and is_wanted(reading.status) { names.push(node.name) }
   }
 
   names

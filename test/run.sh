@@ -28,6 +28,14 @@ expect_text out 'Path from Ridge to Spring'
 expect_exit 0 "$PROGRAM" compare "$samples/hillside.txt"
 expect_text out Orchard
 
+# Making the best replacement by hand gains what was promised.
+expect_exit 0 "$PROGRAM" suggest "$samples/hillside.txt" --top 1
+set -- $(grep -A1 '^Pipe ' out | tail -1)
+test "$4 $6" = '6.00 none'
+{ cat "$samples/hillside.txt"; echo 'scenario mended from=base'; echo "replace $1 $2"; } > mended.txt
+expect_exit 0 "$PROGRAM" solve mended.txt --scenario mended
+expect_text out 'Every tap has at least 7.00 m of pressure.'
+
 # With the diameters in metres by mistake, the losses are too large to balance.
 sed 's/diameter=\([0-9][0-9]\) /diameter=0.0\1 /' "$samples/hillside.txt" > metres.txt
 expect_exit 1 "$PROGRAM" solve metres.txt
