@@ -14,9 +14,9 @@ pub data Estimate { flows: List<F64>, heads: List<F64>, rounds: Size }
 // The imbalance to aim for, in metres.
 const goal = 1e-9
 
-// A pipe's slope is taken at no less than this share of the worst imbalance. That keeps the early
-// corrections moderate, and fades as the network settles.
-const least_loss_share = 0.01
+// Slopes are taken as if the pipes lost at least this share of the worst imbalance between them.
+// That keeps the early corrections moderate, and fades as the network settles.
+const least_loss_share = 0.1
 
 // How precisely each round's linear equations are solved.
 const correction_precision = 1e-4
@@ -82,7 +82,8 @@ fn Problem.corrected(self, state: State) -> State? {
 // The change in each link's flow that would cancel every imbalance if the slopes stayed as they
 // are.
 fn Problem.correction(self, state: State) -> List<F64> {
-  slopes = @friction.slopes(state.flows, state.losses, state.worst_imbalance() * least_loss_share)
+  least_loss = least_loss_share * state.worst_imbalance() / F64(state.flows.size)
+  slopes = @friction.slopes(state.flows, state.losses, least_loss)
   link_slopes = @forest.links.map(link => slopes[link])
 
   // A correction changes no demand and no level.

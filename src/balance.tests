@@ -67,3 +67,10 @@ test "the pipe across a symmetric loop carries nothing" {
     """)
   expect are_near(estimate.flows, [2.0, 2.0, 2.0, 2.0, 0.0], 1e-9)
 }
+
+test "a path of many short pipes settles as quickly as one long pipe" {
+  var lines = "tank N0 level=100\ntank N2000 level=80\n"
+  for i in 1..2000 { lines += "junction N{i} height=0\n" }
+  for i in 0..2000 { lines += "pipe P{i} N{i} N{i + 1} length=0.01 {unit_bore}\n" }
+  expect estimate_for(lines, max_rounds: 8).flows[0].is_near(1.0, 1e-9)
+}
