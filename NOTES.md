@@ -19,3 +19,18 @@
    found better.
 7. A recommended replacement never turns a good tap weak or a running tap dry, and never costs more
    than the budget.
+
+## Other rules
+- A tap that's cut off leaves the network unsolved even if its demand is 0.
+- A tank never runs dry or overflows. Water may run into one, and the report marks it as filling.
+- There are no losses at fittings, and no pumps or pressure-reducing valves.
+- The flow's exponent has to be at least 1, which catches Hazen-Williams's 0.54 given by mistake.
+- The solver gives up after 200 corrections. A pressure beyond a billion metres either way counts as
+  not solved, since floats that large can't be checked to the tolerance.
+- `close` and the other changes also work above the first scenario, where they apply to base.
+  `friction` and `pressure` can only go there. A product is on sale in every scenario.
+- `suggest` judges one replacement at a time, in the chosen scenario alone. It also leaves out one
+  that would put a junction under suction, and suggests nothing if there's no shortfall.
+- A replacement that can't be solved is counted and left out, but a wrong power from C stops
+  `suggest` altogether.
+- A replacement's cost is its price times the pipe's length, rounded to two decimals.

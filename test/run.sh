@@ -28,6 +28,9 @@ expect_text out 'Path from Ridge to Spring'
 expect_exit 0 "$PROGRAM" compare "$samples/hillside.txt"
 expect_text out Orchard
 
+expect_exit 0 "$PROGRAM" solve "$samples/saddle.txt"
+expect_text out 'Junctions under suction: Saddle'
+
 # Making the best replacement by hand gains what was promised.
 expect_exit 0 "$PROGRAM" suggest "$samples/hillside.txt" --top 1
 set -- $(grep -A1 '^Pipe ' out | tail -1)
