@@ -41,7 +41,7 @@ pub fn Forest.grow(network: Network, resistances: [F64]) -> Forest {
 
   var branches = List<Branch>(), is_branch = List.filled(network.pipes.size, false)
   while frontier.pop((a, b) => is_easier(a, b, resistances)) is some(index) {
-    invariant depths.size == network.nodes.size
+    // A node is only ever reached through an open pipe, from one that's a step nearer to a tank.
     invariant every node, found in depths {
       if found is some(depth) { is_fed(network, node, depth) }
     }

@@ -160,7 +160,7 @@ pub fn inflows_of(network: Network, flows: [F64]) -> List<F64> {
 
   var inflows = List.filled(network.nodes.size, 0.0)
   for i, pipe in network.pipes {
-    invariant inflows.size == network.nodes.size
+    // Each total adds the same floats in the same order as `inflow`, so it rounds the same way too.
     invariant every node, total in inflows {
       identical(total, inflow(network.pipes, flows, node, i))
     }
