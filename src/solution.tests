@@ -15,6 +15,7 @@ fn village(more: Str = "") -> Network { network_of(square_law, "{parallel_pipes}
 fn check_answer(network: Network, flows: [F64], heads: [F64]) -> Solution {
   friction = Friction.of(network)
   forest = Forest.grow(network, friction.resistances)
+  refuse_cut_off_taps(network, forest)
   checked(network, forest, friction, Estimate { flows, heads, rounds: 0 })
 }
 
