@@ -182,3 +182,20 @@ test "suggest needs a price list, a solved network and sensible options" {
   expect run_on("suggest v --budget=-1", price_list) == 2
   expect Stdout.out == ""
 }
+
+test "each reason for not being solved has its message" {
+  far = "tap Far height=0 demand=1\npipe Up Well Far length=1"
+  (more, reason) = each(
+    ("{far} diameter=1e-90 roughness=1", "the friction in pipe Up is beyond"),
+    ("{far} diameter=10 roughness=1", "the pressure at Far is beyond"),
+    ("demand Well to=1e200", "pow(1e+197, 2) isn't finite"),
+    ("level High to=1e300", "the head along pipe"),
+  )
+  expect run_on("solve v", more) == 1 and Stdout.out == ""
+  expect Log.lines[0].starts_with("balancer: not solved: {reason}")
+}
+
+test "a dry tap is named" {
+  expect run_on("solve v", "tap Top height=95 demand=0\npipe Up Well Top length=1 {unit_bore}") == 0
+  expect Stdout.out.contains("Dry taps, with no pressure: Top\n")
+}

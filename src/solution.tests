@@ -37,6 +37,16 @@ test "a junction that's cut off has no head, and the rest is solved" {
   expect solution.heads[2] is none and are_near(solution.flows, [2.0, -1.0, 0.0], 1e-9)
 }
 
+test "an open pipe between isolated junctions carries nothing" {
+  lines = "junction C height=0\njunction D height=9\npipe CD C D length=1 {unit_bore}"
+  expect solve(village(lines)).flows[2] == 0.0
+  expect check_answer(
+    village(lines),
+    [2.0, -1.0, 1.0],
+    [100.0, 96.0, 0.0, 9.0],
+  ) fails :unsettled_pipe("CD")
+}
+
 test "a network that hasn't settled is refused" {
   expect solve(village(), max_rounds: each(0, 1)) fails :unsettled_pipe("Long")
 }
