@@ -50,6 +50,12 @@ test "solve shows the flows, the pressures and the weak taps" {
     """
 }
 
+test "solve states the tolerances" {
+  expect run_on("solve v", "close Out") == 0
+  expect Stdout.out.lines()[0]
+    == "Solved after 0 corrections. Flows balance within 0.000001 L/s, and heads within 0.000001 m."
+}
+
 test "a village with enough pressure is told so" {
   expect run_on("solve v", "close Out") == 0
   expect Stdout.out.ends_with("\nEvery tap has at least 7.00 m of pressure.\n")

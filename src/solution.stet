@@ -33,16 +33,17 @@ pub type Solution {
   claim @flows.size == @network.pipes.size and @losses.size == @network.pipes.size
   claim @heads.size == @network.nodes.size and @forest.depths.size == @network.nodes.size
 
-  // What enters a junction or a tap is what leaves it or is drawn there.
+  // What enters a junction or a tap is what leaves it or is drawn there. The claims spell out the
+  // stated tolerances, so that loosening one of the constants breaks a proof.
   claim every i, node in @network.nodes {
     node.kind is :tank
-      or (inflow(@network.pipes, @flows, i, @flows.size) - node.demand()).abs() <= flow_tolerance
+      or (inflow(@network.pipes, @flows, i, @flows.size) - node.demand()).abs() <= 0.000001
   }
 
   // A closed pipe carries nothing, and the head falls along an open one by its loss.
   claim every i, pipe in @network.pipes {
     match (pipe.is_open, @heads[pipe.from], @heads[pipe.to]) {
-      (true, some(start), some(end)) => (start - end - @losses[i]).abs() <= head_tolerance
+      (true, some(start), some(end)) => (start - end - @losses[i]).abs() <= 0.000001
       (false, _, _) | (true, none, none) => @flows[i] == 0.0
       else => false
     }

@@ -72,6 +72,26 @@ test "the check refuses an answer that loses water, though its heads balance" {
   expect check_answer(village(), [1.0, -0.5], [100.0, 99.0]) fails :unbalanced_junction("B")
 }
 
+test "the heads may be out by 0.000001 m either way, and no more" {
+  sign = each(1.0, -1.0)
+  expect check_answer(village(), [2.0, -1.0], [100.0, 96.0 + sign * 0.99e-6]) succeeds
+  expect check_answer(village(), [2.0, -1.0], [100.0, 96.0 + sign * 1.01e-6]) fails :unsettled_pipe(
+    "Short"
+  )
+}
+
+// Offers an answer whose heads balance, but which brings the tap this much more than it draws.
+fn check_surplus(surplus: F64) -> Solution {
+  flow = 1.0 + surplus / 3.0
+  check_answer(village(), [2.0 * flow, -flow], [100.0, 100.0 - 4.0 * flow * flow])
+}
+
+test "the flows may be out by 0.000001 L/s either way, and no more" {
+  sign = each(1.0, -1.0)
+  expect check_surplus(sign * 0.99e-6) succeeds
+  expect check_surplus(sign * 1.01e-6) fails :unbalanced_junction("B")
+}
+
 test "the check refuses water in a closed pipe" {
   expect check_answer(village("close Long"), [2.0, -1.0], [100.0, 96.0]) fails :unsettled_pipe(
     "Long"
