@@ -10,6 +10,19 @@ pub type PowerError =
 // error. Rounding accounts for less than 1e-12.
 const log_tolerance = 1e-10
 
+// What the claims mean by a power: it's finite, and its logarithm is right to ten decimals. One
+// that's too small for a float to hold in full only has to be that small. This is written apart
+// from `is_plausible`, so that a slip there breaks a proof.
+pub spec fn is_power(base: F64, exponent: F64, power: F64) -> Bool {
+  if not (power.is_finite() and power >= 0.0) { return false }
+  if base == 0.0 { return exponent > 0.0 and power == 0.0 }
+  if power >= F64.smallest_normal() {
+    (power.ln() - exponent * base.ln()).abs() <= 1e-10
+  } else {
+    exponent * base.ln() <= F64.smallest_normal().ln() + 1e-10
+  }
+}
+
 // Whether `power` can be `base` raised to `exponent`. This goes by Stet's own logarithm, so it
 // doesn't depend on the C library.
 fn is_plausible(base: F64, exponent: F64, power: F64) -> Bool {
@@ -29,9 +42,7 @@ fn is_plausible(base: F64, exponent: F64, power: F64) -> Bool {
 pub fn raise(bases: [F64], exponent: F64) -> List<F64> {
   claim if succeeds { result.size == bases.size }
   claim if succeeds {
-    every i, power in result {
-      power.is_finite() and power >= 0.0 and is_plausible(bases[i], exponent, power)
-    }
+    every i, power in result { is_power(bases[i], exponent, power) }
   }
 
   powers = Glibc.pow(bases, exponent)

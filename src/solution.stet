@@ -2,7 +2,7 @@
 // so whatever shows one is showing a network that's really solved.
 import ./balance { Estimate }
 import ./forest { Forest }
-import ./friction { ExtremePipe, Friction }
+import ./friction { ExtremePipe, Friction, is_loss }
 import ./network { Network, Node, Pipe, is_fed }
 import ./powers { PowerError }
 
@@ -40,6 +40,9 @@ pub type Solution {
       or (inflow(@network.pipes, @flows, i, @flows.size) - node.demand()).abs() <= 0.000001
   }
 
+  // Each pipe's loss is what the network's formula gives for its flow.
+  claim every i, pipe in @network.pipes { is_loss(@network.formula, pipe, @flows[i], @losses[i]) }
+
   // A closed pipe carries nothing, and the head falls along an open one by its loss.
   claim every i, pipe in @network.pipes {
     match (pipe.is_open, @heads[pipe.from], @heads[pipe.to]) {
@@ -47,6 +50,11 @@ pub type Solution {
       (false, _, _) | (true, none, none) => @flows[i] == 0.0
       else => false
     }
+  }
+
+  // Friction never gives water head, whichever way it runs.
+  claim every i, flow in @flows {
+    if flow > 0.0 { @losses[i] >= 0.0 } else if flow < 0.0 { @losses[i] <= 0.0 }
   }
 
   // A tank's head is its level.
@@ -111,6 +119,7 @@ fn checked(
   friction: Friction,
   estimate: Estimate,
 ) -> Solution {
+  proved require friction.describes(network)
   proved require forest.depths.size == network.nodes.size
   proved require every i, node in network.nodes {
     if node.kind is :tap(_) {

@@ -92,6 +92,11 @@ test "the flows may be out by 0.000001 L/s either way, and no more" {
   expect check_surplus(sign * 1.01e-6) fails :unbalanced_junction("B")
 }
 
+test "the check refuses flows that meet the demand, but are shared out against the formula" {
+  expect check_answer(village(), [1.5, -1.5], [100.0, 96.0]) fails :unsettled_pipe("Short")
+  expect check_answer(village(), [1.5, -1.5], [100.0, 97.75]) fails :unsettled_pipe("Long")
+}
+
 test "the check refuses water in a closed pipe" {
   expect check_answer(village("close Long"), [2.0, -1.0], [100.0, 96.0]) fails :unsettled_pipe(
     "Long"
