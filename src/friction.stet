@@ -7,7 +7,7 @@ import ./powers { is_power }
 pub type Friction { pub readonly resistances: List<F64>, exponent: F64 }
   claim every resistance in @resistances { resistance.is_finite() and resistance > 0.0 }
 
-// A pipe's resistance is too large or too small for a float.
+// A pipe's resistance, or a part of it, is too large or too small for a float.
 pub data ExtremePipe { name: Text }
 
 const litres_per_cubic_metre = 1000.0
@@ -29,6 +29,8 @@ spec fn is_resistance(formula: Formula, pipe: Pipe, resistance: F64) -> Bool {
     is_power(pipe.bore.diameter / 1000.0, formula.diameter_exponent, diameter_power)
       and any roughness_power: F64 {
         is_power(pipe.bore.roughness, formula.roughness_exponent, roughness_power)
+          and diameter_power >= F64.smallest_normal()
+          and roughness_power >= F64.smallest_normal()
           and resistance == formula.factor * pipe.length / (diameter_power * roughness_power)
       }
   }
@@ -52,13 +54,30 @@ pub fn Friction.of(network: Network) -> Friction {
 
   var resistances = List<F64>()
   for i, pipe in network.pipes {
-    resistance = formula.factor * pipe.length / (diameter_powers[i] * roughness_powers[i])
-    if not (resistance.is_finite() and resistance > 0.0) { fail ExtremePipe { name: pipe.name } }
-    resistances.push(resistance)
+    resistances.push(resistance_of(formula, pipe, diameter_powers[i], roughness_powers[i]))
   }
 
   Friction { resistances, exponent: formula.flow_exponent }
 }
+
+fn resistance_of(formula: Formula, pipe: Pipe, diameter_power: F64, roughness_power: F64) -> F64 {
+  proved require is_power(pipe.bore.diameter / 1000.0, formula.diameter_exponent, diameter_power)
+  proved require is_power(pipe.bore.roughness, formula.roughness_exponent, roughness_power)
+
+  claim if succeeds {
+    result.is_finite() and result > 0.0 and is_resistance(formula, pipe, result)
+  }
+
+  dividend = formula.factor * pipe.length
+  divisor = diameter_power * roughness_power
+  resistance = dividend / divisor
+  parts = [diameter_power, roughness_power, dividend, divisor, resistance]
+  if not parts.all(is_precise) { fail ExtremePipe { name: pipe.name } }
+  resistance
+}
+
+// A smaller float has lost digits, which a later product or quotient would make visible.
+fn is_precise(number: F64) -> Bool { number.is_finite() and number >= F64.smallest_normal() }
 
 // Each loss has the sign of its flow.
 pub fn Friction.losses(self, flows: [F64]) -> List<F64> {

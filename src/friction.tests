@@ -28,3 +28,14 @@ test "a resistance that a float can't hold is refused" {
   size = each("length=1 diameter=1e-90", "length=1e-300 diameter=1e50")
   expect one_pipe(square_law, "{size} roughness=1") fails ExtremePipe { name: "P" }
 }
+
+test "a resistance is refused if a part of it is too small to keep its digits" {
+  // In the first, 0.001^107.6 is held 6% too small, and a loss of 63.10 m came out as 67.47 m.
+  (coefficients, size) = each(
+    ("factor=1 diameter=107.6 roughness=1", "length=1e-18 diameter=1 roughness=1e300"),
+    ("factor=1 diameter=1 roughness=107.6", "length=1e-18 diameter=1e300 roughness=0.001"),
+    ("factor=1 diameter=1 roughness=1", "length=1e-300 diameter=1e-160 roughness=1e-160"),
+    ("factor=1e-160 diameter=1 roughness=1", "length=1e-163 diameter=1 roughness=1e-300"),
+  )
+  expect one_pipe("friction flow=1 {coefficients}", size) fails ExtremePipe { name: "P" }
+}
