@@ -29,6 +29,11 @@ pub type Survey {
 }
   claim @readings.size == @solution.network.nodes.size
 
+  // No junction that has water goes unjudged.
+  claim every i, node in @solution.network.nodes {
+    (@readings[i] is none) == (node.kind is :tank or @solution.heads[i] is none)
+  }
+
   // Every tap has a reading, which is ok if it reaches the minimum, and else weak or dry.
   claim every i, node in @solution.network.nodes {
     if node.kind is :tap(_) {
@@ -41,12 +46,47 @@ pub type Survey {
     }
   }
 
+  // A junction is under suction below zero, and else it's ok.
+  claim every i, node in @solution.network.nodes {
+    if node.kind is :junction and @readings[i] is some(reading) {
+      reading.status == if reading.pressure < 0 { Status.suction } else { Status.ok }
+    }
+  }
+
+  // A tap is short of the minimum, and a junction of zero. Pressure to spare counts for nothing.
+  claim every i, node in @solution.network.nodes {
+    if @readings[i] is some(reading) {
+      reading.shortfall.units == missing_at(node.kind, reading.pressure, @minimum)
+    }
+  }
+
   // A reading is the head above the ground there, to the nearest centimetre.
   claim every i, node in @solution.network.nodes {
     if @readings[i] is some(reading) {
       @solution.heads[i] is some(head) and is_rounded(head - node.height, reading.pressure)
     }
   }
+
+// In centimetres.
+spec fn missing_at(kind: Kind, pressure: Pressure, minimum: Minimum) -> Int {
+  match kind {
+    :tap(_) => max(minimum.units - pressure.units, 0)
+    :junction => max(-pressure.units, 0)
+    :tank => 0
+  }
+}
+
+// The centimetres of pressure that the whole network lacks, going by its pressures alone.
+pub spec fn Survey.missing(self) -> Int {
+  nodes = @solution.network.nodes
+  range_list(0, nodes.size).sum(i => {
+    if nodes.get(i) is some(node) and @readings.get(i) is some(some(reading)) {
+      missing_at(node.kind, reading.pressure, @minimum)
+    } else {
+      0
+    }
+  })
+}
 
 spec fn is_rounded(exact: F64, rounded: Pressure) -> Bool {
   (F64(rounded.units) - exact * 100.0).abs() <= 0.501
@@ -92,6 +132,13 @@ fn judge(kind: Kind, pressure: Pressure, minimum: Minimum) -> Reading {
 
 // The pressure that's missing, added up over the network.
 pub fn Survey.shortfall(self) -> Metres {
+  claim result.units == @missing()
+
+  // A network is never said to lack nothing while some place isn't ok.
+  claim (result == 0) == every found in @readings {
+    if found is some(reading) { reading.status is :ok }
+  }
+
   @readings.sum(found => if found is some(reading) { reading.shortfall } else { Metres.units(0) })
 }
 

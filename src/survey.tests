@@ -32,6 +32,8 @@ test "a pressure is judged as it's printed" {
 
 test "a junction only has to stay out of suction" {
   expect reading_at("junction B height=96") == Reading { pressure: 0, status: :ok, shortfall: 0 }
+  expect reading_at("junction B height=96.01")
+    == Reading { pressure: -0.01, status: :suction, shortfall: 0.01 }
   expect reading_at("junction B height=97.5")
     == Reading { pressure: -1.5, status: :suction, shortfall: 1.5 }
 }
@@ -41,6 +43,17 @@ test "shortfalls add up, and pressure to spare doesn't offset them" {
     survey_of("junction B height=97.5\ntap C height=95 demand=0\npipe R A C length=1 {unit_bore}")
   expect survey.readings[0] is none and survey.shortfall() == 3.5
   expect survey.count(:ok) == 1 and survey.count(:weak) == 1 and survey.count(:dry) == 0
+}
+
+test "a pressure of exactly zero isn't below zero" {
+  place = each("junction B", "tap B demand=0")
+  expect not survey_of("{place} height=96").is_below_zero()
+  expect survey_of("{place} height=96.01").is_below_zero()
+}
+
+test "a pressure of up to a billion metres either way is read" {
+  expect reading_at("junction B height=-999999903")?.pressure == 999_999_999
+  expect reading_at("junction B height=1000000095")?.pressure == -999_999_999
 }
 
 test "an absurd pressure is refused" {
