@@ -33,4 +33,6 @@
   that would put a junction under suction, and suggests nothing if there's no shortfall.
 - A replacement that can't be solved is counted and left out, but a wrong power from C stops
   `suggest` altogether.
-- A replacement's cost is its price times the pipe's length, rounded to two decimals.
+- A replacement's cost is its price times the pipe's length, to the nearest cent, and a half cent
+  goes up. Prices and lengths count to nine decimals. If either is above about nine billion,
+  `suggest` refuses the cost as too large to count.

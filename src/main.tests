@@ -175,6 +175,17 @@ test "suggest keeps to the budget" {
   expect Stdout.out.contains("2 would cost more than the budget")
 }
 
+test "a half cent goes up, in the report and against the budget" {
+  more = """
+    product Wide diameter=2000 roughness=1 price=3.85
+    tap Far height=0 demand=1
+    pipe Long Low Far length=268.9 {unit_bore}
+    """
+  expect run_on("suggest v --budget 1035.26", more) == 0 and not Stdout.out.contains("Long")
+  expect run_on("suggest v --budget 1035.27", more) == 0
+  expect Stdout.out.contains("Long  Wide     1035.27  192.90")
+}
+
 test "suggest leaves a good network alone" {
   expect run_on("suggest v -s shut", "{price_list}\n{scenarios}") == 0
   expect Stdout.out == "Every tap has at least 7.00 m of pressure.\nNothing needs replacing.\n"

@@ -5,6 +5,9 @@ import ./survey { Metres, Survey }
 
 pub type Money = Decimal(2)
 
+// A price or a length, in the digits that the file gave for it.
+type Billionths = Decimal(9)
+
 // `after` is the whole network, solved with the new pipe, and `gain` is the shortfall that's gone.
 pub data Replacement { pipe: Size, product: Product, cost: Money, gain: Metres, after: Survey }
 
@@ -59,7 +62,9 @@ pub fn rank(before: Survey, products: [Product], budget: Money?, top: Int) -> Ra
 fn try_replacing(before: Survey, pipe: Size, product: Product, budget: Money?) -> Trial {
   claim if succeeds and result is :helpful(replacement) { is_sound(replacement, before, budget) }
 
-  cost = cost_of(before.solution.network.pipes[pipe], product)
+  replaced = before.solution.network.pipes[pipe]
+  cost = cost_of(replaced, product)
+    else fail ExtremeCost { pipe: replaced.name, product: product.name }
   if budget is some(limit) and cost > limit { return :over_budget }
 
   var network = copy before.solution.network
@@ -76,9 +81,14 @@ fn try_replacing(before: Survey, pipe: Size, product: Product, budget: Money?) -
   :helpful(Replacement { pipe, product, cost, gain, after })
 }
 
-fn cost_of(pipe: Pipe, product: Product) -> Money {
-  Money.from_float(product.price * pipe.length, :half_up)
-    else fail ExtremeCost { pipe: pipe.name, product: product.name }
+// This multiplies decimals, since a product of floats can fall just short of a half cent.
+fn cost_of(pipe: Pipe, product: Product) -> Money? {
+  claim if result is some(cost) { is_cost(pipe, product, cost) }
+
+  price = try Billionths.from_float(product.price, :half_up)
+  length = try Billionths.from_float(pipe.length, :half_up)
+  if price < 0 or length < 0 { panic("a price or a length is never negative") }
+  Money.units(try price.units.mul_div(length.units, 10_000_000_000_000_000, :half_up))
 }
 
 // A wider pipe draws more water its way, which can take pressure from taps elsewhere.
@@ -105,11 +115,24 @@ spec fn is_sound(replacement: Replacement, before: Survey, budget: Money?) -> Bo
   is_replaced(
     before.solution.network, replacement.pipe, replacement.product.bore, after.solution.network,
   )
+    and is_cost(
+      before.solution.network.pipes[replacement.pipe],
+      replacement.product,
+      replacement.cost,
+    )
     and after.minimum == before.minimum
     and replacement.gain > 0
     and replacement.gain == before.shortfall() - after.shortfall()
     and harms_nobody(before, after)
     and if budget is some(limit) { replacement.cost <= limit }
+}
+
+// The cost is the price times the length, to the nearest cent, and a half cent goes up.
+spec fn is_cost(pipe: Pipe, product: Product, cost: Money) -> Bool {
+  some(price) = Billionths.from_float(product.price, :half_up) else return false
+  some(length) = Billionths.from_float(pipe.length, :half_up) else return false
+  cent = 10.power(16)
+  -cent < 2 * (cost.units * cent - price.units * length.units) <= cent
 }
 
 // Whether the two networks differ only in that this pipe has this bore.
