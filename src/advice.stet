@@ -1,8 +1,9 @@
 // Writes the report on which pipe to replace.
+import decimal
 import unicode
-import ./ranking { Ranking, Replacement }
+import ./ranking { Money, Ranking, Replacement }
 import ./report
-import ./survey { Survey }
+import ./survey { Metres, Survey }
 
 pub fn advise(before: Survey, ranking: Ranking) -> Text {
   shortfall =
@@ -22,18 +23,33 @@ fn choice_table(best: [Replacement]) -> Text {
   ]
   for replacement in best {
     after = replacement.after
-    value = F64(replacement.cost.units) / F64(replacement.gain.units)
     rows.push([
       after.solution.network.pipes[replacement.pipe].name,
       replacement.product.name,
       "{replacement.cost}",
       "{replacement.gain}",
-      report.fixed(value, 2),
+      cost_per_metre(replacement.cost, replacement.gain),
       still_short(after),
     ])
   }
 
   unicode.format_table(rows, [:left, :left, :right, :right, :right])
+}
+
+// A half cent goes up, as it does in a cost. With a small gain, this can be too large for Money.
+fn cost_per_metre(cost: Money, gain: Metres) -> Text {
+  require cost >= 0, gain > 0
+
+  centimetres = i128(gain.units)
+  decimal.text((200 * i128(cost.units) + centimetres) / (2 * centimetres), 2)
+}
+
+test cost_per_metre {
+  30, 2                        => "15.00"
+  2.01, 2                      => "1.01"
+  1, 3                         => "0.33"
+  0, 0.01                      => "0.00"
+  90_000_000_000_000_000, 0.01 => "9000000000000000000.00"
 }
 
 fn still_short(after: Survey) -> Text {
