@@ -30,7 +30,11 @@ type Trial = helpful(Replacement) | useless | harmful | over_budget | not_solved
 // Keeps the `top` best: those that gain most, and of two that gain as much, the cheaper.
 pub fn rank(before: Survey, products: [Product], budget: Money?, top: Int) -> Ranking {
   claim if succeeds {
-    every replacement in result.best { is_sound(replacement, before, budget) }
+    every replacement in result.best {
+      is_sound(replacement, before, budget)
+        and before.solution.network.pipes[replacement.pipe].is_open
+        and any product in products { identical(product, replacement.product) }
+    }
   }
 
   claim if succeeds {
@@ -60,7 +64,11 @@ pub fn rank(before: Survey, products: [Product], budget: Money?, top: Int) -> Ra
 }
 
 fn try_replacing(before: Survey, pipe: Size, product: Product, budget: Money?) -> Trial {
-  claim if succeeds and result is :helpful(replacement) { is_sound(replacement, before, budget) }
+  claim if succeeds and result is :helpful(replacement) {
+    is_sound(replacement, before, budget)
+      and replacement.pipe == pipe
+      and identical(replacement.product, product)
+  }
 
   replaced = before.solution.network.pipes[pipe]
   cost = cost_of(replaced, product)
@@ -122,7 +130,7 @@ spec fn is_sound(replacement: Replacement, before: Survey, budget: Money?) -> Bo
     )
     and after.minimum == before.minimum
     and replacement.gain > 0
-    and replacement.gain == before.shortfall() - after.shortfall()
+    and replacement.gain.units == before.missing() - after.missing()
     and harms_nobody(before, after)
     and if budget is some(limit) { replacement.cost <= limit }
 }
@@ -146,13 +154,18 @@ spec fn is_replaced(before: Network, pipe: Int, bore: Bore, after: Network) -> B
     }
 }
 
-// A tap that had the minimum still has it, and one that ran still runs.
+// A tap that had the minimum still has it, one that ran still runs, and a junction that wasn't
+// under suction still isn't.
 spec fn harms_nobody(before: Survey, after: Survey) -> Bool {
   after.readings.size == before.readings.size and every i, node in before.solution.network.nodes {
-    if node.kind is :tap(_) and before.readings[i] is some(was) {
+    if before.readings[i] is some(was) {
       after.readings[i] is some(now)
-        and (was.pressure < before.minimum or now.pressure >= before.minimum)
-        and (was.pressure <= 0 or now.pressure > 0)
+        and if node.kind is :tap(_) {
+          (was.pressure < before.minimum or now.pressure >= before.minimum)
+            and (was.pressure <= 0 or now.pressure > 0)
+        } else {
+          was.pressure < 0 or now.pressure >= 0
+        }
     }
   }
 }

@@ -55,20 +55,46 @@ test "a budget can be spent to the last cent" {
   expect summary(rank(weak_tap(), price_list, 11.99, 1)) == ["1 Good gains 1.50 for 10.00"]
 }
 
-test "a replacement that helps one tap by making another weak isn't recommended" {
-  // Far is 27 m short. A better pipe to it would draw more through Feed, and Near has none to
-  // spare.
+// Near's head is 99 m, and Far is 27 m short. A better pipe to Far would leave it 4 m short, but
+// would draw more through Feed, and take Near's head down to 96.43 m.
+fn rank_with_near(near: Str) -> Ranking {
   lines = """
     tank High level=100
     tank Low level=50
-    tap Near height=92 demand=0
+    {near}
     tap Far height=79 demand=0
     pipe Feed High Near length=1 {worn}
     pipe Across Near Far length=40 {worn}
     pipe Drain Far Low length=9 {worn}
     """
-  ranking = rank(Survey.of(network_of(formula, lines), 7), [product("Best", 10.0, 9.0)], none, 10)
+  rank(Survey.of(network_of(formula, lines), 7), [product("Best", 10.0, 9.0)], none, 10)
+}
+
+test "a replacement that helps one tap by making another weak isn't recommended" {
+  ranking = rank_with_near("tap Near height=92 demand=0")
   expect ranking.harmful == 1 and ranking.best.map(each => each.pipe) == [0]
+}
+
+test "a replacement that makes a weak tap dry isn't recommended" {
+  ranking = rank_with_near("tap Near height=96.43 demand=0")
+  expect ranking.harmful == 1 and ranking.best.map(each => each.pipe) == [0]
+}
+
+test "a replacement is left out for putting a junction under suction, and for that alone" {
+  ranking = rank_with_near("junction Near height=96.44")
+  expect ranking.harmful == 1 and ranking.best.map(each => each.pipe) == [0]
+}
+
+test "a replacement may take pressure from a place, if that leaves it in no worse a state" {
+  ranking = rank_with_near(
+    each(
+      "tap Near height=89.43 demand=0",  // It keeps just the minimum.
+      "tap Near height=96.42 demand=0",  // It was weak, and still runs.
+      "junction Near height=96.43",      // It comes down to zero.
+      "junction Near height=99.01",      // It was already under suction.
+    )
+  )
+  expect ranking.harmful == 0 and ranking.best.map(each => each.pipe) == [1, 0]
 }
 
 test "a replacement that can't be solved is counted, and never recommended" {
