@@ -41,16 +41,53 @@ pub fn rank(before: Survey, products: [Product], budget: Money?, top: Int) -> Ra
     every i in 1..result.best.size { ranks_as_high(result.best[i - 1], result.best[i]) }
   }
 
+  claim if succeeds and top >= 0 { result.best.size == min(result.helpful, top) }
+
+  // Each one that's tried is counted once.
+  claim if succeeds {
+    result.helpful + result.useless + result.harmful + result.over_budget + result.not_solved
+      == try_replacing.calls.size
+  }
+
+  // Every product is tried in place of every open pipe.
+  claim if succeeds {
+    every index, pipe in before.solution.network.pipes {
+      if pipe.is_open {
+        every product in products {
+          any try_replacing(surveyed, tried, offered, limit) returned _ {
+            identical(surveyed, before)
+              and tried == index
+              and identical(offered, product)
+              and limit == budget
+          }
+        }
+      }
+    }
+  }
+
+  // One that helps is only left off if the list is full of others that rank as high.
+  claim if succeeds {
+    every try_replacing(_, _, _, _) returned trial {
+      if trial is :helpful(found) { is_listed_or_beaten(found, result.best, top) }
+    }
+  }
+
   var ranking = Ranking {}
   for index, pipe in before.solution.network.pipes {
+    invariant every try_replacing(_, _, _, _) returned trial {
+      if trial is :helpful(found) { is_listed_or_beaten(found, ranking.best, top) }
+    }
+
     if not pipe.is_open { continue }
     for product in products {
+      invariant every try_replacing(_, _, _, _) returned trial {
+        if trial is :helpful(found) { is_listed_or_beaten(found, ranking.best, top) }
+      }
+
       match try_replacing(before, index, product, budget) {
         :helpful(replacement) => {
           ranking.helpful += 1
-          ranking.best.push(replacement)
-          ranking.best.sort_by(each => (-each.gain, each.cost))
-          ranking.best.truncate(top)
+          admit(edit ranking.best, replacement, top)
         }
         :useless => ranking.useless += 1
         :harmful => ranking.harmful += 1
@@ -63,11 +100,43 @@ pub fn rank(before: Survey, products: [Product], budget: Money?, top: Int) -> Ra
   ranking
 }
 
+// Gives a replacement its place in the list, and drops the last if that makes the list too long.
+fn admit(edit best: List<Replacement>, found: Replacement, top: Int) {
+  require best.size <= top
+
+  claim best.size == min((old best).size + 1, top)
+  claim is_listed_or_beaten(found, best, top)
+  claim every earlier: Replacement {
+    if is_listed_or_beaten(earlier, old best, top) { is_listed_or_beaten(earlier, best, top) }
+  }
+
+  best.push(found)
+  best.sort_by(each => (-each.gain, each.cost))
+  best.truncate(top)
+}
+
 fn try_replacing(before: Survey, pipe: Size, product: Product, budget: Money?) -> Trial {
   claim if succeeds and result is :helpful(replacement) {
     is_sound(replacement, before, budget)
       and replacement.pipe == pipe
       and identical(replacement.product, product)
+  }
+
+  // A replacement is only turned down for the reason that's given.
+  claim if succeeds {
+    match result {
+      :helpful(_) => true
+      :over_budget => budget is some(limit) and any cost: Money {
+        is_cost(before.solution.network.pipes[pipe], product, cost) and cost > limit
+      }
+      :not_solved => Survey.of failed _
+      :useless => any Survey.of(_, _) returned after { after.missing() >= before.missing() }
+      :harmful => any Survey.of(_, _) returned after { not harms_nobody(before, after) }
+    }
+  }
+
+  claim before Survey.of(changed, minimum) {
+    is_replaced(before.solution.network, pipe, product.bore, changed) and minimum == before.minimum
   }
 
   replaced = before.solution.network.pipes[pipe]
@@ -172,4 +241,9 @@ spec fn harms_nobody(before: Survey, after: Survey) -> Bool {
 
 spec fn ranks_as_high(a: Replacement, b: Replacement) -> Bool {
   a.gain > b.gain or (a.gain == b.gain and a.cost <= b.cost)
+}
+
+spec fn is_listed_or_beaten(found: Replacement, best: [Replacement], top: Int) -> Bool {
+  (any listed in best { identical(listed, found) })
+    or (best.size == top and every listed in best { ranks_as_high(listed, found) })
 }

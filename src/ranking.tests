@@ -168,3 +168,17 @@ test "the best of any network is what solving every replacement would find" (see
   expect rank(before, [wide], none, 3).best.map(each => each.gain)
     == gains.sorted().reversed().first_items(3)
 }
+
+test "of two that gain as much for the same cost, both are listed, in the price list's order" {
+  twins = [product("One", 2.0, 1.5), product("Two", 2.0, 1.5)]
+  expect summary(rank(weak_tap(), twins, none, 3))
+    == ["0 One gains 4.00 for 12.00", "0 Two gains 4.00 for 12.00", "1 One gains 1.00 for 3.00"]
+}
+
+test "a free product fits a budget of nothing" {
+  ranking = rank(weak_tap(), [product("Gift", 2.0, 0.0), product("Fair", 2.0, 1.5)], 0, 10)
+  expect summary(ranking) == ["0 Gift gains 4.00 for 0.00", "1 Gift gains 1.00 for 0.00"]
+  expect ranking.over_budget == 2
+}
+
+test "an empty price list ranks nothing" { expect rank(weak_tap(), [], none, 10) == Ranking {} }
