@@ -32,7 +32,8 @@
 - `suggest` judges one replacement at a time, in the chosen scenario alone. It also leaves out one
   that would put a junction under suction, and suggests nothing if there's no shortfall.
 - A replacement that can't be solved is counted and left out, but a wrong power from C stops
-  `suggest` altogether.
+  `suggest` altogether. An answer that isn't finite is wrong, unless the true power is too large for
+  a float.
 - A replacement's cost is its price times the pipe's length, to the nearest cent, and a half cent
   goes up. Prices and lengths count to nine decimals. If either is above about nine billion,
   `suggest` refuses the cost as too large to count.

@@ -10,6 +10,14 @@ pub type PowerError =
 // error. Rounding accounts for less than 1e-12.
 const log_tolerance = 1e-10
 
+// Whether the C library is at fault. It isn't if the true power is too large for a float.
+pub fn PowerError.is_wrong_answer(self) -> Bool {
+  match self {
+    :miscounted(_, _) | :implausible(_, _, _) => true
+    :not_finite(base, exponent) => exponent * base.ln() < F64.max_value().ln() - log_tolerance
+  }
+}
+
 // What the claims mean by a power: it's finite, and its logarithm is right to ten decimals. One
 // that's too small for a float to hold in full only has to be that small. This is written apart
 // from `is_plausible`, so that a slip there breaks a proof.

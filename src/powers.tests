@@ -35,6 +35,14 @@ test "a wrong answer is refused, even if it's close" {
   expect raise([3.0, 4.0], 2.0) fails :implausible(_, _, _)
 }
 
+test "an answer may be out by one part in ten billion either way, and no more" {
+  sign = each(1.0, -1.0)
+  Glibc.pow.answer_next([16.0 * (1.0 + sign * 0.9e-10)])
+  expect raise([4.0], 2.0) succeeds
+  Glibc.pow.answer_next([16.0 * (1.0 + sign * 1.1e-10)])
+  expect raise([4.0], 2.0) fails :implausible(_, _, _)
+}
+
 test "the only power of zero is zero" {
   Glibc.pow.answer_next([each(1.0, 1e-310)])
   expect raise([0.0], 2.0) fails :implausible(_, _, _)
@@ -43,4 +51,10 @@ test "the only power of zero is zero" {
 test "a missing answer is refused" {
   Glibc.pow.answer_next([9.0])
   expect raise([3.0, 4.0], 2.0) fails :miscounted(2, 1)
+}
+
+test "C is blamed for an answer that isn't finite, unless the power is too large for a float" {
+  expect PowerError.not_finite(each(0.0, 1e-200, 4.0, 1.3e154), 2.0).is_wrong_answer()
+  expect not PowerError.not_finite(each(1.4e154, F64.infinity(), F64.nan()), 2.0).is_wrong_answer()
+  expect not PowerError.not_finite(1e-200, -2.0).is_wrong_answer()
 }

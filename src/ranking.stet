@@ -65,6 +65,13 @@ pub fn rank(before: Survey, products: [Product], budget: Money?, top: Int) -> Ra
     }
   }
 
+  // There's no ranking once C has given a wrong answer.
+  claim if succeeds {
+    every Survey.of(_, _) failed reason {
+      not (reason is :bad_power(error) and error.is_wrong_answer())
+    }
+  }
+
   // One that helps is only left off if the list is full of others that rank as high.
   claim if succeeds {
     every try_replacing(_, _, _, _) returned trial {
@@ -148,7 +155,7 @@ fn try_replacing(before: Survey, pipe: Size, product: Product, budget: Money?) -
   network.set_bore(pipe, product.bore)
   after = Survey.of(network, before.minimum) catch reason {
     // If the C library is wrong, then no answer can be trusted, and not just this one.
-    if reason is :bad_power(:implausible(_, _, _) | :miscounted(_, _)) { fail reason }
+    if reason is :bad_power(error) and error.is_wrong_answer() { fail reason }
     return :not_solved
   }
 

@@ -108,6 +108,18 @@ test "a wrong power from C stops the ranking" {
   expect rank(before, price_list, none, 10) fails Unsolved.bad_power(_)
 }
 
+test "a missing answer stops the ranking, and so does one that should have been finite" {
+  before = weak_tap()
+  Glibc.pow.answer_next(each([1.0, 1.0], [1.0, 1.0, F64.nan()], [1.0, 1.0, F64.infinity()]))
+  expect rank(before, price_list, none, 10) fails Unsolved.bad_power(_)
+}
+
+test "a power that really is too large only leaves out that replacement" {
+  vast = Product { name: "Vast", bore: Bore { diameter: 1e100, roughness: 1.0 }, price: 1.0 }
+  ranking = rank(weak_tap(), [vast, product("Fair", 2.0, 1.5)], none, 10)
+  expect ranking.not_solved == 2 and ranking.helpful == 2
+}
+
 fn cost_for(price: F64, length: F64) -> Money? {
   sold = product("Any", 1.0, price)
   cost_of(Pipe { name: "P", from: 0, to: 1, length, bore: sold.bore }, sold)
