@@ -4,7 +4,7 @@ import unicode { Align }
 import ./report { fixed, label }
 import ./solution { Unsolved }
 import ./survey { Survey }
-import ./village { Village }
+import ./village { Village, is_survey_of }
 
 type Outcome = solved(Survey) | not_solved(Unsolved)
 
@@ -14,6 +14,11 @@ type Column { scenario: Text, taps: Map<Text, Size>, outcome: Outcome }
 pub type Comparison { columns: List<Column> }
 
 pub fn Comparison.of(village: Village) -> Comparison {
+  claim result.columns.size == village.scenarios.size
+  claim every column in result.columns {
+    if column.outcome is :solved(survey) { is_survey_of(survey, village, column.scenario) }
+  }
+
   var columns = List<Column>()
   for scenario, network in village.scenarios {
     var taps = Map<Text, Size>()

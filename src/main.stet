@@ -4,11 +4,13 @@ import io
 import system
 import ./advice
 import ./comparison { Comparison }
+import ./glibc { Glibc }
+import ./powers
 import ./ranking { ExtremeCost, Money }
 import ./report
 import ./solution { Unsolved }
 import ./survey { Survey }
-import ./village { Village }
+import ./village { Village, is_survey_of }
 
 // Finds the flows and pressures in a village's gravity-fed water network.
 type Command =
@@ -39,6 +41,9 @@ data Failure { exit_code: u8, message: Text }
 const not_solved: u8 = 1
 const bad_input: u8 = 2
 const output_lost: u8 = 3
+
+// Nothing gets a power from C except through the function that checks it.
+claim never uses Glibc except [powers.raise]
 
 fn main() -> u8 {
   command = cli.read<Command>("balancer") catch e { return cli.report(e) }
@@ -71,6 +76,21 @@ fn compare(village: Village) {
 }
 
 fn suggest(village: Village, search: Search) {
+  // What `rank` guarantees is about the scenario, the price list and the budget that were asked
+  // for.
+  claim before ranking.rank(surveyed, products, budget, top) {
+    is_survey_of(surveyed, village, search.scenario)
+      and identical(products, village.products)
+      and budget == search.budget
+      and top == search.top
+  }
+
+  claim before advice.advise(surveyed, advised) {
+    last ranking.rank(ranked_from, _, _, _) returned ranked
+      and identical(ranked_from, surveyed)
+      and identical(ranked, advised)
+  }
+
   if village.products.is_empty() {
     fail Failure { exit_code: bad_input, message: "the file has no product lines to choose from" }
   }
@@ -111,6 +131,8 @@ fn read_village(file: cli.File) -> Village {
 }
 
 fn survey_of(village: Village, scenario: Str) -> Survey {
+  claim if succeeds { is_survey_of(result, village, scenario) }
+
   network = village.scenarios.get(scenario) else {
     known = village.scenarios.keys().join(", ")
     fail Failure { exit_code: bad_input, message: "no scenario is named {scenario}, only: {known}" }

@@ -69,6 +69,13 @@ pub type Solution {
     }
   }
 
+  // A junction only has a head if water can reach it.
+  claim every i, node in @network.nodes {
+    if node.kind is :junction and @heads[i] is not none {
+      @forest.depths[i] is some(depth) and is_fed(@network, i, depth)
+    }
+  }
+
 // What the first `count` pipes bring to the node, less what they take from it.
 spec fn inflow(pipes: [Pipe], flows: [F64], node: Int, count: Int) -> F64 {
   if count <= 0 or count > pipes.size or count > flows.size { return 0.0 }
@@ -122,8 +129,10 @@ fn checked(
   proved require friction.describes(network)
   proved require forest.depths.size == network.nodes.size
   proved require every i, node in network.nodes {
-    if node.kind is :tap(_) {
-      forest.depths[i] is some(depth) and is_fed(network, i, depth)
+    if forest.depths[i] is some(depth) {
+      is_fed(network, i, depth)
+    } else {
+      node.kind is not :tap(_)
     }
   }
 

@@ -1,12 +1,19 @@
 // Reads a village file. README.md describes the format.
 import ./network { Bore, FlowExponent, Formula, Kind, Network, Node, NonNegative, Pipe, Product }
 import ./statement { Keyword, Mistake, Statement }
-import ./survey { Metres, Minimum }
+import ./survey { Metres, Minimum, Survey }
 
 // The first scenario is the network as it stands, which is named "base".
 pub data Village { scenarios: Map<Text, Network>, minimum: Minimum, products: List<Product> }
 
 pub const base = "base"
+
+// Whether this is that scenario's network, judged by the village's minimum.
+pub spec fn is_survey_of(survey: Survey, village: Village, scenario: Str) -> Bool {
+  village.scenarios.get(scenario) is some(network)
+    and identical(survey.solution.network, network)
+    and survey.minimum == village.minimum
+}
 
 pub fn Village.read(text: Str) -> Village {
   statements = statement.read_all(text)
