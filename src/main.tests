@@ -85,6 +85,19 @@ test "a mistake is reported with its file and line" {
     == ["balancer: v:8: no pipe above is named Tap", "balancer: nowhere: no such file or folder"]
 }
 
+test "a line that's missing is reported with the file alone" {
+  Fs.files["empty"] = []
+  expect run_on("solve empty") == 2
+  expect Log.lines[0].starts_with("balancer: empty: a line is missing: friction")
+}
+
+test "no command prints figures for a network that isn't solved" {
+  command = each("solve", "loops", "suggest")
+  trouble = each("close In\nclose Out", "level High to=1e300")
+  expect run_on("{command} v", "{price_list}\n{trouble}") == 1 and Stdout.out == ""
+  expect Log.lines.size == 1 and Log.lines[0].starts_with("balancer: not solved: ")
+}
+
 test "solve takes a scenario" {
   expect run_on("solve v --scenario shut", "scenario shut from=base\nclose Out") == 0
   expect Stdout.out.contains("Well      86.00       1.000   99.00       13.00  ok\n")
@@ -116,6 +129,60 @@ test "compare sets the scenarios side by side" {
 
     {report.below_zero_warning}
     """
+}
+
+// A dead end off Well, so its head is Well's: 91 m, or 99 m with Out closed.
+fn stub(place: Str, name: Str, height: Int) -> Text {
+  demand = if place == "tap" { "demand=0" } else { "" }
+  "{place} {name} height={height} {demand}\npipe To{name} Well {name} length=1 {unit_bore}\n"
+}
+
+test "compare counts the weak taps, the dry taps and the junctions under suction apart" {
+  taps = stub("tap", "Farm", 88) + stub("tap", "Top", 92)
+  junctions = stub("junction", "A", 92) + stub("junction", "B", 95) + stub("junction", "C", 100)
+  expect run_on("compare v", "{taps}{junctions}scenario shut from=base\nclose Out") == 0
+  expect Stdout.out == """
+    Pressure m      base         shut
+    Well            5.00  WEAK  13.00
+    Farm            3.00  WEAK  11.00
+    Top            -1.00  DRY    7.00
+
+    Solved           yes          yes
+    Demand L/s     1.000        1.000
+    Weak taps          2            0
+    Dry taps           1            0
+    Under suction      3            1
+    Shortfall m    28.00         1.00
+
+    {report.below_zero_warning}
+    """
+}
+
+test "compare names every scenario that isn't solved, and goes on to those after it" {
+  more = """
+    scenario burst from=base
+      close In
+      close Out
+    scenario flood from=base
+      demand Well to=1e200
+    scenario mended from=burst
+      open In
+    """
+  expect run_on("compare v", more) == 1
+  expect Stdout.out == """
+    Pressure m      base        burst    flood    mended
+    Well            5.00  WEAK      ?        ?     13.00
+
+    Solved           yes           NO       NO       yes
+    Demand L/s     1.000            ?        ?     1.000
+    Weak taps          1            ?        ?         0
+    Dry taps           0            ?        ?         0
+    Under suction      0            ?        ?         0
+    Shortfall m     2.00            ?        ?      0.00
+
+    """
+  expect Log.lines[0].contains("burst is not solved")
+    and Log.lines[0].contains("flood is not solved")
 }
 
 test "compare has no figures for a scenario that isn't solved" {
@@ -184,6 +251,57 @@ test "a half cent goes up, in the report and against the budget" {
   expect run_on("suggest v --budget 1035.26", more) == 0 and not Stdout.out.contains("Long")
   expect run_on("suggest v --budget 1035.27", more) == 0
   expect Stdout.out.contains("Long  Wide     1035.27  192.90")
+}
+
+test "suggest counts each way that a replacement can end" {
+  more = """
+    {price_list}
+    product Blocked diameter=1e-90 roughness=1 price=1
+    product Dear diameter=2000 roughness=1 price=100
+    """
+  expect run_on("suggest v --budget 150", more) == 0
+  expect Stdout.out.ends_with("""
+      2 would help
+      3 would gain nothing
+      2 could not be solved
+      1 would cost more than the budget, and went untried
+
+    """)
+}
+
+test "suggest says who would still be short" {
+  (count, expected) = each((1, "T0"), (3, "T0, T1, T2"), (4, "4 places"))
+  taps = List.filled_by(count, i => stub(if i == 0 { "junction" } else { "tap" }, "T{i}", 100))
+  expect run_on("suggest v", "{price_list}\n{taps.join("")}") == 0
+  expect Stdout.out.contains("  {expected}\n\nEach replacement")
+}
+
+test "suggest lists the best ten, unless it's told how many" {
+  (option, expected) = each(("", 10), ("--top 1", 1), ("--top 20", 12))
+  products = List.filled_by(12, i => "product P{i} diameter=2000 roughness=1 price={20 - i}")
+  expect run_on("suggest v {option}", products.join("\n")) == 0
+  listed = Stdout.out.lines().filter(line => line.starts_with("In "))
+  expect listed.size == expected and listed[0].contains(" P11 ")
+  expect Stdout.out.contains("  12 would help\n")
+}
+
+test "suggest acts on a junction under suction, though every tap is ok" {
+  expect run_on(
+    "suggest v",
+    "{price_list}\nclose Out\njunction Crest height=99.01\npipe Up Well Crest length=1 {unit_bore}",
+  ) == 0
+  expect Stdout.out.starts_with("Junctions under suction: Crest\n")
+  expect Stdout.out.contains("In    Wide     30.00    0.01            3000.00  none\n")
+}
+
+test "suggest prints nothing if C goes wrong partway through" {
+  // The first four answers are right, and solve the network as it stands.
+  for answer in [[1.0, 1.0], [1.0, 1.0], [1e-6, 0.0], [1e-6, 0.0], [F64.nan(), 1.0]] {
+    Glibc.pow.answer_next(copy answer)
+  }
+
+  expect run_on("suggest v", "{price_list}\nclose Out\nlevel High to=90") == 1 and Stdout.out == ""
+  expect Log.lines[0].starts_with("balancer: not solved: pow(2, 5) isn't finite")
 }
 
 test "suggest leaves a good network alone" {
