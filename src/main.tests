@@ -269,6 +269,22 @@ test "suggest counts each way that a replacement can end" {
     """)
 }
 
+test "suggest counts a replacement that's left out for suction" {
+  // A wide Across lifts Far by more than Crest loses, but takes Crest's head from 99 m to 95.56 m.
+  more = """
+    product Wide diameter=2000 roughness=1 price=30
+    close Out
+    level Low to=50
+    junction Crest height=98
+    tap Far height=79 demand=0
+    pipe Feed High Crest length=1 {unit_bore}
+    pipe Across Crest Far length=40 {unit_bore}
+    pipe Drain Far Low length=9 {unit_bore}
+    """
+  expect run_on("suggest v", more) == 0 and not Stdout.out.contains("Across")
+  expect Stdout.out.contains("  1 would help, but leave another place weak, dry or under suction\n")
+}
+
 test "suggest says who would still be short" {
   (count, expected) = each((1, "T0"), (3, "T0, T1, T2"), (4, "4 places"))
   taps = List.filled_by(count, i => stub(if i == 0 { "junction" } else { "tap" }, "T{i}", 100))
