@@ -158,6 +158,11 @@ test "compare counts the weak taps, the dry taps and the junctions under suction
     """
 }
 
+test "compare adds up the taps' demands" {
+  expect run_on("compare v", "{stub("tap", "Farm", 0)}demand Farm to=0.125") == 0
+  expect Stdout.out.contains("Demand L/s     1.125\n")
+}
+
 test "compare names every scenario that isn't solved, and goes on to those after it" {
   more = """
     scenario burst from=base
@@ -212,6 +217,11 @@ test "loops shows the losses along each circuit" {
     There are no loops, and no paths between tanks.
 
     """
+}
+
+test "loops takes a scenario" {
+  expect run_on("loops v -s shut", scenarios) == 0
+  expect Stdout.out == "There are no loops, and no paths between tanks.\n"
 }
 
 const price_list = """
@@ -292,6 +302,16 @@ test "suggest says who would still be short" {
   expect Stdout.out.contains("  {expected}\n\nEach replacement")
 }
 
+test "suggest counts a tap that would still be weak as short" {
+  expect run_on("suggest v", "{price_list}\n{stub("tap", "Farm", 95)}") == 0
+  expect Stdout.out.contains("  Farm\n\nEach replacement")
+}
+
+test "suggest takes a budget of nothing" {
+  expect run_on("suggest v --budget 0", "product Gift diameter=2000 roughness=1 price=0") == 0
+  expect Stdout.out.contains("In    Gift     0.00    2.00")
+}
+
 test "suggest lists the best ten, unless it's told how many" {
   (option, expected) = each(("", 10), ("--top 1", 1), ("--top 20", 12))
   products = List.filled_by(12, i => "product P{i} diameter=2000 roughness=1 price={20 - i}")
@@ -348,5 +368,5 @@ test "each reason for not being solved has its message" {
 
 test "a dry tap is named" {
   expect run_on("solve v", "tap Top height=95 demand=0\npipe Up Well Top length=1 {unit_bore}") == 0
-  expect Stdout.out.contains("Dry taps, with no pressure: Top\n")
+  expect Stdout.out.ends_with("Dry taps, with no pressure: Top\n{report.below_zero_warning}")
 }

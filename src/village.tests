@@ -119,6 +119,22 @@ test "a scenario changes a copy of the one that it's from, line by line" {
     and drought.pipes.map(pipe => pipe.is_open) == [false, true]
 }
 
+test "a demand can be set or scaled to nothing" {
+  change = each("demand School to=0", "scale demand=0")
+  expect Village.read("{sample}\n{change}").scenarios[base].nodes[2].kind == :tap(0.0)
+}
+
+test "the formula can't be given inside a scenario" {
+  lines = "tank A level=1\nscenario a from=base\nfriction factor=1 flow=2 diameter=5 roughness=0"
+  expect mistake_in(lines) == "3: this line is for every scenario, so it goes above the first one"
+}
+
+test "the flow's exponent can be 1, and no less" {
+  expect mistake_in(sample.replace("flow=1.852", "flow=1")) == "no mistake"
+  expect mistake_in(sample.replace("flow=1.852", "flow=0.999"))
+    == "3: the flow's exponent has to be at least 1"
+}
+
 test "a scenario's mistakes are reported" {
   expect mistake_adding("scenario base from=base") == "10: there's already a scenario named base"
   expect mistake_adding("scenario a from=a")
@@ -142,6 +158,16 @@ test "a scenario can replace a pipe from the price list" {
 
   pipes = village.scenarios[base].pipes
   expect village.scenarios["new"].pipes == [Pipe { ..pipes[0], bore }, pipes[1]]
+}
+
+test "a closed pipe stays closed when it's replaced" {
+  pipe = Village.read("{sample}\n{product}\nreplace Lane PE63").scenarios[base].pipes[1]
+  expect pipe.bore.diameter == 55.4 and not pipe.is_open
+}
+
+test "a product is on sale in every scenario, wherever it's listed" {
+  village = Village.read("{sample}\nscenario a from=base\n{product}\nscenario b from=base")
+  expect village.products.map(each => each.name) == ["PE63"]
 }
 
 test "the price list's mistakes are reported" {
