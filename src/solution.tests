@@ -51,6 +51,22 @@ test "a network that hasn't settled is refused" {
   expect solve(village(), max_rounds: each(0, 1)) fails :unsettled_pipe("Long")
 }
 
+// With so steep a formula, each correction gains little, and it takes more of them than the
+// exponent.
+fn slow_to_settle(exponent: Int) -> Network {
+  pipes = ["P", "Q", "R"].map(name => "pipe {name} A B length=1 {unit_bore}")
+  network_of(
+    "friction factor=1 flow={exponent} diameter=1 roughness=0",
+    "tank A level=100\ntap B height=0 demand=3000\n{pipes.join("\n")}",
+  )
+}
+
+test "the solver keeps going for 200 corrections, and then gives up" {
+  expect 180 < solve(slow_to_settle(170)).rounds <= 200
+  expect 200 < solve(slow_to_settle(190), max_rounds: 220).rounds
+  expect solve(slow_to_settle(190)) fails :unsettled_pipe(_)
+}
+
 test "a wrong power from C leaves the network unsolved" {
   Glibc.pow.answer_next([1.0, 1.5])
   expect solve(village()) fails :bad_power(:implausible(_, _, _))
