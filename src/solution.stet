@@ -36,8 +36,8 @@ pub type Solution {
   // What enters a junction or a tap is what leaves it or is drawn there. The claims spell out the
   // stated tolerances, so that loosening one of the constants breaks a proof.
   claim every i, node in @network.nodes {
-    node.kind is :tank
-      or (inflow(@network.pipes, @flows, i, @flows.size) - node.demand()).abs() <= 0.000001
+    drawn: F64 = if node.kind is :tap(demand) { demand } else { 0.0 }
+    node.kind is :tank or (inflow(@network.pipes, @flows, i, @flows.size) - drawn).abs() <= 0.000001
   }
 
   // Each pipe's loss is what the network's formula gives for its flow.
