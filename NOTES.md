@@ -6,19 +6,23 @@
   leaves out what the village can't afford.
 - **Is a network solved if a junction that has no tap is cut off?** It is, since the spec only names
   taps. That junction is shown as isolated, with no pressure.
+- **May a replacement take pressure from a place that's already short?** It may, if the whole
+  shortfall falls and no place changes to a worse state. So a weak tap can get weaker, and a
+  junction under suction can go further under.
 
 ## Rules that must always hold
 1. No water appears or vanishes: what enters a junction is what leaves it or is drawn there, within
    0.000001 L/s.
 2. A network that hasn't settled is never shown as solved: along every open pipe, the head falls by
-   that pipe's friction loss, within 0.000001 m.
+   what the friction formula gives for that pipe's flow, within 0.000001 m.
 3. A network with a tap that no open pipes join to a tank is never shown as solved.
 4. No power from C is used until it has been found finite and plausible.
-5. A tap that has less than the minimum pressure, to the nearest centimetre, is never shown as ok.
+5. A tap that has less than the minimum pressure, to the nearest centimetre, is never shown as ok, and
+   nor is a junction below zero.
 6. A replacement is only recommended after the whole network has been solved again with it, and
    found better.
-7. A recommended replacement never turns a good tap weak or a running tap dry, and never costs more
-   than the budget.
+7. A recommended replacement never turns a good tap weak or a running tap dry, never puts a junction
+   under suction, and never costs more than the budget.
 
 ## Other rules
 - A tap that's cut off leaves the network unsolved even if its demand is 0.
@@ -27,10 +31,14 @@
 - The flow's exponent has to be at least 1, which catches Hazen-Williams's 0.54 given by mistake.
 - The solver gives up after 200 corrections. A pressure beyond a billion metres either way counts as
   not solved, since floats that large can't be checked to the tolerance.
+- A network isn't solved if a pipe's resistance, or a part of it, is too large or too small for a
+  float to hold in full.
+- A closed pipe stays closed when a scenario replaces it.
 - `close` and the other changes also work above the first scenario, where they apply to base.
   `friction` and `pressure` can only go there. A product is on sale in every scenario.
-- `suggest` judges one replacement at a time, in the chosen scenario alone. It also leaves out one
-  that would put a junction under suction, and suggests nothing if there's no shortfall.
+- `suggest` judges one replacement at a time, in the chosen scenario alone, and suggests nothing if
+  there's no shortfall. Of two that gain as much for the same cost, the one that comes first in the
+  file is listed first.
 - A replacement that can't be solved is counted and left out, but a wrong power from C stops
   `suggest` altogether. An answer that isn't finite is wrong, unless the true power is too large for
   a float.

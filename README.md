@@ -66,22 +66,48 @@ in place of each open pipe, and ranks them by the shortfall that they remove, an
 - A closed pipe carries nothing. Along an open pipe that has water, the head falls by its loss
   within 0.000001 m, starting from the tanks' levels.
 
-Each power from C's `pow` is also checked on every call: it has to be finite, and agree with a
-logarithm that's computed without C. It's proved that no power gets past without that check. The C
+Each power from C's `pow` is also checked on every call: it has to be finite, and agree to one part
+in ten billion with a logarithm that's computed without C. One that's too small for a float to hold
+in full only has to be that small. It's proved that no power gets past without that check. The C
 code runs in a sandbox.
 
-**Proved:**
-- In a solved network, open pipes join every tap to a tank.
-- A pressure is the head above the ground, to the nearest centimetre, and by that figure every tap is
-  rightly called ok, weak or dry.
-- Each recommended replacement comes with a solution of the whole network, with only that pipe
-  changed, which has less shortfall. No tap that had the minimum loses it, no tap that ran goes dry,
-  and the cost is within the budget. The list is in order of gain, and then of cost.
+**Proved of a solved network:**
+- Each pipe's loss is what the formula gives for its flow, from powers that passed the check, and
+  has the direction of that flow.
+- Open pipes join every tap to a tank, and every junction that has a pressure too.
+- A pressure is the head above the ground, to the nearest centimetre. By that figure, every tap is
+  rightly called ok, weak or dry, and every junction that has water is rightly called ok or under
+  suction.
+- The shortfall is exactly the sum that's described above, and is 0 only if every place is ok.
+- A scenario's name gets that scenario's network, judged by the file's minimum.
 
-**Only tested:** that a sound network does settle, that a pipe's loss follows the formula, that the
-check on powers tells right from wrong, the sums for shortfall and cost, that no better replacement
-is missed, and reading the file and printing the reports. The solver is tested against answers
-worked by hand, and against a separate model of the laws on random networks.
+**Proved of a ranking:**
+- It's for the scenario, the price list and the budget that were asked for.
+- Each recommendation puts a product from the price list in place of an open pipe. It comes with a
+  solution of the whole network, with only that pipe changed, which has less shortfall. Its gain is
+  the difference.
+- With it, no tap that had the minimum loses it, no tap that ran goes dry, and no junction comes
+  under suction. A place that was already short may lose more pressure.
+- Its cost is the price times the length, to the nearest cent with a half going up, and is within
+  the budget.
+- Every product is considered for every open pipe. One is only turned down if it's over the budget,
+  isn't solved, gains nothing or does one of those harms.
+- The list is in order of gain, and then of cost. One that helps is only left off if the list is
+  full of others that rank as high.
 
-A grid of 40,000 taps solves in about 4 seconds. `suggest` solves once for each pipe and product,
+**Where the proofs stop:**
+- They start from the village as it was read, and end before the reports are written.
+- They cover the answers that are given, and don't say that there will be one. Refusing a sound
+  network, or a cost that could be counted, would break no proof.
+- The balances and the formula are worked in floats, as the program works them, and rounding isn't
+  bounded against exact arithmetic.
+- They trust Stet's logarithm, and its conversion of a price and a length to nine decimals.
+
+**Only tested:** that a sound network does settle, which taps are named as cut off, the loops and
+paths that `loops` lists, telling a wrong power from one that's just too large, the cost per metre
+gained, the counts in `compare` and `suggest`, reading the file and its scenarios, and printing the
+reports. The solver is tested against answers worked by hand, and against a separate model of the
+laws on random networks. The figures that `solve` prints are checked against the balances too.
+
+A grid of 40,000 taps solves in 4 to 8 seconds. `suggest` solves once for each pipe and product,
 which takes about 4 seconds for 570 pipes and 5 products, and grows with the square of the size.
