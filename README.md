@@ -96,7 +96,8 @@ code runs in a sandbox.
   full of others that rank as high.
 
 **Where the proofs stop:**
-- They start from the village as it was read, and end before the reports are written.
+- They start from the village and the options that a command is handed, and end before the reports
+  are written.
 - They cover the answers that are given, and don't say that there will be one. Refusing a sound
   network, or a cost that could be counted, would break no proof.
 - The balances and the formula are worked in floats, as the program works them, and rounding isn't
@@ -105,9 +106,9 @@ code runs in a sandbox.
 
 **Only tested:** that a sound network does settle, which taps are named as cut off, the loops and
 paths that `loops` lists, telling a wrong power from one that's just too large, the cost per metre
-gained, the counts in `compare` and `suggest`, reading the file and its scenarios, and printing the
-reports. The solver is tested against answers worked by hand, and against a separate model of the
-laws on random networks. The figures that `solve` prints are checked against the balances too.
+gained, the counts in `compare` and `suggest`, reading the command line, the file and its scenarios,
+and printing the reports. The solver is tested against answers worked by hand, and against a
+separate model of the laws on random networks. So are the figures that `solve` prints.
 
 A grid of 40,000 taps solves in 4 to 8 seconds. `suggest` solves once for each pipe and product,
 which takes about 4 seconds for 570 pipes and 5 products, and grows with the square of the size.
