@@ -194,3 +194,19 @@ test "a free product fits a budget of nothing" {
 }
 
 test "an empty price list ranks nothing" { expect rank(weak_tap(), [], none, 10) == Ranking {} }
+
+// With a slightly smoother Across, Near falls from 3.0040 m to 2.9968 m, which both print as 3.00.
+// Far only rises from 3.0045 m to 3.0053 m, but that prints as 3.00 and then 3.01.
+test "a replacement that loses more pressure than it gains isn't recommended for how it rounds" {
+  lines = """
+    tank High level=100
+    tank Low level=50
+    tap Near height=87.996 demand=0
+    tap Far height=47.9955 demand=0
+    pipe Feed High Near length=9 {worn}
+    pipe Across Near Far length=40 {worn}
+    pipe Drain Far Low length=1 {worn}
+    """
+  ranking = rank(Survey.of(network_of(formula, lines), 7), [product("New", 1.001, 1.0)], none, 10)
+  expect summary(ranking) == ["0 New gains 0.01 for 9.00"] and ranking.useless == 2
+}
