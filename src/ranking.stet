@@ -207,8 +207,15 @@ spec fn is_sound(replacement: Replacement, before: Survey, budget: Money?) -> Bo
     and after.minimum == before.minimum
     and replacement.gain > 0
     and replacement.gain.units == before.missing() - after.missing()
+    and really_gains(before, after)
     and harms_nobody(before, after)
     and if budget is some(limit) { replacement.cost <= limit }
+}
+
+// The gain isn't an accident of rounding: the heads themselves gain half a centimetre or more.
+spec fn really_gains(before: Survey, after: Survey) -> Bool {
+  before.missing_unrounded(before.readings.size) - after.missing_unrounded(after.readings.size)
+    >= 0.005
 }
 
 // The cost is the price times the length, to the nearest cent, and a half cent goes up.

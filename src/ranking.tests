@@ -154,6 +154,26 @@ test "a cost that can't be counted is refused" {
   }
 }
 
+// The pressure that's missing by the heads themselves, which aren't rounded to the centimetre.
+fn true_shortfall(survey: Survey, minimum: F64) -> F64 {
+  var total = 0.0
+  for i, node in survey.solution.network.nodes {
+    if survey.solution.heads[i] is some(head) {
+      total += max(node.height + (if node.kind is :tap(_) { minimum } else { 0.0 }) - head, 0.0)
+    }
+  }
+
+  total
+}
+
+test "whatever is recommended leaves any network with more of the pressure it needs" (seed: u32) {
+  before = Survey.of(random_network(seed, 12), 40) catch :cut_off(_) { return }
+  middling = Product { name: "Any", bore: Bore { diameter: 60.0, roughness: 110.0 }, price: 2.0 }
+  for replacement in rank(before, [middling], none, 100).best {
+    expect true_shortfall(before, 40.0) - true_shortfall(replacement.after, 40.0) >= 0.005
+  }
+}
+
 test "the best of any network is what solving every replacement would find" (seed: u32) {
   network = random_network(seed, 4)
   minimum: Minimum = 40

@@ -88,6 +88,22 @@ pub spec fn Survey.missing(self) -> Int {
   })
 }
 
+// The metres of pressure that the first `count` nodes lack, going by their heads, which haven't
+// been rounded to the centimetre.
+pub spec fn Survey.missing_unrounded(self, count: Int) -> F64 {
+  some(node) = @solution.network.nodes.get(count - 1) else return 0.0
+  earlier = @missing_unrounded(count - 1)
+  some(some(head)) = @solution.heads.get(count - 1) else return earlier
+  needed = match node.kind {
+    :tap(_) => F64(@minimum.units) / 100.0
+    :junction => 0.0
+    :tank => return earlier
+  }
+
+  pressure = head - node.height
+  if pressure < needed { earlier + (needed - pressure) } else { earlier }
+}
+
 spec fn is_rounded(exact: F64, rounded: Pressure) -> Bool {
   (F64(rounded.units) - exact * 100.0).abs() <= 0.501
 }
