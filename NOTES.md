@@ -20,7 +20,8 @@
 5. A tap that has less than the minimum pressure, to the nearest centimetre, is never shown as ok, and
    nor is a junction below zero.
 6. A replacement is only recommended after the whole network has been solved again with it, and
-   found better.
+   found better: the shortfall falls as it's printed, and by half a centimetre or more before any
+   pressure is rounded.
 7. A recommended replacement never turns a good tap weak or a running tap dry, never puts a junction
    under suction, and never costs more than the budget.
 

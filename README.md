@@ -86,6 +86,8 @@ code runs in a sandbox.
 - Each recommendation puts a product from the price list in place of an open pipe. It comes with a
   solution of the whole network, with only that pipe changed, which has less shortfall. Its gain is
   the difference.
+- That gain isn't an accident of rounding: with no pressure rounded, the shortfall still falls by
+  half a centimetre or more. Anything less counts as gaining nothing.
 - With it, no tap that had the minimum loses it, no tap that ran goes dry, and no junction comes
   under suction. A place that was already short may lose more pressure.
 - Its cost is the price times the length, to the nearest cent with a half going up, and is within

@@ -27,6 +27,9 @@ pub data ExtremeCost { pipe: Text, product: Text }
 
 type Trial = helpful(Replacement) | useless | harmful | over_budget | not_solved
 
+// The least that rounds to a centimetre, in metres.
+const least_gain = 0.005
+
 // Keeps the `top` best: those that gain most, and of two that gain as much, the cheaper.
 pub fn rank(before: Survey, products: [Product], budget: Money?, top: Int) -> Ranking {
   claim if succeeds {
@@ -137,7 +140,9 @@ fn try_replacing(before: Survey, pipe: Size, product: Product, budget: Money?) -
         is_cost(before.solution.network.pipes[pipe], product, cost) and cost > limit
       }
       :not_solved => Survey.of failed _
-      :useless => any Survey.of(_, _) returned after { after.missing() >= before.missing() }
+      :useless => any Survey.of(_, _) returned after {
+        after.missing() >= before.missing() or not really_gains(before, after)
+      }
       :harmful => any Survey.of(_, _) returned after { not harms_nobody(before, after) }
     }
   }
@@ -159,8 +164,10 @@ fn try_replacing(before: Survey, pipe: Size, product: Product, budget: Money?) -
     return :not_solved
   }
 
+  // Rounding each pressure can make a loss look like a gain of a centimetre or two.
   gain = before.shortfall() - after.shortfall()
-  if gain <= 0 { return :useless }
+  unrounded_gain = before.unrounded_shortfall() - after.unrounded_shortfall()
+  if not (gain > 0 and unrounded_gain >= least_gain) { return :useless }
   if worsens_any(before, after) { return :harmful }
   :helpful(Replacement { pipe, product, cost, gain, after })
 }
@@ -179,11 +186,10 @@ fn cost_of(pipe: Pipe, product: Product) -> Money? {
 fn worsens_any(before: Survey, after: Survey) -> Bool {
   require after.readings.size == before.readings.size
 
-  claim result or every i, found in before.readings {
-    if found is some(was) {
-      after.readings[i] is some(now) and now.status.severity <= was.status.severity
-    }
-  }
+  proved require identical(after.solution.network.nodes, before.solution.network.nodes)
+  proved require after.minimum == before.minimum
+
+  claim result == not harms_nobody(before, after)
 
   for i, found in before.readings {
     was = found else continue

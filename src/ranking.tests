@@ -97,6 +97,14 @@ test "a replacement may take pressure from a place, if that leaves it in no wors
   expect ranking.harmful == 0 and ranking.best.map(each => each.pipe) == [1, 0]
 }
 
+test "a replacement has to gain half a centimetre, and that's enough" {
+  // The tap has 6.9940 m, and the new pipe adds 0.0049 m or 0.0051 m.
+  (loss, helpful) = each((0.9951, 0), (0.9949, 1))
+  lines = "tank A level=100\ntap B height=92.006 demand=1\npipe P A B length=1 {worn}"
+  before = Survey.of(network_of(formula, lines), 7)
+  expect rank(before, [product("New", 1.0 / loss, 1.0)], none, 10).helpful == helpful
+}
+
 test "a replacement that can't be solved is counted, and never recommended" {
   ranking = rank(weak_tap(), [product("Blocked", 1e-30, 1.0)], none, 10)
   expect ranking.best.is_empty() and ranking.not_solved == 2
@@ -194,7 +202,8 @@ test "the best of any network is what solving every replacement would find" (see
     }
 
     gain = before.shortfall() - after.shortfall()
-    if is_fair and gain > 0 { gains.push(gain) }
+    is_real = true_shortfall(before, 40.0) - true_shortfall(after, 40.0) >= 0.005
+    if is_fair and gain > 0 and is_real { gains.push(gain) }
   }
 
   expect rank(before, [wide], none, 3).best.map(each => each.gain)

@@ -158,6 +158,24 @@ pub fn Survey.shortfall(self) -> Metres {
   @readings.sum(found => if found is some(reading) { reading.shortfall } else { Metres.units(0) })
 }
 
+// The same in metres, from pressures that haven't been rounded to the centimetre.
+pub fn Survey.unrounded_shortfall(self) -> F64 {
+  claim identical(result, @missing_unrounded(@readings.size))
+
+  var total = 0.0
+  for i, node in @solution.network.nodes {
+    invariant identical(total, @missing_unrounded(i))
+
+    if node.kind is not :tank and @solution.heads[i] is some(head) {
+      needed = if node.kind is :tap(_) { F64(@minimum.units) / 100.0 } else { 0.0 }
+      pressure = head - node.height
+      if pressure < needed { total += needed - pressure }
+    }
+  }
+
+  total
+}
+
 pub fn Survey.count(self, status: Status) -> Int {
   @readings.count(found => found is some(reading) and reading.status == status)
 }
