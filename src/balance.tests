@@ -53,6 +53,17 @@ test "water starts from rest between two tanks" {
   expect are_near(estimate.flows, [-3000.0], 1e-6)
 }
 
+test "twin tanks share the demand, though their outlets lose next to nothing" {
+  estimate = estimate_for("""
+    tank A level=100
+    tank B level=100
+    tap C height=0 demand=0.5
+    pipe AC A C length=1e-9 {unit_bore}
+    pipe BC B C length=1e-9 {unit_bore}
+    """)
+  expect are_near(estimate.flows, [0.25, 0.25], 0.0005)
+}
+
 test "the pipe across a symmetric loop carries nothing" {
   estimate = estimate_for("""
     tank A level=100
