@@ -1,4 +1,4 @@
-import ./network { Formula }
+import ./network { Bore, Formula }
 import ./glibc { Glibc }
 import ./samples { are_near, network_of, random_network, square_law, unit_bore }
 
@@ -146,7 +146,7 @@ fn model_loss(formula: Formula, pipe: Pipe, flow: F64) -> F64 {
     * pipe.bore.roughness.pow(-formula.roughness_exponent)
 }
 
-// Only one set of flows obeys both laws, so this shows that the answer is the right one.
+// Only one set of flows obeys both laws exactly, and this checks them to the stated tolerances.
 fn expect_lawful(solution: Solution) {
   network = solution.network
   var spare = network.nodes.map(node => if node.kind is :tap(demand) { -demand } else { 0.0 })
@@ -182,4 +182,35 @@ fn expect_right_answer(network: Network) {
 
 test "any network settles by the laws, unless its taps are cut off" (seed: u32) {
   expect_right_answer(random_network(seed, each(4, 30)))
+}
+
+// A pipe that loses next to nothing meets the tolerance on heads whatever it carries, so the tests
+// below look at the flows themselves. Flows are printed to 0.001 L/s.
+
+test "any network has the same flows with a billionth of the friction and of the fall" (seed: u32) {
+  network = random_network(seed, 12)
+  expected = solve(network) catch :cut_off(_) { return }
+
+  share = 0.5.powi(30)
+  var slight = Network.new(Formula { ..network.formula, factor: share * network.formula.factor })
+  for node in network.nodes {
+    slight.add_node(Node { ..node, height: 1460.0 + share * node.height })
+  }
+
+  for pipe in network.pipes { slight.add_pipe(pipe) }
+  expect are_near(solve(slight, max_rounds: 60).flows, expected.flows, 0.0005)
+}
+
+test "twin stubs carry the same flow, anywhere in any network" (seed: u32, choice: u8) {
+  var network = random_network(seed, 12)
+  end = 1 + Int(choice) % (network.nodes.size - 1)
+  network.add_node(Node { name: "New", height: 0.0, kind: :tap(each(0.002, 0.05, 2.0)) })
+  bore = Bore { diameter: each(200.0, 2000.0), roughness: 140.0 }
+  stub = Pipe { name: "Stub", from: end, to: network.nodes.size - 1, length: 0.1, bore }
+  network.add_pipe(stub)
+  network.add_pipe(stub)
+
+  solved = solve(network, max_rounds: 60) catch :cut_off(_) { return }
+  [.., one, other] = solved.flows else panic("two pipes were added")
+  expect one.is_near(other, 0.0005)
 }
