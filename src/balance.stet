@@ -14,6 +14,10 @@ pub data Estimate { flows: List<F64>, heads: List<F64>, rounds: Size }
 // The imbalance to aim for, in metres.
 const goal = 1e-9
 
+// A short, wide pipe meets that goal whatever it carries, so the flows have one too, in litres a
+// second. It's a tenth of the last digit that's printed.
+const flow_goal = 1e-4
+
 // Slopes are taken as if the pipes lost at least this share of the worst imbalance between them.
 // That keeps the early corrections moderate, and fades as the network settles.
 const least_loss_share = 0.1
@@ -41,7 +45,7 @@ pub fn settle(network: Network, forest: Forest, friction: Friction, max_rounds: 
 
   // The trees start out carrying all of the demand.
   var state = problem.state_at(List.filled(forest.links.size, 0.0)), rounds = 0
-  while state.worst_imbalance() > goal and rounds < max_rounds {
+  while rounds < max_rounds and not problem.meets_goals(state) {
     state = problem.corrected(state) else break
     rounds += 1
   }
@@ -55,10 +59,24 @@ fn State.worst_imbalance(self) -> F64 {
   worst
 }
 
+fn Problem.meets_goals(self, state: State) -> Bool {
+  worst = state.worst_imbalance()
+  if worst > goal { return false }
+  if worst == 0.0 { return true }
+
+  // Each imbalance has to be so small that adding `flow_goal` to its link's flow would outweigh it.
+  nudged = @friction.losses(state.flows.map(flow => flow.abs() + flow_goal))
+  for i, link in @forest.links {
+    if state.imbalances[i].abs() > nudged[link] - state.losses[link].abs() { return false }
+  }
+
+  true
+}
+
 fn Problem.state_at(self, take link_flows: List<F64>) -> State {
   flows = @forest.flows(@network, @demands, link_flows)
   losses = @friction.losses(flows)
-  imbalances = @forest.imbalances(@network, @levels, losses)
+  imbalances = @forest.precise_imbalances(@network, @levels, losses)
   State { link_flows, flows, losses, imbalances }
 }
 

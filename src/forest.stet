@@ -113,6 +113,22 @@ pub fn Forest.imbalances(self, network: Network, levels: [F64], losses: [F64]) -
   @links.map(link => heads[network.pipes[link].from] - heads[network.pipes[link].to] - losses[link])
 }
 
+// The same, even for losses so small that taking them from a head rounds them away. Whatever the
+// heads leave out of each loss is added up around the circuits by itself.
+pub fn Forest.precise_imbalances(
+  self,
+  network: Network,
+  levels: [F64],
+  losses: [F64],
+) -> List<F64> {
+  heads = @heads(levels, losses)
+  left_out = List.filled_by(losses.size, i => {
+    losses[i] - (heads[network.pipes[i].from] - heads[network.pipes[i].to])
+  })
+
+  @imbalances(network, List.filled(levels.size, 0.0), left_out)
+}
+
 // A pipe on a walk. The direction is 1 if the walk goes the way that the pipe points, or else -1.
 pub data Leg { pipe: Size, direction: F64 }
 
