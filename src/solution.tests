@@ -108,6 +108,20 @@ test "the flows may be out by 0.000001 L/s either way, and no more" {
   expect check_surplus(sign * 1.01e-6) fails :unbalanced_junction("B")
 }
 
+test "a junction isn't called balanced because a vast flow hides a small one" {
+  // No float is 1e17 + 1, so no flow in In can feed both taps.
+  lines = """
+    tank A level=100
+    junction B height=0
+    tap Small height=0 demand=1
+    tap Vast height=0 demand=1e17
+    pipe In A B length=1e-34 {unit_bore}
+    pipe ToSmall B Small length=1 {unit_bore}
+    pipe ToVast B Vast length=1e-34 {unit_bore}
+    """
+  expect solve(network_of(square_law, lines)) fails :unbalanced_junction("B")
+}
+
 test "the check refuses flows that meet the demand, but are shared out against the formula" {
   expect check_answer(village(), [1.5, -1.5], [100.0, 96.0]) fails :unsettled_pipe("Short")
   expect check_answer(village(), [1.5, -1.5], [100.0, 97.75]) fails :unsettled_pipe("Long")
