@@ -1,5 +1,6 @@
 // Solves a network. A Solution can only be made here, from an answer that has passed every check,
 // so whatever shows one is showing a network that's really solved.
+import math
 import ./balance { Estimate }
 import ./forest { Forest }
 import ./friction { ExtremePipe, Friction, is_loss }
@@ -38,6 +39,11 @@ pub type Solution {
   claim every i, node in @network.nodes {
     drawn: F64 = if node.kind is :tap(demand) { demand } else { 0.0 }
     node.kind is :tank or (inflow(@network.pipes, @flows, i, @flows.size) - drawn).abs() <= 0.000001
+  }
+
+  // The same, with a sum that's exact, so that a vast flow can't hide a small one.
+  claim every i, node in @network.nodes {
+    node.kind is :tank or adds_up(ledger(@network, @flows, i, @flows.size))
   }
 
   // Each pipe's loss is what the network's formula gives for its flow.
@@ -82,6 +88,22 @@ spec fn inflow(pipes: [Pipe], flows: [F64], node: Int, count: Int) -> F64 {
   before = inflow(pipes, flows, node, count - 1)
   if pipes[count - 1].to == node { return before + flows[count - 1] }
   if pipes[count - 1].from == node { before - flows[count - 1] } else { before }
+}
+
+spec fn adds_up(flows: [F64]) -> Bool {
+  flows.size <= Size.max_items() and math.exact_sum(flows).abs() <= 0.000001
+}
+
+// What's drawn at the node, and then what each of the first `count` pipes brings to it or takes
+// from it. Water that leaves is negative.
+spec fn ledger(network: Network, flows: [F64], node: Int, count: Int) -> List<F64> {
+  if count <= 0 or count > network.pipes.size or count > flows.size {
+    return [if network.nodes.get(node)?.kind is some(:tap(demand)) { -F64(demand) } else { -0.0 }]
+  }
+
+  before = ledger(network, flows, node, count - 1)
+  if network.pipes[count - 1].to == node { return before + [flows[count - 1]] }
+  if network.pipes[count - 1].from == node { before + [-flows[count - 1]] } else { before }
 }
 
 pub fn solve(network: Network, max_rounds: Size = default_max_rounds) -> Solution {
