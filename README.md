@@ -62,7 +62,8 @@ in place of each open pipe, and ranks them by the shortfall that they remove, an
 ## How sure it is
 
 **Checked on every solve,** and proved to hold of every network that counts as solved:
-- At each junction and tap, water in equals water out or drawn, within 0.000001 L/s.
+- At each junction and tap, water in equals water out or drawn, within 0.000001 L/s. The flows are
+  added up exactly.
 - A closed pipe carries nothing. Along an open pipe that has water, the head falls by its loss
   within 0.000001 m, starting from the tanks' levels.
 
@@ -102,9 +103,9 @@ code runs in a sandbox.
   are written.
 - They cover the answers that are given, and don't say that there will be one. Refusing a sound
   network, or a cost that could be counted, would break no proof.
-- The balances and the formula are worked in floats, as the program works them, and rounding isn't
-  bounded against exact arithmetic.
-- They trust Stet's logarithm, and its conversion of a price and a length to nine decimals.
+- The heads and the formula are worked in floats, as the program works them, and their rounding
+  isn't bounded against exact arithmetic.
+- They trust Stet's logarithm, its exact sum, and its conversion of a price and a length to nine decimals.
 
 **Only tested:** that a sound network does settle, that a flow is right to its last printed digit
 where a pipe loses too little for the tolerance on heads to pin it down, which taps are named as cut

@@ -19,11 +19,11 @@ fn heading(solved: Solution) -> Text {
 }
 
 fn tank_table(solved: Solution) -> Text {
-  inflows = solution.inflows_of(solved.network, solved.flows)
+  surpluses = solution.surpluses_of(solved.network, solved.flows)
   var rows: List<List<Text>> = [["Tank", "Level m", "Outflow L/s"]]
   for i, node in solved.network.nodes {
     if node.kind is not :tank { continue }
-    outflow = fixed(-inflows[i], 3)
+    outflow = fixed(-surpluses[i], 3)
     note = if outflow.starts_with("-") { "filling" } else { "" }
     rows.push([node.name, fixed(node.height, 2), outflow, note])
   }

@@ -37,12 +37,6 @@ pub type Solution {
   // What enters a junction or a tap is what leaves it or is drawn there. The claims spell out the
   // stated tolerances, so that loosening one of the constants breaks a proof.
   claim every i, node in @network.nodes {
-    drawn: F64 = if node.kind is :tap(demand) { demand } else { 0.0 }
-    node.kind is :tank or (inflow(@network.pipes, @flows, i, @flows.size) - drawn).abs() <= 0.000001
-  }
-
-  // The same, with a sum that's exact, so that a vast flow can't hide a small one.
-  claim every i, node in @network.nodes {
     node.kind is :tank or adds_up(ledger(@network, @flows, i, @flows.size))
   }
 
@@ -82,14 +76,7 @@ pub type Solution {
     }
   }
 
-// What the first `count` pipes bring to the node, less what they take from it.
-spec fn inflow(pipes: [Pipe], flows: [F64], node: Int, count: Int) -> F64 {
-  if count <= 0 or count > pipes.size or count > flows.size { return 0.0 }
-  before = inflow(pipes, flows, node, count - 1)
-  if pipes[count - 1].to == node { return before + flows[count - 1] }
-  if pipes[count - 1].from == node { before - flows[count - 1] } else { before }
-}
-
+// The sum is exact, so that a vast flow can't hide a small one.
 spec fn adds_up(flows: [F64]) -> Bool {
   flows.size <= Size.max_items() and math.exact_sum(flows).abs() <= 0.000001
 }
@@ -171,9 +158,9 @@ fn checked(
     if not is_settled(pipe, flows[i], losses[i], heads) { fail Unsolved.unsettled_pipe(pipe.name) }
   }
 
-  inflows = inflows_of(network, flows)
+  surpluses = surpluses_of(network, flows)
   for i, node in network.nodes {
-    if node.kind is not :tank and not inflows[i].is_near(node.demand(), flow_tolerance) {
+    if node.kind is not :tank and not surpluses[i].abs() <= flow_tolerance {
       fail Unsolved.unbalanced_junction(node.name)
     }
   }
@@ -190,25 +177,22 @@ fn is_settled(pipe: Pipe, flow: F64, loss: F64, heads: [F64?]) -> Bool {
   }
 }
 
-// What the pipes bring to each node, less what they take from it.
-pub fn inflows_of(network: Network, flows: [F64]) -> List<F64> {
+// What the pipes bring to each node, less what they take from it and what's drawn there.
+pub fn surpluses_of(network: Network, flows: [F64]) -> List<F64> {
   require flows.size == network.pipes.size
 
   claim result.size == network.nodes.size
-  claim every node, total in result {
-    identical(total, inflow(network.pipes, flows, node, flows.size))
+  claim every node, surplus in result {
+    if surplus.abs() <= 0.000001 { adds_up(ledger(network, flows, node, flows.size)) }
   }
 
-  var inflows = List.filled(network.nodes.size, 0.0)
+  var ledgers: List<List<F64>> = network.nodes.map(node => [-node.demand()])
   for i, pipe in network.pipes {
-    // Each total adds the same floats in the same order as `inflow`, so it rounds the same way too.
-    invariant every node, total in inflows {
-      identical(total, inflow(network.pipes, flows, node, i))
-    }
+    invariant every node, entries in ledgers { identical(entries, ledger(network, flows, node, i)) }
 
-    inflows[pipe.to] += flows[i]
-    inflows[pipe.from] -= flows[i]
+    ledgers[pipe.to].push(flows[i])
+    ledgers[pipe.from].push(-flows[i])
   }
 
-  inflows
+  ledgers.map(entries => math.exact_sum(entries))
 }
