@@ -56,6 +56,16 @@ test "a pressure of up to a billion metres either way is read" {
   expect reading_at("junction B height=1000000095")?.pressure == -999_999_999
 }
 
+test "a head that's too large to hold its metres is refused, though the pressure is ordinary" {
+  // The tap has 2 m, but the floats nearest to these two heights are 16 m apart.
+  lines = """
+    tank A level=100000000000000009
+    tap B height=100000000000000007 demand=0
+    pipe P A B length=1 {unit_bore}
+    """
+  expect Survey.of(network_of(square_law, lines), 7) fails _
+}
+
 test "an absurd pressure is refused" {
   expect survey_of("junction B height={each("2e9", "-1e300")}") fails :extreme_pressure("B")
 }
