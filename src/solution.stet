@@ -57,6 +57,11 @@ pub type Solution {
     if flow > 0.0 { @losses[i] >= 0.0 } else if flow < 0.0 { @losses[i] <= 0.0 }
   }
 
+  // No head is so large that floats of its size are further apart than the tolerance.
+  claim every found in @heads {
+    if found is some(head) { head.abs() <= 1e9 }
+  }
+
   // A tank's head is its level.
   claim every i, node in @network.nodes {
     if node.kind is :tank { @heads[i] == some(node.height) }
