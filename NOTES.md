@@ -30,8 +30,8 @@
 - A tank never runs dry or overflows. Water may run into one, and the report marks it as filling.
 - There are no losses at fittings, and no pumps or pressure-reducing valves.
 - The flow's exponent has to be at least 1, which catches Hazen-Williams's 0.54 given by mistake.
-- The solver gives up after 200 corrections. A pressure beyond a billion metres either way counts as
-  not solved, since floats that large can't be checked to the tolerance.
+- The solver gives up after 200 corrections. A head or a pressure beyond a billion metres either way
+  counts as not solved, since floats that large can't be checked to the tolerance.
 - A network isn't solved if a pipe's resistance, or a part of it, is too large or too small for a
   float to hold in full.
 - A closed pipe stays closed when a scenario replaces it.

@@ -358,7 +358,8 @@ test "each reason for not being solved has its message" {
   far = "tap Far height=0 demand=1\npipe Up Well Far length=1"
   (more, reason) = each(
     ("{far} diameter=1e-90 roughness=1", "the friction in pipe Up is beyond"),
-    ("{far} diameter=10 roughness=1", "the pressure at Far is beyond"),
+    ("{far} diameter=10 roughness=1", "the head at Far is beyond"),
+    (stub("tap", "Deep", -2_000_000_000), "the pressure at Deep is beyond"),
     ("demand Well to=1e200", "pow(1e+197, 2) isn't finite"),
     ("level High to=1e300", "the head along pipe"),
   )

@@ -155,6 +155,7 @@ pub fn explain(reason: Unsolved) -> Text {
     :unbalanced_junction(name) => "the flows at {name} don't add up; {hint}"
     :unsettled_pipe(name) => "the head along pipe {name} won't settle; {hint}"
     :extreme_pipe(name) => "the friction in pipe {name} is beyond what can be computed; {hint}"
+    :extreme_head(name) => "the head at {name} is beyond what can be checked; {hint}"
     :extreme_pressure(name) => "the pressure at {name} is beyond what can be checked; {hint}"
     :bad_power(:not_finite(base, exponent)) => "pow({base}, {exponent}) isn't finite; {hint}"
     :bad_power(:implausible(base, exponent, power)) =>

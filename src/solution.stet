@@ -10,6 +10,9 @@ import ./powers { PowerError }
 pub const flow_tolerance = 1e-6  // litres a second
 pub const head_tolerance = 1e-6  // metres
 
+// Beyond this many metres either way, a float's rounding comes close to that tolerance.
+const max_head = 1e9
+
 // Networks settle in a few dozen rounds at most, so one that needs more isn't going to.
 const default_max_rounds = 200
 
@@ -18,6 +21,7 @@ pub type Unsolved =
   | unbalanced_junction(name: Text)
   | unsettled_pipe(name: Text)
   | extreme_pipe(name: Text)
+  | extreme_head(name: Text)
   | extreme_pressure(name: Text)
   | bad_power(PowerError)
 
@@ -167,6 +171,10 @@ fn checked(
   for i, node in network.nodes {
     if node.kind is not :tank and not surpluses[i].abs() <= flow_tolerance {
       fail Unsolved.unbalanced_junction(node.name)
+    }
+
+    if heads[i] is some(head) and not head.abs() <= max_head {
+      fail Unsolved.extreme_head(node.name)
     }
   }
 

@@ -127,6 +127,12 @@ test "the check refuses flows that meet the demand, but are shared out against t
   expect check_answer(village(), [1.5, -1.5], [100.0, 97.75]) fails :unsettled_pipe("Long")
 }
 
+test "a head may be a billion metres either way, and no more" {
+  sign = each("", "-")
+  expect solve(village("tank C level={sign}1000000000")) succeeds
+  expect solve(village("tank C level={sign}1000000001")) fails :extreme_head("C")
+}
+
 test "the check refuses water in a closed pipe" {
   expect check_answer(village("close Long"), [2.0, -1.0], [100.0, 96.0]) fails :unsettled_pipe(
     "Long"

@@ -63,7 +63,7 @@ test "a head that's too large to hold its metres is refused, though the pressure
     tap B height=100000000000000007 demand=0
     pipe P A B length=1 {unit_bore}
     """
-  expect Survey.of(network_of(square_law, lines), 7) fails _
+  expect Survey.of(network_of(square_law, lines), 7) fails :extreme_head("A")
 }
 
 test "an absurd pressure is refused" {
