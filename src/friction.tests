@@ -1,3 +1,4 @@
+import ./glibc { Glibc }
 import ./samples { are_near, hazen_williams, network_of, square_law, unit_bore }
 
 fn one_pipe(formula: Str, size: Str) -> Friction {
@@ -38,4 +39,15 @@ test "a resistance is refused if a part of it is too small to keep its digits" {
     ("factor=1e-160 diameter=1 roughness=1", "length=1e-163 diameter=1 roughness=1e-300"),
   )
   expect one_pipe("friction flow=1 {coefficients}", size) fails ExtremePipe { name: "P" }
+}
+
+test "a tiny power that's wrong can't make a loss vanish" {
+  // At 1 L/s, the resistance of 1e308 meets a power of 1e-308, and the pipe loses 1 m.
+  friction = one_pipe(
+    "friction factor=1e308 flow={308.0 / 3.0} diameter=1 roughness=0",
+    "length=1 {unit_bore}",
+  )
+  expect are_near(friction.losses([1.0]), [1.0], 1e-9)
+  Glibc.pow.answer_next([0.0])
+  expect friction.losses([1.0]) fails :implausible(_, _, _)
 }
