@@ -19,15 +19,15 @@ pub fn PowerError.is_wrong_answer(self) -> Bool {
 }
 
 // What the claims mean by a power: it's finite, and its logarithm is right to ten decimals. One
-// that's too small for a float to hold in full only has to be that small. This is written apart
-// from `is_plausible`, so that a slip there breaks a proof.
+// that's too small for a float to hold in full may be out by as much as the smallest full one may.
+// This is written apart from `is_plausible`, so that a slip there breaks a proof.
 pub spec fn is_power(base: F64, exponent: F64, power: F64) -> Bool {
   if not (power.is_finite() and power >= 0.0) { return false }
   if base == 0.0 { return exponent > 0.0 and power == 0.0 }
   if power >= F64.smallest_normal() {
     (power.ln() - exponent * base.ln()).abs() <= 1e-10
   } else {
-    exponent * base.ln() <= F64.smallest_normal().ln() + 1e-10
+    (power - (exponent * base.ln()).exp()).abs() <= 1e-10 * F64.smallest_normal()
   }
 }
 
