@@ -69,8 +69,8 @@ in place of each open pipe, and ranks them by the shortfall that they remove, an
 
 Each power from C's `pow` is also checked on every call: it has to be finite, and agree to one part
 in ten billion with a logarithm that's computed without C. One that's too small for a float to hold
-in full only has to be that small. It's proved that no power gets past without that check. The C
-code runs in a sandbox.
+in full may be out by as much as the smallest full one may. It's proved that no power gets past
+without that check. The C code runs in a sandbox.
 
 **Proved of a solved network:**
 - Each pipe's loss is what the formula gives for its flow, from powers that passed the check, and
@@ -105,7 +105,8 @@ code runs in a sandbox.
   network, or a cost that could be counted, would break no proof.
 - The heads and the formula are worked in floats, as the program works them, and their rounding
   isn't bounded against exact arithmetic.
-- They trust Stet's logarithm, its exact sum, and its conversion of a price and a length to nine decimals.
+- They trust Stet's logarithm, exponential and exact sum, and its conversion of a price and a length
+  to nine decimals.
 
 **Only tested:** that a sound network does settle, that a flow is right to its last printed digit
 where a pipe loses too little for the tolerance on heads to pin it down, which taps are named as cut

@@ -31,15 +31,15 @@ pub spec fn is_power(base: F64, exponent: F64, power: F64) -> Bool {
   }
 }
 
-// Whether `power` can be `base` raised to `exponent`. This goes by Stet's own logarithm, so it
+// Whether `power` can be `base` raised to `exponent`. This goes by Stet's own functions, so it
 // doesn't depend on the C library.
 fn is_plausible(base: F64, exponent: F64, power: F64) -> Bool {
   if base == 0.0 { return exponent > 0.0 and power == 0.0 }
   expected_log = exponent * base.ln()
 
-  // A power this small has lost digits or become zero, so it only has to be expected to be small.
+  // A power this small has lost digits or become zero, so its logarithm can be far out.
   if power < F64.smallest_normal() {
-    return power >= 0.0 and expected_log <= F64.smallest_normal().ln() + log_tolerance
+    return power >= 0.0 and power.is_near(expected_log.exp(), log_tolerance * F64.smallest_normal())
   }
 
   power.ln().is_near(expected_log, log_tolerance)

@@ -21,6 +21,12 @@ test "a power that's too small for a float is accepted" {
   expect raise([1e-160], 2.0) succeeds
 }
 
+test "a right answer is accepted all the way down to zero" {
+  bases = List.filled_by(20_000, i => 10.0.pow(-153.0 - F64(i) / 2000.0))
+  expect raise(bases, 2.0) succeeds
+  expect raise([1e-300], 1e308) == [0.0]
+}
+
 test "a power that's too large for a float is refused" {
   expect raise([2.0, 1e200], 2.0) fails :not_finite(_, _)
 }
