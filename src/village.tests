@@ -50,6 +50,11 @@ test "a file from a Windows editor reads the same" {
   expect Village.read(windows) == Village.read(sample)
 }
 
+test "a comment ends at a carriage return" {
+  network = Village.read("{sample}\n# For the repair\rclose Main").scenarios[base]
+  expect not network.pipes[0].is_open
+}
+
 test "a line has to fit its form" {
   expect mistake_adding("pump P")
     .starts_with("10: a line can't begin with pump, only with: friction")
