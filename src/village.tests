@@ -55,6 +55,16 @@ test "a comment ends at a carriage return" {
   expect not network.pipes[0].is_open
 }
 
+test "any mix of line endings reads the same, and numbers the lines the same" (choices: [u8; 9]) {
+  var text = ""
+  for i, line in sample.lines() {
+    text += "{line} # a note{["\n", "\r\n", "\r"][choices[i] % 3]}"
+  }
+
+  expect Village.read(text) == Village.read(sample)
+  expect mistake_in("{text}close Drain") == "10: no pipe above is named Drain"
+}
+
 test "a line has to fit its form" {
   expect mistake_adding("pump P")
     .starts_with("10: a line can't begin with pump, only with: friction")
