@@ -34,6 +34,7 @@
   counts as not solved, since floats that large can't be checked to the tolerance.
 - A network isn't solved if a pipe's resistance, or a part of it, is too large or too small for a
   float to hold in full.
+- A line of the file ends at LF, CR LF or CR alone.
 - A closed pipe stays closed when a scenario replaces it.
 - `close` and the other changes also work above the first scenario, where they apply to base.
   `friction` and `pressure` can only go there. A product is on sale in every scenario.

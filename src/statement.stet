@@ -32,7 +32,8 @@ pub data Mistake { line_number: Int?, message: Text }
 
 pub fn read_all(text: Str) -> List<Statement> {
   var statements = List<Statement>()
-  for index, line in text.trim_prefix("\u{feff}").lines() {
+  with_line_feeds = text.trim_prefix("\u{feff}").replace("\r\n", "\n").replace("\r", "\n")
+  for index, line in with_line_feeds.lines() {
     (content, _comment) = line.cut('#')
     if not content.is_blank() { statements.push(read_line(content, index + 1)) }
   }
