@@ -8,7 +8,13 @@
   taps. That junction is shown as isolated, with no pressure.
 - **May a replacement take pressure from a place that's already short?** It may, if the whole
   shortfall falls and no place changes to a worse state. So a weak tap can get weaker, and a
-  junction under suction can go further under.
+  junction under suction can go further under. The first choice may, say, give two dry taps their
+  water and take a clinic from 6.55 m to 2.36 m, and `suggest` only lists the clinic as still short.
+  The alternative is to leave out any replacement that makes a short place shorter.
+- **Is a tap ok if its water has to cross a junction under suction?** It is, if its own pressure is
+  enough, and the report warns that such taps may not run. That's so even where the junction is
+  higher than every tank, and no siphon could lift water that far. The alternative is to call those
+  taps dry, or doubtful.
 
 ## Rules that must always hold
 1. No water appears or vanishes: what enters a junction is what leaves it or is drawn there, within
@@ -41,6 +47,8 @@
 - `suggest` judges one replacement at a time, in the chosen scenario alone, and suggests nothing if
   there's no shortfall. Of two that gain as much for the same cost, the one that comes first in the
   file is listed first.
+- A gain is the difference between two shortfalls as they're printed, so it can be out by up to a
+  centimetre for each place that's short, and close gains are ranked as they round.
 - A replacement that can't be solved is counted and left out, but a wrong power from C stops
   `suggest` altogether. An answer that isn't finite is wrong, unless the true power is too large for
   a float.

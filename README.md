@@ -111,9 +111,10 @@ without that check. The C code runs in a sandbox.
 **Only tested:** that a sound network does settle, that a flow is right to its last printed digit
 where a pipe loses too little for the tolerance on heads to pin it down, which taps are named as cut
 off, the loops and paths that `loops` lists, telling a wrong power from one that's just too large,
-the cost per metre gained, the counts in `compare` and `suggest`, reading the command line, the file
-and its scenarios, and printing the reports. The solver is tested against answers worked by hand,
-and against a separate model of the laws on random networks. So are the figures that `solve` prints.
+that no replacement is listed twice, the cost per metre gained, the counts in `compare` and
+`suggest`, reading the command line, the file and its scenarios, and printing the reports. The
+solver is tested against answers worked by hand, and against a separate model of the laws on random
+networks. So are the figures that `solve` prints.
 
 A grid of 40,000 taps solves in 4 to 8 seconds. `suggest` solves once for each pipe and product,
 which takes about 4 seconds for 570 pipes and 5 products, and grows with the square of the size.
