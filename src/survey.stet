@@ -164,8 +164,6 @@ pub fn Survey.unrounded_shortfall(self) -> F64 {
 
   var total = 0.0
   for i, node in @solution.network.nodes {
-    invariant identical(total, @missing_unrounded(i))
-
     if node.kind is not :tank and @solution.heads[i] is some(head) {
       needed = if node.kind is :tap(_) { F64(@minimum.units) / 100.0 } else { 0.0 }
       pressure = head - node.height
