@@ -196,7 +196,8 @@ pub fn surpluses_of(network: Network, flows: [F64]) -> List<F64> {
 
   claim result.size == network.nodes.size
   claim every node, surplus in result {
-    if surplus.abs() <= 0.000001 { adds_up(ledger(network, flows, node, flows.size)) }
+    entries = ledger(network, flows, node, flows.size)
+    entries.size <= Size.max_items() and identical(surplus, math.exact_sum(entries))
   }
 
   var ledgers: List<List<F64>> = network.nodes.map(node => [-node.demand()])
