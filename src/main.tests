@@ -1,7 +1,7 @@
 // These tests run the real main, and the real C library, on a fake disk.
 import system { FakeDisk, FakeEnv, FakeLog, FakeStdout }
 import ./glibc { Glibc }
-import ./samples { square_law, unit_bore }
+import ./samples { hazen_williams, square_law, unit_bore }
 
 with Env = FakeEnv.new(),
   Fs, Disk = FakeDisk.new(),
@@ -20,8 +20,10 @@ const two_tanks = """
   """
 
 // Runs the command on a file named v, which holds `two_tanks` and then `more`.
-fn run_on(command: Str, more: Str = "") -> u8 {
-  Fs.files["v"] = copy "{two_tanks}\n{more}".bytes
+fn run_on(command: Str, more: Str = "") -> u8 { run_on_file(command, "{two_tanks}\n{more}") }
+
+fn run_on_file(command: Str, text: Str) -> u8 {
+  Fs.files["v"] = copy text.bytes
   Env.arguments = command.words().map(word => "{word}")
   main()
 }
@@ -370,4 +372,35 @@ test "each reason for not being solved has its message" {
 test "a dry tap is named" {
   expect run_on("solve v", "tap Top height=95 demand=0\npipe Up Well Top length=1 {unit_bore}") == 0
   expect Stdout.out.ends_with("Dry taps, with no pressure: Top\n{report.below_zero_warning}")
+}
+
+test "a tap behind a ridge that no water can climb is doubtful" {
+  text = """
+    {hazen_williams}
+    pressure minimum=7
+    tank Spring level=130
+    junction Ridge height=145
+    tap Clinic height=100 demand=0.2
+    pipe Climb Spring Ridge length=300 diameter=40 roughness=140
+    pipe Descent Ridge Clinic length=400 diameter=40 roughness=140
+    """
+  expect run_on_file("solve v", text) == 0
+  expect Stdout.out == """
+    Solved after 0 corrections. Flows balance within 0.000001 L/s, and heads within 0.000001 m.
+
+    Tank    Level m  Outflow L/s
+    Spring   130.00        0.200
+
+    Place   Height m  Demand L/s  Head m  Pressure m
+    Ridge     145.00           -  129.69      -15.31  SUCTION
+    Clinic    100.00       0.200  129.28       29.28  DOUBTFUL
+
+    Pipe     From    To      Bore mm  Flow L/s  Speed m/s  Loss m
+    Climb    Spring  Ridge        40     0.200       0.16    0.31
+    Descent  Ridge   Clinic       40     0.200       0.16    0.41
+
+    Junctions under suction: Ridge
+    Doubtful taps, beyond a dry tap or suction: Clinic
+    {report.below_zero_warning}
+    """
 }
