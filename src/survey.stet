@@ -1,5 +1,6 @@
 // Judges the pressure at each junction and tap of a solved network.
 import ./network { Kind, Network }
+import ./routes { has_route }
 import ./solution { Solution, Unsolved }
 
 // Pressures are metres of water, rounded to the centimetre before they're judged, so that a report
@@ -46,6 +47,14 @@ pub type Survey {
     }
   }
 
+  // A tap is ok if it has the minimum and a clear route from a tank, and only then.
+  claim every i, node in @solution.network.nodes {
+    if node.kind is :tap(_) and @readings[i] is some(reading) {
+      (reading.status is :ok)
+        == (reading.pressure >= @minimum and has_route(@solution.network, blocks(@readings), i))
+    }
+  }
+
   // A junction is under suction below zero, and else it's ok.
   claim every i, node in @solution.network.nodes {
     if node.kind is :junction and @readings[i] is some(reading) {
@@ -66,6 +75,11 @@ pub type Survey {
       @solution.heads[i] is some(head) and is_rounded(head - node.height, reading.pressure)
     }
   }
+
+// For each node, whether it's a dry tap or a junction under suction.
+pub spec fn blocks(readings: [Reading?]) -> [Bool] {
+  readings.map(found => found is some(reading) and reading.status is :dry | :suction)
+}
 
 // In centimetres.
 spec fn missing_at(kind: Kind, pressure: Pressure, minimum: Minimum) -> Int {

@@ -1,4 +1,5 @@
-import ./samples { network_of, square_law, unit_bore }
+import random
+import ./samples { network_of, random_network, square_law, unit_bore }
 
 // The place is 4 m of friction below a tank at 100 m.
 fn survey_of(place: Str) -> Survey {
@@ -68,4 +69,45 @@ test "a head that's too large to hold its metres is refused, though the pressure
 
 test "an absurd pressure is refused" {
   expect survey_of("junction B height={each("2e9", "-1e300")}") fails :extreme_pressure("B")
+}
+
+// A random network with its ground moved, so that each pressure is at a boundary or just beside
+// one. The ground has no effect on the heads.
+fn hilly_survey(seed: u32) -> Survey {
+  var network = random_network(seed, 12), rng = random.new(seed)
+  for i, found in solution.solve(network).heads {
+    if network.nodes[i].kind is not :tank and found is some(head) {
+      network.set_height(i, head - [-0.01, 0.0, 0.01, 6.99, 7.0, 30.0][rng.below(6)])
+    }
+  }
+
+  Survey.of(network, 7)
+}
+
+// This goes by the pressures alone, and spreads outward from the tanks a pipe at a time.
+fn model_clear_routes(survey: Survey) -> List<Bool> {
+  network = survey.solution.network
+  var is_clear = network.nodes.map(node => node.kind is :tank)
+  for _ in network.nodes {
+    for pipe in network.pipes {
+      for (from, to) in [(pipe.from, pipe.to), (pipe.to, pipe.from)] {
+        if pipe.is_open and is_clear[from] and survey.readings[to] is some(reading) {
+          is_tap = network.nodes[to].kind is :tap(_)
+          if reading.pressure > 0 or (reading.pressure == 0 and not is_tap) { is_clear[to] = true }
+        }
+      }
+    }
+  }
+
+  is_clear
+}
+
+test "in any hills, the ok taps are those that have the minimum and a clear route" (seed: u32) {
+  survey = hilly_survey(seed) catch :cut_off(_) { return }
+  is_clear = model_clear_routes(survey)
+  for i, node in survey.solution.network.nodes {
+    if node.kind is :tap(_) and survey.readings[i] is some(reading) {
+      expect (reading.status is :ok) == (reading.pressure >= 7 and is_clear[i])
+    }
+  }
 }
