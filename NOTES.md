@@ -11,10 +11,6 @@
   junction under suction can go further under. The first choice may, say, give two dry taps their
   water and take a clinic from 6.55 m to 2.36 m, and `suggest` only lists the clinic as still short.
   The alternative is to leave out any replacement that makes a short place shorter.
-- **Is a tap ok if its water has to cross a junction under suction?** It is, if its own pressure is
-  enough, and the report warns that such taps may not run. That's so even where the junction is
-  higher than every tank, and no siphon could lift water that far. The alternative is to call those
-  taps dry, or doubtful.
 
 ## Rules that must always hold
 1. No water appears or vanishes: what enters a junction is what leaves it or is drawn there, within
@@ -30,9 +26,15 @@
    pressure is rounded.
 7. A recommended replacement never turns a good tap weak or a running tap dry, never puts a junction
    under suction, and never costs more than the budget.
+8. A tap is only shown as ok if it has the minimum, and open pipes join it to a tank without passing
+   a dry tap or a junction under suction. Every such tap is shown as ok.
 
 ## Other rules
 - A tap that's cut off leaves the network unsolved even if its demand is 0.
+- A tap at 0.00 m is dry, so it blocks a route. A junction at 0.00 m doesn't, and nor does a weak tap.
+  A junction is never doubtful.
+- `solve` and `suggest` name the doubtful taps in the file's order, after the weak taps, the dry taps
+  and the junctions under suction.
 - A tank never runs dry or overflows. Water may run into one, and the report marks it as filling.
 - There are no losses at fittings, and no pumps or pressure-reducing valves.
 - The flow's exponent has to be at least 1, which catches Hazen-Williams's 0.54 given by mistake.

@@ -55,9 +55,17 @@ A scenario starts as a copy of another. It can add tanks, junctions, taps and pi
 
 A tap is **weak** under the minimum, and **dry** with no pressure. A junction below zero is under
 **suction**. Every tap is assumed to draw its full demand, so a pressure below zero means that
-gravity can't deliver those demands, and the report says so. The **shortfall** adds up the pressure
-that's missing: up to the minimum at taps, and up to zero at junctions. `suggest` tries each product
-in place of each open pipe, and ranks them by the shortfall that they remove, and then by cost.
+gravity can't deliver those demands, and the report says so.
+
+A tap is **doubtful** if it has the minimum, but every route of open pipes to it, from any tank,
+passes a dry tap or a junction under suction. Water may never reach it. The direction of the flow
+and the size of the demand don't matter, so **one clear route is enough for a tap to be ok, even if
+most of its water comes by another.**
+
+The **shortfall** adds up the pressure that's missing: up to the minimum at taps, and up to zero at
+junctions. A doubtful tap adds nothing to it, and doesn't count as short. `suggest` tries each
+product in place of each open pipe, and ranks them by the shortfall that they remove, and then by
+cost.
 
 ## How sure it is
 
@@ -77,8 +85,10 @@ without that check. The C code runs in a sandbox.
   has the direction of that flow.
 - Open pipes join every tap to a tank, and every junction that has a pressure too.
 - A pressure is the head above the ground, to the nearest centimetre. By that figure, every tap is
-  rightly called ok, weak or dry, and every junction that has water is rightly called ok or under
-  suction.
+  rightly found to have the minimum, to be weak or to be dry, and every junction that has water is
+  rightly called ok or under suction.
+- A tap that has the minimum is ok if open pipes join it to a tank without passing a dry tap or a
+  junction under suction, and is doubtful if they don't.
 - The shortfall is exactly the sum that's described above, and is 0 only if every place is ok.
 - A scenario's name gets that scenario's network, judged by the file's minimum.
 

@@ -53,7 +53,7 @@ test cost_per_metre {
 }
 
 fn still_short(after: Survey) -> Text {
-  names = report.names_where(after, status => status is not :ok)
+  names = report.names_where(after, status => status.is_short)
   match names.size {
     0 => "none"
     1..=3 => names.join(", ")

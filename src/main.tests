@@ -404,3 +404,132 @@ test "a tap behind a ridge that no water can climb is doubtful" {
     {report.below_zero_warning}
     """
 }
+
+// Mill is beyond a dry tap, and Market has a clear route from the other tank.
+const dry_hilltop = """
+  {hazen_williams}
+  pressure minimum=7
+  tank Spring level=130
+  tank Well level=118
+  tap Hilltop height=129 demand=0.1
+  tap School height=122 demand=0.1
+  junction Bend height=105
+  tap Mill height=100 demand=0.1
+  tap Market height=98 demand=0.2
+  tap Farm height=95 demand=0.1
+  pipe Climb Spring Hilltop length=500 diameter=40 roughness=140
+  pipe School-Rd Hilltop School length=100 diameter=32 roughness=140
+  pipe Descent Hilltop Bend length=200 diameter=32 roughness=140
+  pipe Mill-Rd Mill Bend length=150 diameter=25 roughness=140
+  pipe Link Hilltop Market length=600 diameter=20 roughness=140
+  pipe Well-Rd Well Market length=300 diameter=32 roughness=140
+  pipe Farm-Rd Market Farm length=200 diameter=25 roughness=140
+  pipe Bypass Farm Mill length=400 diameter=25 roughness=140
+  close Bypass
+  """
+
+test "only a tap that has the minimum, and no clear route from any tank, is doubtful" {
+  expect run_on_file("solve v", dry_hilltop) == 0
+  expect Stdout.out == """
+    Solved after 5 corrections. Flows balance within 0.000001 L/s, and heads within 0.000001 m.
+
+    Tank    Level m  Outflow L/s
+    Spring   130.00        0.448
+    Well     118.00        0.152
+
+    Place    Height m  Demand L/s  Head m  Pressure m
+    Hilltop    129.00       0.100  127.72       -1.28  DRY
+    School     122.00       0.100  127.63        5.63  WEAK
+    Bend       105.00           -  127.55       22.55  ok
+    Mill       100.00       0.100  127.13       27.13  DOUBTFUL
+    Market      98.00       0.200  117.45       19.45  ok
+    Farm        95.00       0.100  116.89       21.89  ok
+
+    Pipe       From     To       Bore mm  Flow L/s  Speed m/s  Loss m
+    Climb      Spring   Hilltop       40     0.448       0.36    2.28
+    School-Rd  Hilltop  School        32     0.100       0.12    0.08
+    Descent    Hilltop  Bend          32     0.100       0.12    0.17
+    Mill-Rd    Bend     Mill          25     0.100       0.20    0.42
+    Link       Hilltop  Market        20     0.148       0.47   10.27
+    Well-Rd    Well     Market        32     0.152       0.19    0.55
+    Farm-Rd    Market   Farm          25     0.100       0.20    0.56
+    Bypass     Farm     Mill          25    closed
+
+    Weak taps, under 7.00 m: School
+    Dry taps, with no pressure: Hilltop
+    Doubtful taps, beyond a dry tap or suction: Mill
+    {report.below_zero_warning}
+    """
+}
+
+test "a tap at 0.00 m blocks a route, and a junction at 0.00 m doesn't" {
+  text = """
+    {hazen_williams}
+    pressure minimum=7
+    tank Spring level=130
+    junction Level height=130
+    tap Brim height=130 demand=0
+    tap East height=100 demand=0
+    tap West height=123 demand=0
+    pipe A Spring Level length=100 diameter=40 roughness=140
+    pipe B Level East length=100 diameter=40 roughness=140
+    pipe C Spring Brim length=100 diameter=40 roughness=140
+    pipe D Brim West length=100 diameter=40 roughness=140
+    """
+  expect run_on_file("solve v", text) == 0
+  expect Stdout.out == """
+    Solved after 0 corrections. Flows balance within 0.000001 L/s, and heads within 0.000001 m.
+
+    Tank    Level m  Outflow L/s
+    Spring   130.00        0.000
+
+    Place  Height m  Demand L/s  Head m  Pressure m
+    Level    130.00           -  130.00        0.00  ok
+    Brim     130.00       0.000  130.00        0.00  DRY
+    East     100.00       0.000  130.00       30.00  ok
+    West     123.00       0.000  130.00        7.00  DOUBTFUL
+
+    Pipe  From    To     Bore mm  Flow L/s  Speed m/s  Loss m
+    A     Spring  Level       40     0.000       0.00    0.00
+    B     Level   East        40     0.000       0.00    0.00
+    C     Spring  Brim        40     0.000       0.00    0.00
+    D     Brim    West        40     0.000       0.00    0.00
+
+    Dry taps, with no pressure: Brim
+    Doubtful taps, beyond a dry tap or suction: West
+
+    """
+}
+
+test "suggest names the doubtful taps, and doesn't count them as short" {
+  text = """
+    {hazen_williams}
+    pressure minimum=7
+    tank Source level=160
+    junction Saddle height=152
+    tap Upper height=115 demand=0.3
+    tap Lower height=90 demand=0.3
+    pipe Climb Source Saddle length=500 diameter=28 roughness=140
+    pipe Descent Saddle Upper length=300 diameter=35 roughness=140
+    pipe Street Upper Lower length=220 diameter=25 roughness=140
+    product PE36 diameter=31 roughness=140 price=2.50
+    product PE40 diameter=35 roughness=140 price=2.90
+    """
+  expect run_on_file("suggest v", text) == 0
+  expect Stdout.out == """
+    Junctions under suction: Saddle
+    Doubtful taps, beyond a dry tap or suction: Upper, Lower
+    Gravity can't deliver these demands. The figures assume that every tap draws in full, so a
+    pressure below zero is head that's missing, and the taps beyond it may not run either.
+    The shortfall, which adds up all the pressure that's missing, is 14.28 m.
+
+    Pipe   Product     Cost  Gain m  Cost per m gained  Still short
+    Climb  PE40     1450.00   14.28             101.54  none
+    Climb  PE36     1250.00    8.71             143.51  Saddle
+
+    Each replacement was tried alone, by solving the whole network again:
+      2 would help
+      4 would gain nothing
+
+    """
+}

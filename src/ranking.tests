@@ -197,6 +197,7 @@ test "the best of any network is what solving every replacement would find" (see
     for i, found in before.readings {
       if found is some(was) and after.readings[i] is some(now) {
         if was.status is :ok and now.status is not :ok { is_fair = false }
+        if was.status is :doubtful and now.status is :weak | :dry { is_fair = false }
         if was.status is :weak and now.status is :dry { is_fair = false }
       }
     }

@@ -79,7 +79,7 @@ fn speed(pipe: Pipe, flow: F64) -> F64 {
 
 pub fn verdict(survey: Survey) -> Text {
   var text = ""
-  for status in [Status.weak, :dry, :suction] {
+  for status in [Status.weak, :dry, :suction, :doubtful] {
     names = names_where(survey, each => each == status)
     if not names.is_empty() { text += "{meaning(status, survey)}: {names.join(", ")}\n" }
   }
@@ -101,6 +101,7 @@ pub const below_zero_warning = """
 fn meaning(status: Status, survey: Survey) -> Text {
   match status {
     :ok => "Ok"
+    :doubtful => "Doubtful taps, beyond a dry tap or suction"
     :weak => "Weak taps, under {survey.minimum} m"
     :dry => "Dry taps, with no pressure"
     :suction => "Junctions under suction"

@@ -46,7 +46,18 @@ test "an engineer who checks the printed figures finds that they obey the laws" 
     expect tank.has("filling") == (number(tank[2]) < 0.0)
   }
 
-  var short = List<Text>()
+  // The places that open pipes join to a tank, by way of no dry tap or junction under suction.
+  blocked = rows_of(places).filter(place => place[5] is "DRY" | "SUCTION").map(place => place[0])
+  open_pipes = rows_of(pipes).filter(pipe => pipe[4] != "closed")
+  var clear = Set.of(heads.keys())
+  for _ in places.lines() {
+    for pipe in open_pipes {
+      if clear.has(pipe[1]) and not blocked.has(pipe[2]) { clear.add(pipe[2]) }
+      if clear.has(pipe[2]) and not blocked.has(pipe[1]) { clear.add(pipe[1]) }
+    }
+  }
+
+  var troubled = List<Text>()
   for place in rows_of(places) {
     is_tap = place[2] != "-"
     spare[place[0]] = if is_tap { -number(place[2]) } else { 0.0 }
@@ -55,11 +66,12 @@ test "an engineer who checks the printed figures finds that they obey the laws" 
     pressure = number(place[4])
     expect pressure.is_near(number(place[3]) - number(place[1]), 0.0151)
     expect place[5] == match is_tap {
-      true => if pressure <= 0.0 { "DRY" } else if pressure < 20.0 { "WEAK" } else { "ok" }
+      true if pressure >= 20.0 => if clear.has(place[0]) { "ok" } else { "DOUBTFUL" }
+      true => if pressure <= 0.0 { "DRY" } else { "WEAK" }
       false => if pressure < 0.0 { "SUCTION" } else { "ok" }
     }
 
-    if place[5] != "ok" { short.push(place[0]) }
+    if place[5] != "ok" { troubled.push(place[0]) }
   }
 
   for pipe in rows_of(pipes) {
@@ -82,6 +94,6 @@ test "an engineer who checks the printed figures finds that they obey the laws" 
 
   named =
     verdicts.replace(",", "").words().filter(word => word.starts_with("N")).map(name => "{name}")
-  expect named.sorted() == short.sorted()
-  expect verdicts.starts_with("Every tap has") == short.is_empty()
+  expect named.sorted() == troubled.sorted()
+  expect verdicts.starts_with("Every tap has") == troubled.is_empty()
 }

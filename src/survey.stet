@@ -11,15 +11,17 @@ pub type Metres = Decimal(2)
 pub type Pressure = Metres where -1_000_000_000 <= it <= 1_000_000_000
 pub type Minimum = Metres where 0 < it <= 1_000_000_000
 
-// Only a tap is weak or dry, and only a junction is under suction.
-pub table Status | severity: Int {
-  ok             | 0
-  weak           | 1
-  dry            | 2
-  suction        | 2
+// Only a tap is doubtful, weak or dry, and only a junction is under suction. A doubtful tap has the
+// minimum, but no clear route from a tank. The severity is that of the place's own pressure.
+pub table Status | severity: Int | is_short: Bool | blocks_routes: Bool {
+  ok             | 0             | false          | false
+  doubtful       | 0             | false          | false
+  weak           | 1             | true           | false
+  dry            | 2             | true           | true
+  suction        | 2             | true           | true
 }
 
-// The shortfall is how much more pressure it would take to be ok.
+// The shortfall is how much more pressure the place needs.
 pub data Reading { pressure: Pressure, status: Status, shortfall: Metres }
 
 // There's a reading for each node, except tanks and isolated junctions.
@@ -35,11 +37,12 @@ pub type Survey {
     (@readings[i] is none) == (node.kind is :tank or @solution.heads[i] is none)
   }
 
-  // Every tap has a reading, which is ok if it reaches the minimum, and else weak or dry.
+  // Every tap has a reading, which is ok or doubtful if it reaches the minimum, and else weak or
+  // dry.
   claim every i, node in @solution.network.nodes {
     if node.kind is :tap(_) {
       @readings[i] is some(reading) and match reading.status {
-        :ok => reading.pressure >= @minimum
+        :ok | :doubtful => reading.pressure >= @minimum
         :weak => 0 < reading.pressure < @minimum
         :dry => reading.pressure <= 0
         :suction => false
@@ -130,6 +133,17 @@ pub fn Survey.of(network: Network, minimum: Minimum) -> Survey {
   solved = solution.solve(network)
   var readings = List<Reading?>()
   for i, node in network.nodes {
+    invariant readings.size == i
+    invariant every j, found in readings {
+      if network.nodes[j].kind is not :tank and solved.heads[j] is some(head) {
+        found is some(reading)
+          and is_rounded(head - network.nodes[j].height, reading.pressure)
+          and reading == judge(network.nodes[j].kind, reading.pressure, minimum)
+      } else {
+        found is none
+      }
+    }
+
     if node.kind is not :tank and solved.heads[i] is some(head) {
       pressure = round(head - node.height) else fail Unsolved.extreme_pressure(node.name)
       readings.push(judge(node.kind, pressure, minimum))
@@ -138,7 +152,33 @@ pub fn Survey.of(network: Network, minimum: Minimum) -> Survey {
     }
   }
 
+  doubt_blocked_taps(network, edit readings)
   Survey { solution: solved, minimum, readings }
+}
+
+// A tap's pressure is only there on paper if its water has to pass a dry tap or suction.
+fn doubt_blocked_taps(network: Network, edit readings: List<Reading?>) {
+  require readings.size == network.nodes.size
+
+  claim readings.size == (old readings).size and blocks(readings) == blocks(old readings)
+  claim every i, found in old readings {
+    if network.nodes[i].kind is :tap(_)
+        and found is some(reading)
+        and reading.status is :ok
+        and not has_route(network, blocks(old readings), i) {
+      readings[i] == some(Reading { ..reading, status: :doubtful })
+    } else {
+      readings[i] == found
+    }
+  }
+
+  is_blocked = readings.map(found => found is some(reading) and reading.status.blocks_routes)
+  prove is_blocked == blocks(readings)
+  for i, is_reached in routes.reached(network, is_blocked) {
+    if not is_reached and network.nodes[i].kind is :tap(_) and edit readings[i] is some(reading) {
+      if reading.status is :ok { reading.status = :doubtful }
+    }
+  }
 }
 
 fn round(metres: F64) -> Pressure? {
@@ -167,6 +207,14 @@ pub fn Survey.shortfall(self) -> Metres {
   // A network is never said to lack nothing while some place isn't ok.
   claim (result == 0) == every found in @readings {
     if found is some(reading) { reading.status is :ok }
+  }
+
+  prove every i, node in @solution.network.nodes {
+    if not blocks(@readings).has(true) and node.kind is :tap(_) {
+      has_route(@solution.network, blocks(@readings), i)
+    }
+  } by {
+    routes.fed_has_route(@solution.network, blocks(@readings), i, @solution.forest.depths[i] else 0)
   }
 
   @readings.sum(found => if found is some(reading) { reading.shortfall } else { Metres.units(0) })

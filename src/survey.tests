@@ -43,7 +43,8 @@ test "shortfalls add up, and pressure to spare doesn't offset them" {
   survey =
     survey_of("junction B height=97.5\ntap C height=95 demand=0\npipe R A C length=1 {unit_bore}")
   expect survey.readings[0] is none and survey.shortfall() == 3.5
-  expect survey.count(:ok) == 1 and survey.count(:weak) == 1 and survey.count(:dry) == 0
+  expect survey.count(:doubtful) == 1 and survey.count(:weak) == 1
+  expect survey.count(:ok) == 0 and survey.count(:dry) == 0
 }
 
 test "a pressure of exactly zero isn't below zero" {

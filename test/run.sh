@@ -30,6 +30,7 @@ expect_text out Orchard
 
 expect_exit 0 "$PROGRAM" solve "$samples/saddle.txt"
 expect_text out 'Junctions under suction: Saddle'
+expect_text out 'Doubtful taps, beyond a dry tap or suction: Upper, Lower'
 
 # Making the best replacement by hand gains what was promised.
 expect_exit 0 "$PROGRAM" suggest "$samples/hillside.txt" --top 1
