@@ -34,7 +34,7 @@
 - A tap at 0.00 m is dry, so it blocks a route. A junction at 0.00 m doesn't, and nor does a weak tap.
   A junction is never doubtful.
 - `solve` and `suggest` name the doubtful taps in the file's order, after the weak taps, the dry taps
-  and the junctions under suction.
+  and the junctions under suction. `compare` always has a row that counts them, after `Dry taps`.
 - A tank never runs dry or overflows. Water may run into one, and the report marks it as filling.
 - There are no losses at fittings, and no pumps or pressure-reducing valves.
 - The flow's exponent has to be at least 1, which catches Hazen-Williams's 0.54 given by mistake.

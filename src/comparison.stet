@@ -59,6 +59,7 @@ pub fn Comparison.report(self) -> Text {
   rows.push(@row("Demand L/s", "?", survey => fixed(total_demand(survey), 3)))
   rows.push(@row("Weak taps", "?", survey => "{survey.count(:weak)}"))
   rows.push(@row("Dry taps", "?", survey => "{survey.count(:dry)}"))
+  rows.push(@row("Doubtful taps", "?", survey => "{survey.count(:doubtful)}"))
   rows.push(@row("Under suction", "?", survey => "{survey.count(:suction)}"))
   rows.push(@row("Shortfall m", "?", survey => "{survey.shortfall()}"))
 

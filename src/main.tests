@@ -126,6 +126,7 @@ test "compare sets the scenarios side by side" {
     Demand L/s     1.000        1.000     2.000
     Weak taps          1            0         0
     Dry taps           0            0         1
+    Doubtful taps      0            0         0
     Under suction      0            0         0
     Shortfall m     2.00         0.00      9.00
 
@@ -153,6 +154,7 @@ test "compare counts the weak taps, the dry taps and the junctions under suction
     Demand L/s     1.000        1.000
     Weak taps          2            0
     Dry taps           1            0
+    Doubtful taps      0            0
     Under suction      3            1
     Shortfall m    28.00         1.00
 
@@ -184,6 +186,7 @@ test "compare names every scenario that isn't solved, and goes on to those after
     Demand L/s     1.000            ?        ?     1.000
     Weak taps          1            ?        ?         0
     Dry taps           0            ?        ?         0
+    Doubtful taps      0            ?        ?         0
     Under suction      0            ?        ?         0
     Shortfall m     2.00            ?        ?      0.00
 
@@ -532,4 +535,37 @@ test "suggest names the doubtful taps, and doesn't count them as short" {
       4 would gain nothing
 
     """
+}
+
+test "compare marks the doubtful taps, and counts them" {
+  more = """
+    scenario bypass from=base
+      open Bypass
+    scenario night from=base
+      scale demand=0
+      close Link
+    scenario burst from=base
+      close Farm-Rd
+    """
+  expect run_on_file("compare v", "{dry_hilltop}\n{more}") == 1
+  expect Stdout.out == """
+    Pressure m      base            bypass        night        burst
+    Hilltop        -1.28  DRY        -3.07  DRY    1.00  WEAK      ?
+    School          5.63  WEAK        3.84  WEAK   8.00            ?
+    Mill           27.13  DOUBTFUL   21.87        30.00            ?
+    Market         19.45             20.01        20.00            ?
+    Farm           21.89             23.41        23.00            ?
+
+    Solved           yes               yes          yes           NO
+    Demand L/s     0.600             0.600        0.000            ?
+    Weak taps          1                 1            1            ?
+    Dry taps           1                 1            0            ?
+    Doubtful taps      1                 0            0            ?
+    Under suction      0                 0            0            ?
+    Shortfall m     9.65             13.23         6.00            ?
+
+    {report.below_zero_warning}
+    """
+  expect Log.lines
+    == ["balancer: burst is not solved: these taps are cut off from every tank: Farm"]
 }
