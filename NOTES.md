@@ -24,8 +24,8 @@
 6. A replacement is only recommended after the whole network has been solved again with it, and
    found better: the shortfall falls as it's printed, and by half a centimetre or more before any
    pressure is rounded.
-7. A recommended replacement never turns a good tap weak or a running tap dry, never puts a junction
-   under suction, and never costs more than the budget.
+7. A recommended replacement never turns an ok or doubtful tap weak or a running tap dry, never makes
+   an ok tap doubtful, never puts a junction under suction, and never costs more than the budget.
 8. A tap is only shown as ok if it has the minimum, and open pipes join it to a tank without passing
    a dry tap or a junction under suction. Every such tap is shown as ok.
 

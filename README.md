@@ -99,8 +99,9 @@ without that check. The C code runs in a sandbox.
   the difference.
 - That gain isn't an accident of rounding: with no pressure rounded, the shortfall still falls by
   half a centimetre or more. Anything less counts as gaining nothing.
-- With it, no tap that had the minimum loses it, no tap that ran goes dry, and no junction comes
-  under suction. A place that was already short may lose more pressure.
+- With it, no tap that had the minimum loses it, no tap that ran goes dry, no junction comes
+  under suction, and no ok tap becomes doubtful. A place that was already short may lose more
+  pressure.
 - Its cost is the price times the length, to the nearest cent with a half going up, and is within
   the budget.
 - Every product is considered for every open pipe. One is only turned down if it's over the budget,

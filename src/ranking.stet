@@ -1,7 +1,8 @@
 // Tries every product in place of every open pipe, and ranks the replacements that help.
 import ./network { Bore, Network, Pipe, Product }
+import ./routes { Steps, has_route_within }
 import ./solution { Unsolved }
-import ./survey { Metres, Survey }
+import ./survey { Metres, Survey, blocks }
 
 pub type Money = Decimal(2)
 
@@ -169,6 +170,7 @@ fn try_replacing(before: Survey, pipe: Size, product: Product, budget: Money?) -
   unrounded_gain = before.unrounded_shortfall() - after.unrounded_shortfall()
   if not (gain > 0 and unrounded_gain >= least_gain) { return :useless }
   if worsens_any(before, after) { return :harmful }
+  proof harmless_stays_ok(before, after, pipe, product.bore)
   :helpful(Replacement { pipe, product, cost, gain, after })
 }
 
@@ -215,6 +217,7 @@ spec fn is_sound(replacement: Replacement, before: Survey, budget: Money?) -> Bo
     and replacement.gain.units == before.missing() - after.missing()
     and really_gains(before, after)
     and harms_nobody(before, after)
+    and stays_ok(before, after)
     and if budget is some(limit) { replacement.cost <= limit }
 }
 
@@ -259,6 +262,15 @@ spec fn harms_nobody(before: Survey, after: Survey) -> Bool {
   }
 }
 
+// Every place that was ok still is, so no ok tap has become doubtful.
+spec fn stays_ok(before: Survey, after: Survey) -> Bool {
+  after.readings.size == before.readings.size and every i, found in before.readings {
+    if found is some(was) and was.status is :ok {
+      after.readings[i] is some(now) and now.status is :ok
+    }
+  }
+}
+
 spec fn ranks_as_high(a: Replacement, b: Replacement) -> Bool {
   a.gain > b.gain or (a.gain == b.gain and a.cost <= b.cost)
 }
@@ -266,4 +278,39 @@ spec fn ranks_as_high(a: Replacement, b: Replacement) -> Bool {
 spec fn is_listed_or_beaten(found: Replacement, best: [Replacement], top: Int) -> Bool {
   (any listed in best { identical(listed, found) })
     or (best.size == top and every listed in best { ranks_as_high(listed, found) })
+}
+
+// No code has to look for new doubtful taps, since it takes a new dry tap or new suction to block a
+// route that was clear.
+proof fn harmless_stays_ok(before: Survey, after: Survey, pipe: Int, bore: Bore) {
+  require is_replaced(before.solution.network, pipe, bore, after.solution.network)
+  require after.minimum == before.minimum, harms_nobody(before, after)
+
+  claim stays_ok(before, after)
+
+  prove every steps: Steps { stays_clear(before, after, steps.count) } by {
+    harmless_stays_clear(before, after, pipe, bore, steps.count)
+  }
+}
+
+// A node that had a clear route of this length had water, and still has such a route.
+spec fn stays_clear(before: Survey, after: Survey, steps: Int) -> Bool {
+  every node, head in before.solution.heads {
+    if has_route_within(before.solution.network, blocks(before.readings), node, steps) {
+      head is not none
+        and has_route_within(after.solution.network, blocks(after.readings), node, steps)
+    }
+  }
+}
+
+proof fn harmless_stays_clear(before: Survey, after: Survey, pipe: Int, bore: Bore, steps: Int) {
+  require is_replaced(before.solution.network, pipe, bore, after.solution.network)
+  require after.minimum == before.minimum, harms_nobody(before, after)
+
+  claim stays_clear(before, after, steps)
+
+  if steps > 0 { harmless_stays_clear(before, after, pipe, bore, steps - 1) }
+  prove every node, head in before.solution.heads {
+    if head is not none and blocks(after.readings)[node] { blocks(before.readings)[node] }
+  }
 }

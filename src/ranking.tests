@@ -57,7 +57,7 @@ test "a budget can be spent to the last cent" {
 
 // Near's head is 99 m, and Far is 27 m short. A better pipe to Far would leave it 4 m short, but
 // would draw more through Feed, and take Near's head down to 96.43 m.
-fn rank_with_near(near: Str) -> Ranking {
+fn rank_with_near(near: Str, more: Str = "") -> Ranking {
   lines = """
     tank High level=100
     tank Low level=50
@@ -66,6 +66,7 @@ fn rank_with_near(near: Str) -> Ranking {
     pipe Feed High Near length=1 {worn}
     pipe Across Near Far length=40 {worn}
     pipe Drain Far Low length=9 {worn}
+    {more}
     """
   rank(Survey.of(network_of(formula, lines), 7), [product("Best", 10.0, 9.0)], none, 10)
 }
@@ -95,6 +96,43 @@ test "a replacement may take pressure from a place, if that leaves it in no wors
     )
   )
   expect ranking.harmful == 0 and ranking.best.map(each => each.pipe) == [1, 0]
+}
+
+test "a replacement may no more take a doubtful tap below the minimum than an ok tap" {
+  // Beyond has Near's head, and its only route crosses Crest.
+  (height, harmful) = each((89.43, 0), (89.44, 1))
+  more = """
+    junction Crest height=101
+    tap Beyond height={height} demand=0
+    pipe Up Near Crest length=1 {worn}
+    pipe Down Crest Beyond length=1 {worn}
+    """
+  ranking = rank_with_near("junction Near height=0", more)
+  expect ranking.harmful == harmful
+  expect ranking.best.all(each => each.after.count(:doubtful) == 1)
+}
+
+test "a replacement that would make an ok tap doubtful isn't recommended" {
+  // Beyond keeps plenty of pressure, but its only route crosses Crest, which has Near's head.
+  more = """
+    {each("junction Crest height=96.44", "tap Crest height=96.43 demand=0")}
+    tap Beyond height=0 demand=0
+    pipe Up Near Crest length=1 {worn}
+    pipe Down Crest Beyond length=1 {worn}
+    """
+  ranking = rank_with_near("junction Near height=0", more)
+  expect ranking.harmful == 1 and ranking.best.map(each => each.pipe) == [0]
+}
+
+test "a replacement may lift a short tap to the minimum, though that leaves it doubtful" {
+  more = """
+    junction Crest height=101
+    tap Beyond height=92.5 demand=0
+    pipe Up Near Crest length=1 {worn}
+    pipe Down Crest Beyond length=1 {worn}
+    """
+  ranking = rank_with_near("junction Near height=0", more)
+  expect ranking.best.first_where(each => each.pipe == 0)?.after.count(:doubtful) == 1
 }
 
 test "a replacement has to gain half a centimetre, and that's enough" {

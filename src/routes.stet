@@ -105,7 +105,8 @@ fn neighbours_of(network: Network) -> List<List<Size>> {
   neighbours
 }
 
-spec data Steps { count: Int }
+// A number of pipes, with no upper limit.
+pub spec data Steps { count: Int }
 
 // Whether open pipes join the node to a tank, with no blocked node on the way or at the end. It
 // doesn't matter which way the pipes point.
@@ -113,7 +114,7 @@ pub spec fn has_route(network: Network, is_blocked: [Bool], node: Int) -> Bool {
   any steps: Steps { has_route_within(network, is_blocked, node, steps.count) }
 }
 
-spec fn has_route_within(network: Network, is_blocked: [Bool], node: Int, steps: Int) -> Bool {
+pub spec fn has_route_within(network: Network, is_blocked: [Bool], node: Int, steps: Int) -> Bool {
   if not 0 <= node < network.nodes.size { return false }
   if network.nodes[node].kind is :tank { return true }
   if steps <= 0 or is_blocked.get(node) == some(true) { return false }
