@@ -1,16 +1,9 @@
 # Notes
 
 ## Open questions about the spec
-- **Does "the improvement they buy" mean the most improvement, or the most for the money?** The
-  ranking puts the most improvement first, and the cheaper of two that improve as much. A budget
-  leaves out what the village can't afford.
-- **Is a network solved if a junction that has no tap is cut off?** It is, since the spec only names
-  taps. That junction is shown as isolated, with no pressure.
-- **May a replacement take pressure from a place that's already short?** It may, if the whole
-  shortfall falls and no place changes to a worse state. So a weak tap can get weaker, and a
-  junction under suction can go further under. The first choice may, say, give two dry taps their
-  water and take a clinic from 6.55 m to 2.36 m, and `suggest` only lists the clinic as still short.
-  The alternative is to leave out any replacement that makes a short place shorter.
+- **How should `Still short` show a fall when more than three places are short?** It only counts that
+  many, but no fall may be hidden. So it gives the count and then every place that loses, as in
+  `5 places, including Clinic (down 3.81 m)`. The alternative is to name them all.
 
 ## Rules that must always hold
 1. No water appears or vanishes: what enters a junction is what leaves it or is drawn there, within
@@ -28,9 +21,11 @@
    an ok tap doubtful, never puts a junction under suction, and never costs more than the budget.
 8. A tap is only shown as ok if it has the minimum, and open pipes join it to a tank without passing
    a dry tap or a junction under suction. Every such tap is shown as ok.
+9. A listed replacement never takes pressure from a short place without showing how much.
 
 ## Other rules
-- A tap that's cut off leaves the network unsolved even if its demand is 0.
+- A tap that's cut off leaves the network unsolved even if its demand is 0. A junction that's cut off
+  doesn't, and is shown as isolated, with no pressure.
 - A tap at 0.00 m is dry, so it blocks a route. A junction at 0.00 m doesn't, and nor does a weak tap.
   A junction is never doubtful.
 - `solve` and `suggest` name the doubtful taps in the file's order, after the weak taps, the dry taps
@@ -49,6 +44,9 @@
 - `suggest` judges one replacement at a time, in the chosen scenario alone, and suggests nothing if
   there's no shortfall. Of two that gain as much for the same cost, the one that comes first in the
   file is listed first.
+- A replacement may make a short place shorter, if the whole shortfall falls. Under `Still short`, that
+  weak tap, dry tap or junction under suction is followed by its fall, as in `Clinic (down 3.81 m)`.
+  That's the difference between the two pressures as `solve` would print them, so 0.01 m is shown too.
 - A gain is the difference between two shortfalls as they're printed, so it can be out by up to a
   centimetre for each place that's short, and close gains are ranked as they round.
 - A replacement that can't be solved is counted and left out, but a wrong power from C stops
