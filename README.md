@@ -65,7 +65,9 @@ most of its water comes by another.**
 The **shortfall** adds up the pressure that's missing: up to the minimum at taps, and up to zero at
 junctions. A doubtful tap adds nothing to it, and doesn't count as short. `suggest` tries each
 product in place of each open pipe, and ranks them by the shortfall that they remove, and then by
-cost.
+cost. Under `Still short`, a place that would lose pressure is followed by how much, as in
+`Clinic (down 3.81 m), Upper, Lower`. More than three places are counted, and then only those that
+lose are named: `5 places, including Clinic (down 3.81 m)`.
 
 ## How sure it is
 
@@ -100,8 +102,10 @@ without that check. The C code runs in a sandbox.
 - That gain isn't an accident of rounding: with no pressure rounded, the shortfall still falls by
   half a centimetre or more. Anything less counts as gaining nothing.
 - With it, no tap that had the minimum loses it, no tap that ran goes dry, no junction comes
-  under suction, and no ok tap becomes doubtful. A place that was already short may lose more
-  pressure.
+  under suction, and no ok tap becomes doubtful.
+- A place that was already short may lose more pressure. If it does, it's among those to be named
+  under `Still short`, with the exact difference between its two rounded pressures. Writing that
+  list out is only tested.
 - Its cost is the price times the length, to the nearest cent with a half going up, and is within
   the budget.
 - Every product is considered for every open pipe. One is only turned down if it's over the budget,

@@ -5,19 +5,32 @@ import ./ranking { Money, Ranking, Replacement }
 import ./report
 import ./survey { Metres, Survey }
 
+// If more places than this are still short, only those that lose pressure are named.
+const max_named = 3
+
+// A place that gains or stays level has no fall.
+data ShortPlace { name: Text, fall: Metres? }
+
+// How many places are still short after a replacement, and those of them that are named.
+data ShortList { count: Size, named: List<ShortPlace> }
+
 pub fn advise(before: Survey, ranking: Ranking) -> Text {
+  proved require every replacement in ranking.best { are_comparable(before, replacement.after) }
+
   shortfall =
     "The shortfall, which adds up all the pressure that's missing, is {before.shortfall()} m."
   choices = if ranking.best.is_empty() {
     "No single replacement can be recommended.\n"
   } else {
-    choice_table(ranking.best)
+    choice_table(before, ranking.best)
   }
 
   "{report.verdict(before)}{shortfall}\n\n{choices}\n{tally(ranking)}"
 }
 
-fn choice_table(best: [Replacement]) -> Text {
+fn choice_table(before: Survey, best: [Replacement]) -> Text {
+  proved require every replacement in best { are_comparable(before, replacement.after) }
+
   var rows: List<List<Text>> = [
     ["Pipe", "Product", "Cost", "Gain m", "Cost per m gained", "Still short"],
   ]
@@ -29,7 +42,7 @@ fn choice_table(best: [Replacement]) -> Text {
       "{replacement.cost}",
       "{replacement.gain}",
       cost_per_metre(replacement.cost, replacement.gain),
-      still_short(after),
+      still_short(before, after),
     ])
   }
 
@@ -52,13 +65,52 @@ test cost_per_metre {
   90_000_000_000_000_000, 0.01 => "9000000000000000000.00"
 }
 
-fn still_short(after: Survey) -> Text {
-  names = report.names_where(after, status => status.is_short)
-  match names.size {
-    0 => "none"
-    1..=3 => names.join(", ")
-    else => "{names.size} places"
+fn still_short(before: Survey, after: Survey) -> Text {
+  proved require are_comparable(before, after)
+
+  ShortList { count, named } = short_list(before, after)
+  names = named.map(place => {
+    if place.fall is some(fall) { "{place.name} (down {fall} m)" } else { place.name }
+  })
+
+  if count == 0 { return "none" }
+  if count <= max_named { return names.join(", ") }
+  if names.is_empty() { "{count} places" } else { "{count} places, including {names.join(", ")}" }
+}
+
+fn short_list(before: Survey, after: Survey) -> ShortList {
+  proved require are_comparable(before, after)
+
+  // No short place loses pressure without being named, with how much it loses.
+  claim every i, node in before.solution.network.nodes {
+    if before.readings[i] is some(was) and after.readings[i] is some(now) {
+      if was.status is :weak | :dry | :suction and now.pressure < was.pressure {
+        any place in result.named {
+          place.name == node.name
+            and place.fall is some(fall)
+            and fall.units == was.pressure.units - now.pressure.units
+        }
+      }
+    }
   }
+
+  var places = List<ShortPlace>()
+  for i, node in after.solution.network.nodes {
+    now = after.readings[i] else continue
+    if not now.status.is_short { continue }
+    was = before.readings[i] else panic("a new bore doesn't bring water anywhere new")
+    fall: Metres? = if now.pressure < was.pressure { was.pressure - now.pressure } else { none }
+    places.push(ShortPlace { name: node.name, fall })
+  }
+
+  count = places.size
+  if count > max_named { places.retain(place => place.fall is not none) }
+  ShortList { count, named: places }
+}
+
+spec fn are_comparable(before: Survey, after: Survey) -> Bool {
+  identical(after.solution.network.nodes, before.solution.network.nodes)
+    and after.minimum == before.minimum
 }
 
 fn tally(ranking: Ranking) -> Text {

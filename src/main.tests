@@ -569,3 +569,59 @@ test "compare marks the doubtful taps, and counts them" {
   expect Log.lines
     == ["balancer: burst is not solved: these taps are cut off from every tank: Farm"]
 }
+
+// A wider Link waters Upper and Lower at the clinic's expense.
+const weak_clinic = """
+  {hazen_williams}
+  pressure minimum=7
+  tank Spring level=140
+  tank Pond level=121
+  tap Clinic height=129 demand=0.2
+  tap Upper height=120 demand=0.3
+  tap Lower height=119.5 demand=0.2
+  pipe Main Spring Clinic length=900 diameter=40 roughness=140
+  pipe Link Clinic Upper length=400 diameter=20 roughness=140
+  pipe Pond-Rd Pond Upper length=600 diameter=25 roughness=140
+  pipe Street Upper Lower length=100 diameter=32 roughness=140
+  product PE32 diameter=28 roughness=140 price=2.10
+  product PE50 diameter=44 roughness=140 price=4.20
+  """
+
+test "suggest says how much pressure a short place would lose" {
+  expect run_on_file("suggest v", weak_clinic) == 0
+  expect Stdout.out == """
+    Weak taps, under 7.00 m: Clinic
+    Dry taps, with no pressure: Upper, Lower
+    {report.below_zero_warning}The shortfall, which adds up all the pressure that's missing, is 27.33 m.
+
+    Pipe     Product     Cost  Gain m  Cost per m gained  Still short
+    Pond-Rd  PE50     2520.00   14.20             177.46  Upper, Lower
+    Link     PE32      840.00   10.49              80.08  Clinic (down 3.81 m), Upper, Lower
+    Pond-Rd  PE32     1260.00    5.44             231.62  Clinic, Upper, Lower
+    Main     PE50     3780.00    1.55            2438.71  Upper, Lower
+    Street   PE50      420.00    0.24            1750.00  Clinic, Upper, Lower
+
+    Each replacement was tried alone, by solving the whole network again:
+      5 would help
+      2 would gain nothing
+      1 would help, but leave another place weak, dry or under suction
+
+    """
+}
+
+test "suggest shows every fall, even when there are too many short places to name" {
+  more = """
+    junction Crest height=140
+    tap Top height=140 demand=0
+    pipe Up Clinic Crest length=1 diameter=40 roughness=140
+    pipe On Crest Top length=1 diameter=40 roughness=140
+    tap Steps height=119 demand=0
+    tap Yard height=119 demand=0
+    pipe ToSteps Upper Steps length=1 diameter=40 roughness=140
+    pipe ToYard Upper Yard length=1 diameter=40 roughness=140
+    """
+  expect run_on_file("suggest v", "{weak_clinic}\n{more}") == 0
+  expect Stdout.out.contains(
+    "  7 places, including Clinic (down 3.81 m), Crest (down 3.81 m), Top (down 3.81 m)\n"
+  )
+}

@@ -80,7 +80,7 @@ fn speed(pipe: Pipe, flow: F64) -> F64 {
 pub fn verdict(survey: Survey) -> Text {
   var text = ""
   for status in [Status.weak, :dry, :suction, :doubtful] {
-    names = names_where(survey, each => each == status)
+    names = names_with(survey, status)
     if not names.is_empty() { text += "{meaning(status, survey)}: {names.join(", ")}\n" }
   }
 
@@ -108,10 +108,10 @@ fn meaning(status: Status, survey: Survey) -> Text {
   }
 }
 
-pub fn names_where(survey: Survey, is_wanted: fn(Status) -> Bool) -> List<Text> {
+fn names_with(survey: Survey, status: Status) -> List<Text> {
   var names = List<Text>()
   for i, node in survey.solution.network.nodes {
-    if survey.readings[i] is some(reading) and is_wanted(reading.status) { names.push(node.name) }
+    if survey.readings[i] is some(reading) and reading.status == status { names.push(node.name) }
   }
 
   names
