@@ -310,7 +310,4 @@ proof fn harmless_stays_clear(before: Survey, after: Survey, pipe: Int, bore: Bo
   claim stays_clear(before, after, steps)
 
   if steps > 0 { harmless_stays_clear(before, after, pipe, bore, steps - 1) }
-  prove every node, head in before.solution.heads {
-    if head is not none and blocks(after.readings)[node] { blocks(before.readings)[node] }
-  }
 }

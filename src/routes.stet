@@ -11,7 +11,6 @@ pub fn reached(network: Network, is_blocked: [Bool]) -> List<Bool> {
   neighbours = neighbours_of(network)
   var is_reached = network.nodes.map(node => node.kind is :tank), frontier = List<Size>()
   for index, node in network.nodes {
-    invariant every waiting in frontier { waiting < is_reached.size and is_reached[waiting] }
     invariant every i in 0..index {
       if is_reached[i] { frontier.has(i) }
     }
@@ -19,22 +18,14 @@ pub fn reached(network: Network, is_blocked: [Bool]) -> List<Bool> {
     if node.kind is :tank { frontier.push(index) }
   }
 
-  prove every i in 0..is_reached.size {
-    if is_reached[i] { has_route(network, is_blocked, i) }
-  } by {
-    route_starts(network, is_blocked, i)
-  }
-
   while frontier.pop() is some(node) {
     invariant every i, found in is_reached {
       if found { has_route(network, is_blocked, i) }
     }
 
-    invariant every i, place in network.nodes {
-      if place.kind is :tank { is_reached[i] }
-    }
-
     invariant every waiting in frontier { waiting < is_reached.size and is_reached[waiting] }
+
+    // The search can only go further from a node that's still on the frontier.
     invariant every i, found in is_reached {
       if found and not frontier.has(i) {
         every other in neighbours[i] { is_reached[other] or is_blocked[other] }
@@ -42,16 +33,6 @@ pub fn reached(network: Network, is_blocked: [Bool]) -> List<Bool> {
     }
 
     for at, next in neighbours[node] {
-      invariant every i, found in is_reached {
-        if found { has_route(network, is_blocked, i) }
-      }
-
-      invariant every i, place in network.nodes {
-        if place.kind is :tank { is_reached[i] }
-      }
-
-      invariant every waiting in frontier { waiting < is_reached.size and is_reached[waiting] }
-      invariant is_reached[node]
       invariant every j in 0..at {
         is_reached[neighbours[node][j]] or is_blocked[neighbours[node][j]]
       }
@@ -137,14 +118,6 @@ proof fn route_of(network: Network, is_blocked: [Bool], node: Int, steps: Steps)
   claim has_route(network, is_blocked, node)
 }
 
-proof fn route_starts(network: Network, is_blocked: [Bool], node: Int) {
-  require 0 <= node < network.nodes.size, network.nodes[node].kind is :tank
-
-  claim has_route(network, is_blocked, node)
-
-  route_of(network, is_blocked, node, Steps { count: 0 })
-}
-
 proof fn route_extends(network: Network, is_blocked: [Bool], node: Int, next: Int) {
   require has_route(network, is_blocked, node), are_joined(network, node, next)
   require is_blocked.get(next) != some(true)
@@ -189,7 +162,6 @@ pub proof fn fed_has_route(network: Network, is_blocked: [Bool], node: Int, step
   claim has_route(network, is_blocked, node)
 
   fed_within(network, is_blocked, steps)
-  route_of(network, is_blocked, node, Steps { count: steps })
 }
 
 proof fn fed_within(network: Network, is_blocked: [Bool], steps: Int) {

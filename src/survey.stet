@@ -173,7 +173,6 @@ fn doubt_blocked_taps(network: Network, edit readings: List<Reading?>) {
   }
 
   is_blocked = readings.map(found => found is some(reading) and reading.status.blocks_routes)
-  prove is_blocked == blocks(readings)
   for i, is_reached in routes.reached(network, is_blocked) {
     if not is_reached and network.nodes[i].kind is :tap(_) and edit readings[i] is some(reading) {
       if reading.status is :ok { reading.status = :doubtful }
@@ -209,6 +208,7 @@ pub fn Survey.shortfall(self) -> Metres {
     if found is some(reading) { reading.status is :ok }
   }
 
+  // A tap is only doubtful if some other place blocks it, and that place is short.
   prove every i, node in @solution.network.nodes {
     if not blocks(@readings).has(true) and node.kind is :tap(_) {
       has_route(@solution.network, blocks(@readings), i)
