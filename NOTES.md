@@ -1,8 +1,8 @@
 # Notes
 
 ## Open questions about the spec
-- **How should `Still short` show a fall when more than three places are short?** It only counts that
-  many, but no fall may be hidden. So it gives the count and then every place that loses, as in
+- **How should `Still short` show a fall when more than three places are short?** That many are
+  counted, but no fall may be hidden. So it gives the count and then every place that loses, as in
   `5 places, including Clinic (down 3.81 m)`. The alternative is to name them all.
 
 ## Rules that must always hold
@@ -24,10 +24,10 @@
 9. A listed replacement never takes pressure from a short place without showing how much.
 
 ## Other rules
-- A tap that's cut off leaves the network unsolved even if its demand is 0. A junction that's cut off
-  doesn't, and is shown as isolated, with no pressure.
-- A tap at 0.00 m is dry, so it blocks a route. A junction at 0.00 m doesn't, and nor does a weak tap.
-  A junction is never doubtful.
+- A tap that's cut off leaves the network unsolved even if its demand is 0. A junction that's cut
+  off doesn't, and is shown as isolated, with no pressure.
+- A tap at 0.00 m is dry, so it blocks a route. A junction at 0.00 m doesn't, and nor does a weak
+  tap. A junction is never doubtful.
 - `solve` and `suggest` name the doubtful taps in the file's order, after the weak taps, the dry taps
   and the junctions under suction. `compare` always has a row that counts them, after `Dry taps`.
 - A tank never runs dry or overflows. Water may run into one, and the report marks it as filling.
@@ -44,9 +44,9 @@
 - `suggest` judges one replacement at a time, in the chosen scenario alone, and suggests nothing if
   there's no shortfall. Of two that gain as much for the same cost, the one that comes first in the
   file is listed first.
-- A replacement may make a short place shorter, if the whole shortfall falls. Under `Still short`, that
-  weak tap, dry tap or junction under suction is followed by its fall, as in `Clinic (down 3.81 m)`.
-  That's the difference between the two pressures as `solve` would print them, so 0.01 m is shown too.
+- A replacement may make a short place shorter, if the whole shortfall falls. Its fall is the
+  difference between the two pressures as `solve` would print them, so 0.01 m is shown too. That
+  goes for weak taps, dry taps and junctions under suction.
 - A gain is the difference between two shortfalls as they're printed, so it can be out by up to a
   centimetre for each place that's short, and close gains are ranked as they round.
 - A replacement that can't be solved is counted and left out, but a wrong power from C stops
