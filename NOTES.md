@@ -1,9 +1,11 @@
 # Notes
 
 ## Open questions about the spec
-- **How should `Still short` show a fall when more than three places are short?** That many are
-  counted, but no fall may be hidden. So it gives the count and then every place that loses, as in
-  `5 places, including Clinic (down 3.81 m)`. The alternative is to name them all.
+- **Which total does `plan` refuse as too large to count?** Only that of the plan that it would show.
+  The others are compared exactly, so a dear product that isn't needed does no harm. The alternative
+  is to refuse as soon as any plan that's tried has such a total.
+- **Is a pipe narrower than the widest product if its bore differs between scenarios?** It's taken
+  to be if it's narrower in any covered scenario. The alternative is that it has to be in all.
 
 ## Rules that must always hold
 1. No water appears or vanishes: what enters a junction is what leaves it or is drawn there, within
@@ -22,6 +24,13 @@
 8. A tap is only shown as ok if it has the minimum, and open pipes join it to a tank without passing
    a dry tap or a junction under suction. Every such tap is shown as ok.
 9. A listed replacement never takes pressure from a short place without showing how much.
+10. A plan is only shown after every covered scenario has been solved again with all of its
+    replacements together, and the figures shown are from those solutions.
+11. A plan never costs more than the budget, and in no covered scenario does it take the minimum from
+    a tap, make a running tap dry or an ok tap doubtful, or put a junction under suction. Unless it's
+    empty, the shortfall of those scenarios together falls as in rule 6.
+12. No money is wasted: dropping any one replacement from a plan, or buying it cheaper, gives a plan
+    that isn't allowed or leaves more places not ok.
 
 ## Other rules
 - A tap that's cut off leaves the network unsolved even if its demand is 0. A junction that's cut
@@ -50,8 +59,17 @@
 - A gain is the difference between two shortfalls as they're printed, so it can be out by up to a
   centimetre for each place that's short, and close gains are ranked as they round.
 - A replacement that can't be solved is counted and left out, but a wrong power from C stops
-  `suggest` altogether. An answer that isn't finite is wrong, unless the true power is too large for
-  a float.
+  `suggest` or `plan` altogether. An answer that isn't finite is wrong, unless the true power is too
+  large for a float.
 - A replacement's cost is its price times the pipe's length, to the nearest cent, and a half cent
   goes up. Prices and lengths count to nine decimals. If either is above about nine billion,
-  `suggest` refuses the cost as too large to count.
+  `suggest` and `plan` refuse the cost as too large to count, even if it's over the budget. If every
+  place is ok, they count no costs.
+- `plan` covers each scenario once, in the file's order, however they're named. It lists the pipes in
+  the order that those scenarios first have them.
+- A scenario in which a pipe is closed still counts for that pipe's longest length, for its place in
+  the list, and for whether it's narrower than the widest product.
+- A plan that cures no place is never shown, however much shortfall it removes, since the empty plan
+  is cheaper.
+- If a covered scenario isn't solved as it stands, `plan` prints no report, and names each such
+  scenario. One that isn't covered doesn't matter.
