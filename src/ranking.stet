@@ -175,7 +175,7 @@ fn try_replacing(before: Survey, pipe: Size, product: Product, budget: Money?) -
 }
 
 // This multiplies decimals, since a product of floats can fall just short of a half cent.
-fn cost_of(pipe: Pipe, product: Product) -> Money? {
+pub fn cost_of(pipe: Pipe, product: Product) -> Money? {
   claim if result is some(cost) { is_cost(pipe, product, cost) }
 
   price = try Billionths.from_float(product.price, :half_up)
@@ -228,7 +228,7 @@ spec fn really_gains(before: Survey, after: Survey) -> Bool {
 }
 
 // The cost is the price times the length, to the nearest cent, and a half cent goes up.
-spec fn is_cost(pipe: Pipe, product: Product, cost: Money) -> Bool {
+pub spec fn is_cost(pipe: Pipe, product: Product, cost: Money) -> Bool {
   some(price) = Billionths.from_float(product.price, :half_up) else return false
   some(length) = Billionths.from_float(pipe.length, :half_up) else return false
   cent = 10.power(16)

@@ -1,6 +1,8 @@
 // Networks for other modules' tests.
 import random
 import ./network { Bore, Formula, Network, Node, Pipe }
+import ./scope { Scenario, Scope }
+import ./survey { Survey }
 import ./village { Village }
 
 pub const hazen_williams = "friction factor=10.67 flow=1.852 diameter=4.87 roughness=1.852"
@@ -12,6 +14,19 @@ pub const unit_bore = "diameter=1000 roughness=1"
 
 pub fn network_of(formula: Str, lines: Str) -> Network {
   Village.read("{formula}\npressure minimum=7\n{lines}").scenarios[village.base]
+}
+
+// Covers every scenario of these lines.
+pub fn scope_of(lines: Str, formula: Str = square_law) -> Scope {
+  covering(Village.read("{formula}\npressure minimum=7\n{lines}"))
+}
+
+pub fn covering(whole: Village) -> Scope {
+  scenarios = whole.scenarios.map((name, network) => {
+    Scenario { name, before: Survey.of(network, whole.minimum) }
+  })
+
+  Scope.of(scenarios, whole.products)
 }
 
 pub fn are_near(actual: [F64], expected: [F64], tolerance: F64) -> Bool {
