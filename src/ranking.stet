@@ -29,7 +29,7 @@ pub data ExtremeCost { pipe: Text, product: Text }
 type Trial = helpful(Replacement) | useless | harmful | over_budget | not_solved
 
 // The least that rounds to a centimetre, in metres.
-const least_gain = 0.005
+pub const least_gain = 0.005
 
 // Keeps the `top` best: those that gain most, and of two that gain as much, the cheaper.
 pub fn rank(before: Survey, products: [Product], budget: Money?, top: Int) -> Ranking {
@@ -170,7 +170,7 @@ fn try_replacing(before: Survey, pipe: Size, product: Product, budget: Money?) -
   unrounded_gain = before.unrounded_shortfall() - after.unrounded_shortfall()
   if not (gain > 0 and unrounded_gain >= least_gain) { return :useless }
   if worsens_any(before, after) { return :harmful }
-  proof harmless_stays_ok(before, after, pipe, product.bore)
+  proof harmless_stays_ok(before, after)
   :helpful(Replacement { pipe, product, cost, gain, after })
 }
 
@@ -185,7 +185,7 @@ pub fn cost_of(pipe: Pipe, product: Product) -> Money? {
 }
 
 // A wider pipe draws more water its way, which can take pressure from taps elsewhere.
-fn worsens_any(before: Survey, after: Survey) -> Bool {
+pub fn worsens_any(before: Survey, after: Survey) -> Bool {
   require after.readings.size == before.readings.size
 
   proved require identical(after.solution.network.nodes, before.solution.network.nodes)
@@ -246,9 +246,19 @@ spec fn is_replaced(before: Network, pipe: Int, bore: Bore, after: Network) -> B
     }
 }
 
+// Whether the same pipes join the same nodes, whatever their bores.
+spec fn has_same_layout(before: Network, after: Network) -> Bool {
+  identical(after.nodes, before.nodes)
+    and after.pipes.size == before.pipes.size
+    and every i, was in before.pipes {
+      now = after.pipes[i]
+      now.from == was.from and now.to == was.to and now.is_open == was.is_open
+    }
+}
+
 // A tap that had the minimum still has it, one that ran still runs, and a junction that wasn't
 // under suction still isn't.
-spec fn harms_nobody(before: Survey, after: Survey) -> Bool {
+pub spec fn harms_nobody(before: Survey, after: Survey) -> Bool {
   after.readings.size == before.readings.size and every i, node in before.solution.network.nodes {
     if before.readings[i] is some(was) {
       after.readings[i] is some(now)
@@ -263,7 +273,7 @@ spec fn harms_nobody(before: Survey, after: Survey) -> Bool {
 }
 
 // Every place that was ok still is, so no ok tap has become doubtful.
-spec fn stays_ok(before: Survey, after: Survey) -> Bool {
+pub spec fn stays_ok(before: Survey, after: Survey) -> Bool {
   after.readings.size == before.readings.size and every i, found in before.readings {
     if found is some(was) and was.status is :ok {
       after.readings[i] is some(now) and now.status is :ok
@@ -282,14 +292,14 @@ spec fn is_listed_or_beaten(found: Replacement, best: [Replacement], top: Int) -
 
 // No code has to look for new doubtful taps, since it takes a new dry tap or new suction to block a
 // route that was clear.
-proof fn harmless_stays_ok(before: Survey, after: Survey, pipe: Int, bore: Bore) {
-  require is_replaced(before.solution.network, pipe, bore, after.solution.network)
+pub proof fn harmless_stays_ok(before: Survey, after: Survey) {
+  require has_same_layout(before.solution.network, after.solution.network)
   require after.minimum == before.minimum, harms_nobody(before, after)
 
   claim stays_ok(before, after)
 
   prove every steps: Steps { stays_clear(before, after, steps.count) } by {
-    harmless_stays_clear(before, after, pipe, bore, steps.count)
+    harmless_stays_clear(before, after, steps.count)
   }
 }
 
@@ -303,11 +313,11 @@ spec fn stays_clear(before: Survey, after: Survey, steps: Int) -> Bool {
   }
 }
 
-proof fn harmless_stays_clear(before: Survey, after: Survey, pipe: Int, bore: Bore, steps: Int) {
-  require is_replaced(before.solution.network, pipe, bore, after.solution.network)
+proof fn harmless_stays_clear(before: Survey, after: Survey, steps: Int) {
+  require has_same_layout(before.solution.network, after.solution.network)
   require after.minimum == before.minimum, harms_nobody(before, after)
 
   claim stays_clear(before, after, steps)
 
-  if steps > 0 { harmless_stays_clear(before, after, pipe, bore, steps - 1) }
+  if steps > 0 { harmless_stays_clear(before, after, steps - 1) }
 }

@@ -240,6 +240,11 @@ pub fn Survey.count(self, status: Status) -> Int {
   @readings.count(found => found is some(reading) and reading.status == status)
 }
 
+// Doubtful taps count, though they aren't short.
+pub fn Survey.not_ok(self) -> Int {
+  @readings.count(found => found is some(reading) and reading.status is not :ok)
+}
+
 pub fn Survey.is_below_zero(self) -> Bool {
   @readings.any(found => found is some(reading) and reading.pressure < 0)
 }

@@ -1,0 +1,156 @@
+// Judges a choice of replacements by solving every covered scenario with all of them together.
+import ./network { Network, Pipe }
+import ./ranking { Money, harms_nobody, least_gain, stays_ok }
+import ./scope { Scenario, Scope }
+import ./survey { Survey }
+
+// For each pipe that's replaced, its product's position on the price list.
+pub type Choices = Map<Text, Size>
+
+// Of two plans, the one with fewer places not ok is better, then the cheaper, and then the one with
+// fewer pipes. The cents are wider than Money, so that any two plans can be compared.
+pub data Merit { not_ok: Int, cents: i128, pipes: Int }
+
+pub fn Merit.beats(self, other: Merit) -> Bool {
+  (@not_ok, @cents, @pipes) < (other.not_ok, other.cents, other.pipes)
+}
+
+// `after` has each covered scenario, solved with the choices.
+pub type Plan {
+  pub readonly choices: Choices,
+  pub readonly after: List<Survey>,
+  pub readonly merit: Merit,
+}
+  claim @merit.not_ok == @after.sum(survey => survey.not_ok()) and @merit.pipes == @choices.size
+
+pub fn Plan.empty(scope: Scope) -> Plan {
+  claim result.choices.is_empty() and is_solved(result, scope)
+
+  after = scope.scenarios.map(scenario => scenario.before)
+  merit = Merit { not_ok: after.sum(survey => survey.not_ok()), cents: 0, pipes: 0 }
+  Plan { choices: Map(), after, merit }
+}
+
+// Returns the plan if it's allowed.
+pub fn Plan.of(scope: Scope, choices: Choices, budget: Money?) -> Plan? {
+  claim if succeeds and result is some(plan) {
+    identical(plan.choices, choices) and is_allowed(plan, scope, budget)
+  }
+
+  if choices.is_empty() { return Plan.empty(scope) }
+  cents = cents_of(scope, choices)
+  if not is_within(budget, cents) { return none }
+
+  var after = List<Survey>()
+  for scenario in scope.scenarios { after.push(try harmless_survey(scope, scenario, choices)) }
+  if not gains(scope, after) { return none }
+
+  merit = Merit { not_ok: after.sum(survey => survey.not_ok()), cents, pipes: choices.size }
+  Plan { choices, after, merit }
+}
+
+pub fn cents_of(scope: Scope, choices: Choices) -> i128 {
+  choices.map((pipe, product) => i128(scope.sites[pipe].costs[product].units)).sum()
+}
+
+pub fn is_within(budget: Money?, cents: i128) -> Bool {
+  if budget is some(limit) { cents <= limit.units } else { true }
+}
+
+// Returns none if the scenario isn't solved with the choices, or is harmed by them.
+fn harmless_survey(scope: Scope, scenario: Scenario, choices: Choices) -> Survey? {
+  claim if succeeds and result is some(after) {
+    is_solved_with(scope, choices, scenario.before, after)
+      and harms_nobody(scenario.before, after)
+      and stays_ok(scenario.before, after)
+  }
+
+  before = scenario.before
+  after = Survey.of(relaid(scope, choices, before.solution.network), before.minimum) catch reason {
+    // If the C library is wrong, then no answer can be trusted, and not just this one.
+    if reason is :bad_power(error) and error.is_wrong_answer() { fail reason }
+    return none
+  }
+
+  if ranking.worsens_any(before, after) { return none }
+  proof ranking.harmless_stays_ok(before, after)
+  after
+}
+
+pub fn relaid(scope: Scope, choices: Choices, network: Network) -> Network {
+  claim is_relaid(scope, choices, network, result)
+
+  var changed = copy network
+  for i, pipe in network.pipes {
+    if choices.get(pipe.name) is some(product) { changed.set_bore(i, scope.products[product].bore) }
+  }
+
+  changed
+}
+
+// Rounding each pressure can make a loss look like a gain, so the heads have to show it too.
+fn gains(scope: Scope, after: [Survey]) -> Bool {
+  var gain = 0, unrounded_gain = 0.0
+  for i, scenario in scope.scenarios {
+    gain += scenario.before.shortfall().units - after[i].shortfall().units
+    unrounded_gain += scenario.before.unrounded_shortfall() - after[i].unrounded_shortfall()
+  }
+
+  gain > 0 and unrounded_gain >= least_gain
+}
+
+pub spec fn is_allowed(plan: Plan, scope: Scope, budget: Money?) -> Bool {
+  is_solved(plan, scope)
+    and (every i, scenario in scope.scenarios {
+      harms_nobody(scenario.before, plan.after[i]) and stays_ok(scenario.before, plan.after[i])
+    })
+    and if plan.choices.size > 0 {
+      (if budget is some(limit) { plan.merit.cents <= limit.units })
+        and really_gains(scope, plan.after)
+    }
+}
+
+// Whether the plan's figures are those of its choices.
+pub spec fn is_solved(plan: Plan, scope: Scope) -> Bool {
+  plan.merit.cents == cents_of(scope, plan.choices)
+    and plan.after.size == scope.scenarios.size
+    and every i, scenario in scope.scenarios {
+      is_solved_with(scope, plan.choices, scenario.before, plan.after[i])
+    }
+}
+
+spec fn is_solved_with(scope: Scope, choices: Choices, before: Survey, after: Survey) -> Bool {
+  is_relaid(scope, choices, before.solution.network, after.solution.network)
+    and after.minimum == before.minimum
+}
+
+// Whether the two networks differ only in that each chosen pipe has its product's bore.
+spec fn is_relaid(scope: Scope, choices: Choices, before: Network, after: Network) -> Bool {
+  identical(after.formula, before.formula)
+    and identical(after.nodes, before.nodes)
+    and after.pipes.size == before.pipes.size
+    and every i, was in before.pipes {
+      if choices.get(was.name) is some(chosen) {
+        scope.products.get(chosen) is some(product)
+          and identical(after.pipes[i], Pipe { ..was, bore: product.bore })
+      } else {
+        identical(after.pipes[i], was)
+      }
+    }
+}
+
+// The scenarios' shortfall falls as it's printed, and by half a centimetre or more before any
+// pressure is rounded.
+spec fn really_gains(scope: Scope, after: [Survey]) -> Bool {
+  after.sum(survey => survey.missing()) < scope.scenarios.sum(scenario => scenario.before.missing())
+    and unrounded_gain_of(scope, after, after.size) >= 0.005
+}
+
+// Over the first `count` scenarios.
+spec fn unrounded_gain_of(scope: Scope, after: [Survey], count: Int) -> F64 {
+  some(scenario) = scope.scenarios.get(count - 1) else return 0.0
+  some(now) = after.get(count - 1) else return 0.0
+  was = scenario.before
+  unrounded_gain_of(scope, after, count - 1)
+    + (was.missing_unrounded(was.readings.size) - now.missing_unrounded(now.readings.size))
+}
