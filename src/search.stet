@@ -1,0 +1,96 @@
+// Looks for the best plan. There are too many to try, so it starts from a few likely ones, and
+// improves each by small changes until none helps.
+import ./plan { Choices, Plan, is_allowed }
+import ./ranking { Money }
+import ./scope { Scope }
+
+// Gives a pipe a product, or with none, leaves it as it is.
+data Change { pipe: Text, product: Size? }
+
+pub fn find(scope: Scope, budget: Money?) -> Plan {
+  claim if succeeds { is_allowed(result, scope, budget) }
+
+  var best = best_single(scope, budget)
+  if Plan.of(scope, widest(scope), budget) is some(wide) {
+    trimmed = trim(scope, budget, wide)
+    if trimmed.merit.beats(best.merit) { best = trimmed }
+  }
+
+  trim(scope, budget, best)
+}
+
+// It's the empty plan if no single replacement is better.
+fn best_single(scope: Scope, budget: Money?) -> Plan {
+  var best = Plan.empty(scope)
+  for pipe, _ in scope.sites {
+    for product in 0..scope.products.size {
+      choices = changed(Map(), Change { pipe, product })
+      if better_than(best, scope, choices, budget) is some(better) { best = better }
+    }
+  }
+
+  best
+}
+
+// The widest product, in every pipe that's narrower in some scenario.
+fn widest(scope: Scope) -> Choices {
+  var choices: Choices = Map()
+  product = scope.products.find_min_by(each => -each.bore.diameter) else return choices
+  for scenario in scope.scenarios {
+    for pipe in scenario.before.solution.network.pipes {
+      if scope.sites.has(pipe.name) and pipe.bore.diameter < scope.products[product].bore.diameter {
+        choices[pipe.name] = product
+      }
+    }
+  }
+
+  choices
+}
+
+// Drops replacements and buys them cheaper, for as long as that gives a better plan. The pipes take
+// turns, a size at a time, so that the first doesn't use up all of the pressure to spare.
+fn trim(scope: Scope, budget: Money?, take start: Plan) -> Plan {
+  claim if succeeds and is_allowed(old start, scope, budget) { is_allowed(result, scope, budget) }
+
+  var best = start
+  loop {
+    var is_improved = false
+    for pipe in best.choices.keys() {
+      if cheapened(best, scope, pipe, budget) is some(better) {
+        best = better
+        is_improved = true
+      }
+    }
+
+    if not is_improved { return best }
+  }
+}
+
+// The better plan that saves least on this one of its pipes, if there is one.
+fn cheapened(current: Plan, scope: Scope, pipe: Str, budget: Money?) -> Plan? {
+  costs = scope.sites[pipe].costs
+  paid = costs[current.choices[pipe]]
+  cheaper = List.filled_by(costs.size, i => Size(i)).filter(product => costs[product] < paid)
+  for product in cheaper.sorted_by(product => -costs[product]) {
+    choices = changed(current.choices, Change { pipe, product })
+    if better_than(current, scope, choices, budget) is some(better) { return better }
+  }
+
+  better_than(current, scope, changed(current.choices, Change { pipe, product: none }), budget)
+}
+
+// Returns the plan of these choices if it's both allowed and better.
+fn better_than(current: Plan, scope: Scope, choices: Choices, budget: Money?) -> Plan? {
+  found = try Plan.of(scope, choices, budget)
+  if found.merit.beats(current.merit) { found } else { none }
+}
+
+fn changed(take choices: Choices, change: Change) -> Choices {
+  if change.product is some(product) {
+    choices[change.pipe] = product
+  } else {
+    _ = choices.swap_remove(change.pipe)
+  }
+
+  choices
+}
