@@ -65,7 +65,7 @@ test cost_per_metre {
   90_000_000_000_000_000, 0.01 => "9000000000000000000.00"
 }
 
-fn still_short(before: Survey, after: Survey) -> Text {
+pub fn still_short(before: Survey, after: Survey) -> Text {
   proved require are_comparable(before, after)
 
   ShortList { count, named } = short_list(before, after)
@@ -108,7 +108,7 @@ fn short_list(before: Survey, after: Survey) -> ShortList {
   ShortList { count, named: places }
 }
 
-spec fn are_comparable(before: Survey, after: Survey) -> Bool {
+pub spec fn are_comparable(before: Survey, after: Survey) -> Bool {
   identical(after.solution.network.nodes, before.solution.network.nodes)
     and after.minimum == before.minimum
 }

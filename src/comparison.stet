@@ -40,7 +40,7 @@ pub fn Comparison.of(village: Village) -> Comparison {
 pub fn Comparison.failures(self) -> List<Text> {
   @columns.filter_map(column => match column.outcome {
     :solved(_) => none
-    :not_solved(reason) => some("{column.scenario} is not solved: {report.explain(reason)}")
+    :not_solved(reason) => some(report.unsolved_scenario(column.scenario, reason))
   })
 }
 

@@ -8,6 +8,9 @@ import ./glibc { Glibc }
 import ./powers
 import ./ranking { ExtremeCost, Money }
 import ./report
+import ./scope { Scenario, Scope }
+import ./search as planner
+import ./shopping { ExtremeTotal }
 import ./solution { Unsolved }
 import ./survey { Survey }
 import ./village { Village, is_survey_of }
@@ -18,6 +21,7 @@ type Command =
   | loops(village: cli.File, Choice)    // show the losses around each loop and between tanks
   | compare(village: cli.File)          // show every scenario's pressures side by side
   | suggest(village: cli.File, Search)  // rank the pipe replacements that help
+  | plan(village: cli.File, Brief)      // choose replacements that together help every scenario
 
 data Choice {
   scenario: Text = village.base,  // the scenario to use
@@ -29,12 +33,18 @@ data Search {
   top: Top = 10,                  // how many replacements to list
 }
 
+data Brief {
+  scenarios: List<Text>,  // a scenario to cover, if not all of them
+  budget: Budget?,        // the most that the plan may cost
+}
+
 type Budget = Money where it >= 0
 type Top = Int where it >= 1
 
 Command is cli.Cli
 Choice is cli.Cli { scenario as "-s --scenario NAME" }
 Search is cli.Cli { scenario as "-s --scenario NAME", budget as "--budget COST" }
+Brief is cli.Cli { scenarios as "-s --scenario NAME", budget as "--budget COST" }
 
 data Failure { exit_code: u8, message: Text }
 
@@ -62,6 +72,7 @@ fn run(command: Command) {
     }
     :compare(file) => compare(read_village(file))
     :suggest(file, search) => suggest(read_village(file), search)
+    :plan(file, brief) => plan(read_village(file), brief)
   }
 }
 
@@ -69,10 +80,7 @@ fn run(command: Command) {
 fn compare(village: Village) {
   comparison = Comparison.of(village)
   print(comparison.report())
-  failures = comparison.failures()
-  if not failures.is_empty() {
-    fail Failure { exit_code: not_solved, message: failures.join(". ") }
-  }
+  refuse_unsolved(comparison.failures())
 }
 
 fn suggest(village: Village, search: Search) {
@@ -91,10 +99,7 @@ fn suggest(village: Village, search: Search) {
       and identical(ranked, advised)
   }
 
-  if village.products.is_empty() {
-    fail Failure { exit_code: bad_input, message: "the file has no product lines to choose from" }
-  }
-
+  refuse_empty_price_list(village)
   before = survey_of(village, search.scenario)
   if before.shortfall() == 0 {
     print("{report.verdict(before)}Nothing needs replacing.\n")
@@ -104,14 +109,57 @@ fn suggest(village: Village, search: Search) {
   ranked = ranking.rank(before, village.products, search.budget, search.top) catch e {
     fail match e {
       Unsolved(reason) => not_solved_for(reason)
-      ExtremeCost(cost) => Failure {
-        exit_code: bad_input,
-        message: "the cost of {cost.product} for pipe {cost.pipe} is too large to count",
-      }
+      ExtremeCost(cost) => extreme_cost(cost)
     }
   }
 
   print(advice.advise(before, ranked))
+}
+
+fn plan(village: Village, brief: Brief) {
+  refuse_empty_price_list(village)
+  scenarios = covered_scenarios(village, brief.scenarios)
+
+  // If every place is ok there's nothing to buy, so as in `suggest`, no cost is counted.
+  is_all_ok = scenarios.all(scenario => scenario.before.not_ok() == 0)
+  products = if is_all_ok { village.products[..0] } else { village.products[..] }
+  covered = Scope.of(scenarios, products) catch cost { fail extreme_cost(cost) }
+  found = planner.find(covered, brief.budget) catch reason { fail not_solved_for(reason) }
+  text = shopping.describe(covered, found) catch ExtremeTotal(_) {
+    fail Failure { exit_code: bad_input, message: "the plan's total is too large to count" }
+  }
+
+  print(text)
+}
+
+// Solves the scenarios that are named, or all of them if none is.
+fn covered_scenarios(village: Village, names: [Text]) -> List<Scenario> {
+  claim if succeeds {
+    every scenario in result { is_survey_of(scenario.before, village, scenario.name) }
+  }
+
+  claim if succeeds {
+    result.map(scenario => scenario.name)
+      == village.scenarios.keys().filter(name => names.is_empty() or names.has(name))
+  }
+
+  for name in names {
+    if not village.scenarios.has(name) { fail unknown_scenario(village, name) }
+  }
+
+  var scenarios = List<Scenario>(), failures = List<Text>()
+  for name, network in village.scenarios {
+    if not (names.is_empty() or names.has(name)) { continue }
+    before = Survey.of(network, village.minimum) catch reason {
+      failures.push(report.unsolved_scenario(name, reason))
+      continue
+    }
+
+    scenarios.push(Scenario { name, before })
+  }
+
+  refuse_unsolved(failures)
+  scenarios
 }
 
 fn read_village(file: cli.File) -> Village {
@@ -133,12 +181,30 @@ fn read_village(file: cli.File) -> Village {
 fn survey_of(village: Village, scenario: Str) -> Survey {
   claim if succeeds { is_survey_of(result, village, scenario) }
 
-  network = village.scenarios.get(scenario) else {
-    known = village.scenarios.keys().join(", ")
-    fail Failure { exit_code: bad_input, message: "no scenario is named {scenario}, only: {known}" }
-  }
-
+  network = village.scenarios.get(scenario) else fail unknown_scenario(village, scenario)
   Survey.of(network, village.minimum) catch reason { fail not_solved_for(reason) }
+}
+
+fn refuse_empty_price_list(village: Village) {
+  if village.products.is_empty() {
+    fail Failure { exit_code: bad_input, message: "the file has no product lines to choose from" }
+  }
+}
+
+fn refuse_unsolved(failures: [Text]) {
+  if not failures.is_empty() {
+    fail Failure { exit_code: not_solved, message: failures.join(". ") }
+  }
+}
+
+fn unknown_scenario(village: Village, name: Str) -> Failure {
+  known = village.scenarios.keys().join(", ")
+  Failure { exit_code: bad_input, message: "no scenario is named {name}, only: {known}" }
+}
+
+fn extreme_cost(cost: ExtremeCost) -> Failure {
+  message = "the cost of {cost.product} for pipe {cost.pipe} is too large to count"
+  Failure { exit_code: bad_input, message }
 }
 
 fn not_solved_for(reason: Unsolved) -> Failure {

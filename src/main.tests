@@ -625,3 +625,160 @@ test "suggest shows every fall, even when there are too many short places to nam
     "  7 places, including Clinic (down 3.81 m), Crest (down 3.81 m), Top (down 3.81 m)\n"
   )
 }
+
+const long_valley = """
+  {hazen_williams}
+  pressure minimum=7
+  tank Spring level=130
+  junction Ford height=80
+  junction Bend height=75
+  junction Gate height=70
+  tap School height=116 demand=0.25
+  tap Lookout height=128 demand=0.1
+  pipe First Spring Ford length=200 diameter=20 roughness=140
+  pipe Second Ford Bend length=220 diameter=20 roughness=140
+  pipe Third Bend Gate length=240 diameter=20 roughness=140
+  pipe Fourth Gate School length=30 diameter=25 roughness=140
+  pipe Path Spring Lookout length=30 diameter=20 roughness=140
+  product PE32 diameter=28 roughness=140 price=2.10
+  product PE40 diameter=35 roughness=140 price=2.90
+  """
+
+test "plan finds three pipes that only cure a tap together" {
+  expect run_on_file("plan v", long_valley) == 0
+  expect Stdout.out == """
+    Pipe    Product     Cost
+    First   PE32      420.00
+    Second  PE32      462.00
+    Third   PE32      504.00
+    Total            1386.00
+
+    Scenario  Not ok  After  Shortfall m  After  Still short
+    base           2      1        28.63   5.25  Lookout
+
+    """
+}
+
+const dry_clinic = """
+  {hazen_williams}
+  pressure minimum=7
+  tank Spring level=130
+  tap Clinic height=112 demand=0.2
+  tap Upper height=100 demand=0.2
+  tap Lower height=101 demand=0.2
+  tap Farm height=112 demand=0.1
+  pipe North Spring Clinic length=600 diameter=25 roughness=140
+  pipe South Spring Lower length=700 diameter=25 roughness=140
+  pipe Link Clinic Upper length=250 diameter=15 roughness=140
+  pipe Street Upper Lower length=50 diameter=20 roughness=140
+  pipe Track Clinic Farm length=150 diameter=15 roughness=140
+  product PE32 diameter=28 roughness=140 price=2.10
+  product PE40 diameter=35 roughness=140 price=2.90
+  scenario dry-season from=base
+    level Spring to=127
+  """
+
+test "plan shows who loses, and warns of a pressure below zero" {
+  expect run_on_file("plan v --budget 1000", dry_clinic) == 0
+  expect Stdout.out == """
+    Pipe    Product    Cost
+    Street  PE32     105.00
+    Total            105.00
+
+    Scenario    Not ok  After  Shortfall m  After  Still short
+    base             2      2        18.14  17.72  Clinic, Farm
+    dry-season       4      3        24.91  24.43  Clinic, Lower (down 0.24 m), Farm
+
+    {report.below_zero_warning}
+    """
+}
+
+const saddle = """
+  friction factor=10.29 flow=2 diameter=5.33 roughness=-2
+  pressure minimum=5
+  tank     Source level=1460
+  junction Saddle height=1448
+  tap      Upper  height=1415 demand=0.3
+  tap      Lower  height=1390 demand=0.3
+  pipe Climb   Source Saddle length=500 diameter=35 roughness=0.012
+  pipe Descent Saddle Upper  length=300 diameter=35 roughness=0.012
+  pipe Street  Upper  Lower  length=220 diameter=25 roughness=0.012
+  product PE40 diameter=35 roughness=0.009 price=2.90
+  product PE50 diameter=44 roughness=0.009 price=4.20
+  scenario night from=base
+    scale demand=0
+  """
+
+test "plan says so if it finds nothing" {
+  expect run_on_file("plan v --budget 1449.99", saddle) == 0
+  expect Stdout.out == """
+    No plan was found.
+
+    Scenario  Not ok  After  Shortfall m  After  Still short
+    base           3      3         3.35   3.35  Saddle
+    night          0      0         0.00   0.00  none
+
+    {report.below_zero_warning}
+    """
+}
+
+const burst_saddle = "{saddle}\nscenario burst from=base\nclose Street"
+
+test "plan covers only the named scenarios, and each of them once" {
+  expect run_on_file("plan v -s night -s night", burst_saddle) == 0
+  expect Stdout.out == """
+    Nothing needs replacing.
+
+    Scenario  Not ok  After  Shortfall m  After  Still short
+    night          0      0         0.00   0.00  none
+
+    """
+}
+
+test "plan prints no report if a covered scenario isn't solved, and names each that isn't" {
+  expect run_on_file("plan v", "{burst_saddle}\nscenario worse from=burst\nclose Descent") == 1
+  reason = "is not solved: these taps are cut off from every tank:"
+  expect Stdout.out == ""
+  expect Log.lines == ["balancer: burst {reason} Lower. worse {reason} Upper, Lower"]
+}
+
+test "plan needs a price list, known scenarios, sensible options and costs that it can count" {
+  expect run_on("plan v") == 2
+  expect run_on("plan v -s base -s other", price_list) == 2
+  expect run_on("plan v --budget 0", "product Gold {unit_bore} price=1e300") == 2
+  expect Log.lines == [
+    "balancer: the file has no product lines to choose from",
+    "balancer: no scenario is named other, only: base",
+    "balancer: the cost of Gold for pipe In is too large to count",
+  ]
+  expect run_on("plan v --budget=-1", price_list) == 2 and Stdout.out == ""
+}
+
+test "plan counts no costs if every place is ok" {
+  expect run_on("plan v", "close Out\nproduct Gold {unit_bore} price=1e300") == 0
+  expect Stdout.out.starts_with("Nothing needs replacing.\n")
+}
+
+// Both pipes have to be replaced, and in Gold each costs more than half of what can be counted.
+const vast_valley = """
+  {hazen_williams}
+  pressure minimum=7
+  tank A level=100
+  junction B height=0
+  tap C height=90 demand=0.001
+  pipe First A B length=1e7 diameter=25 roughness=140
+  pipe Second B C length=1e7 diameter=25 roughness=140
+  product Gold diameter=100 roughness=140 price=5e9
+  """
+
+test "plan refuses a total that's too large to count" {
+  expect run_on_file("plan v", vast_valley) == 2 and Stdout.out == ""
+  expect Log.lines == ["balancer: the plan's total is too large to count"]
+}
+
+test "such a total doesn't matter if it's over the budget, or another plan is better" {
+  expect run_on_file("plan v --budget 1000", vast_valley) == 0
+  expect Stdout.out.starts_with("No plan was found.\n")
+  expect run_on_file("plan v", "{vast_valley}\nproduct PE diameter=90 roughness=140 price=1") == 0
+  expect Stdout.out.contains("Total            20000000.00\n")
+}

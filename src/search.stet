@@ -85,7 +85,8 @@ fn better_than(current: Plan, scope: Scope, choices: Choices, budget: Money?) ->
   if found.merit.beats(current.merit) { found } else { none }
 }
 
-fn changed(take choices: Choices, change: Change) -> Choices {
+fn changed(before: Choices, change: Change) -> Choices {
+  var choices = copy before
   if change.product is some(product) {
     choices[change.pipe] = product
   } else {
