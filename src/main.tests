@@ -782,3 +782,111 @@ test "such a total doesn't matter if it's over the budget, or another plan is be
   expect run_on_file("plan v", "{vast_valley}\nproduct PE diameter=90 roughness=140 price=1") == 0
   expect Stdout.out.contains("Total            20000000.00\n")
 }
+
+const hillside = """
+  {hazen_williams}
+  pressure minimum=7
+  tank Spring level=142
+  tank Ridge  level=134
+  junction Fork     height=112
+  junction Bridge   height=96
+  tap      Market   height=101 demand=0.45
+  tap      Mill     height=94  demand=0.20
+  tap      Clinic   height=108 demand=0.25
+  tap      Chapel   height=109 demand=0.15
+  tap      Terraces height=110 demand=0.15
+  tap      School   height=112 demand=0.20
+  pipe Main      Spring   Fork     length=620 diameter=50 roughness=140
+  pipe High-St   Fork     Market   length=240 diameter=40 roughness=140
+  pipe Mill-Lane Market   Mill     length=180 diameter=25 roughness=100
+  pipe Riverside Mill     Bridge   length=150 diameter=25 roughness=140
+  pipe Back-Lane Clinic   Bridge   length=210 diameter=25 roughness=140
+  pipe Clinic-Rd Fork     Clinic   length=300 diameter=32 roughness=140
+  pipe Chapel-Rd Clinic   Chapel   length=160 diameter=32 roughness=140
+  pipe Ridge-Rd  Ridge    Market   length=540 diameter=25 roughness=100
+  pipe Steps     Chapel   Terraces length=140 diameter=25 roughness=100
+  pipe Spur      Terraces School   length=190 diameter=25 roughness=140
+  product PE32 diameter=28 roughness=140 price=2.10
+  product PE40 diameter=35 roughness=140 price=2.90
+  product PE50 diameter=44 roughness=140 price=4.20
+  product PE63 diameter=55 roughness=140 price=6.30
+  scenario growth from=base
+    scale demand=1.25
+  scenario repair from=base
+    close Mill-Lane
+  scenario extension from=base
+    tap  Orchard height=116 demand=0.10
+    pipe Orchard-Rd Chapel Orchard length=260 diameter=25 roughness=140
+  """
+
+test "plan finds the pair that cures every scenario" {
+  expect run_on_file("plan v", hillside) == 0
+  expect Stdout.out == """
+    Pipe       Product     Cost
+    Clinic-Rd  PE50     1260.00
+    Steps      PE40      406.00
+    Total               1666.00
+
+    Scenario   Not ok  After  Shortfall m  After  Still short
+    base            2      0         6.00   0.00  none
+    growth          3      0        33.49   0.00  none
+    repair          3      0        22.31   0.00  none
+    extension       3      0        17.27   0.00  none
+
+    """
+}
+
+test "plan cures as many places as the budget allows" {
+  expect run_on_file("plan v -s extension -s growth --budget 1500", hillside) == 0
+  expect Stdout.out == """
+    Pipe       Product     Cost
+    Mill-Lane  PE32      378.00
+    Chapel-Rd  PE50      672.00
+    Steps      PE40      406.00
+    Total               1456.00
+
+    Scenario   Not ok  After  Shortfall m  After  Still short
+    growth          3      1        33.49   2.86  School
+    extension       3      0        17.27   0.00  none
+
+    """
+}
+
+const two_extensions = """
+  {hazen_williams}
+  pressure minimum=7
+  tank Spring level=130
+  tap Market height=108 demand=0.3
+  pipe Main Spring Market length=400.5 diameter=25 roughness=140
+  pipe Bypass Spring Market length=100 diameter=15 roughness=100
+  product PE20 diameter=16 roughness=140 price=1.15
+  product PE32 diameter=28 roughness=140 price=2.10
+  product PE40 diameter=35 roughness=140 price=2.90
+  scenario repair from=base
+    close Bypass
+    demand Market to=0.45
+  scenario east from=base
+    tap Orchard height=112 demand=0.2
+    pipe New-Rd Market Orchard length=250 diameter=25 roughness=140
+    replace New-Rd PE20
+  scenario west from=base
+    tap Farm height=95 demand=0.1
+    pipe New-Rd Market Farm length=310.25 diameter=20 roughness=140
+  """
+
+test "plan pays once for pipes of the same name, at the longest length" {
+  expect run_on_file("plan v --budget 1492.58", two_extensions) == 0
+  expect Stdout.out == """
+    Pipe    Product     Cost
+    Main    PE32      841.05
+    New-Rd  PE32      651.53
+    Total            1492.58
+
+    Scenario  Not ok  After  Shortfall m  After  Still short
+    base           0      0         0.00   0.00  none
+    repair         1      0         3.19   0.00  none
+    east           1      0        23.18   0.00  none
+    west           0      0         0.00   0.00  none
+
+    """
+}

@@ -81,3 +81,53 @@ pub fn random_network(seed: u32, max_nodes: Size) -> Network {
 
   network
 }
+
+// A village of up to three scenarios, whose pipes and price list are close enough to what its taps
+// need that the choice is hard. Some products are free or of the same size, and a scenario may
+// close a pipe, replace one, or add one that has the same name as another scenario's.
+pub fn random_village(seed: u32, max_places: Size) -> Village {
+  var rng = random.new(seed)
+  var lines: List<Text> = [hazen_williams, "pressure minimum=7", "tank N0 level=130"]
+  places = 2 + rng.below(max_places - 1)
+  for i in 1..=places {
+    height = 100.0 + 26.0 * rng.float()
+    demand = F64(rng.below(8)) / F64(4 * places)
+    lines.push(
+      if rng.chance(0.2) {
+        "junction N{i} height={height}"
+      } else {
+        "tap N{i} height={height} demand={demand}"
+      }
+    )
+    lines.push(random_pipe(edit rng, "P{i}", "N{i - 1 - rng.below(min(i, 2))} N{i}"))
+  }
+
+  lines.push("tank Pond level={112 + rng.below(20)}")
+  for i in 0..=rng.below(3) {
+    from = if rng.chance(0.4) { "Pond" } else { "N{rng.below(places - 1)}" }
+    lines.push(random_pipe(edit rng, "L{i}", "{from} N{places - rng.below(2)}"))
+  }
+
+  for i in 0..=rng.below(3) {
+    diameter = 20 + 8 * rng.below(5)
+    price = F64(diameter * rng.below(6)) / 32.0
+    lines.push("product S{i} diameter={diameter} roughness={120 + 10 * i} price={price}")
+  }
+
+  for i in 0..rng.below(3) {
+    lines.push("scenario V{i} from=base\nscale demand={0.75 + 0.25 * F64(rng.below(4))}")
+    if rng.chance(0.4) { lines.push("close L0") }
+    if rng.chance(0.3) { lines.push("replace P{1 + rng.below(places)} S0") }
+    if rng.chance(0.4) {
+      lines.push("tap Far height={105 + rng.below(15)} demand=0.2")
+      lines.push(random_pipe(edit rng, "New", "N{rng.below(places)} Far"))
+    }
+  }
+
+  Village.read(lines.join("\n"))
+}
+
+fn random_pipe(edit rng: random.Rng, name: Str, ends: Str) -> Text {
+  length = F64(500 + rng.below(3000)) / 10.0
+  "pipe {name} {ends} length={length} diameter={20 + 4 * rng.below(5)} roughness=120"
+}

@@ -7,29 +7,25 @@ import ./scope { Scope }
 // Gives a pipe a product, or with none, leaves it as it is.
 data Change { pipe: Text, product: Size? }
 
+// Changes to different pipes, which are tried together.
+type Move = List<Change>
+
 pub fn find(scope: Scope, budget: Money?) -> Plan {
   claim if succeeds { is_allowed(result, scope, budget) }
 
-  var best = best_single(scope, budget)
+  // A budget that this plan fits only takes away rivals, so it needs no search of its own.
+  unlimited = search(scope, none)
+  if plan.is_within(budget, unlimited.merit.cents) { unlimited } else { search(scope, budget) }
+}
+
+fn search(scope: Scope, budget: Money?) -> Plan {
+  var best = best_of(single_moves(Map(), scope), Plan.empty(scope), scope, budget)
   if Plan.of(scope, widest(scope), budget) is some(wide) {
     trimmed = trim(scope, budget, wide)
     if trimmed.merit.beats(best.merit) { best = trimmed }
   }
 
-  trim(scope, budget, best)
-}
-
-// It's the empty plan if no single replacement is better.
-fn best_single(scope: Scope, budget: Money?) -> Plan {
-  var best = Plan.empty(scope)
-  for pipe, _ in scope.sites {
-    for product in 0..scope.products.size {
-      choices = changed(Map(), Change { pipe, product })
-      if better_than(best, scope, choices, budget) is some(better) { best = better }
-    }
-  }
-
-  best
+  improve(scope, budget, best)
 }
 
 // The widest product, in every pipe that's narrower in some scenario.
@@ -45,6 +41,64 @@ fn widest(scope: Scope) -> Choices {
   }
 
   choices
+}
+
+// Stops at a plan that can't be bettered by changing any one pipe, or one of its own along with any
+// other.
+fn improve(scope: Scope, budget: Money?, take start: Plan) -> Plan {
+  var best = start
+  loop {
+    trimmed = trim(scope, budget, best)
+    best = exchange(scope, budget, trimmed)
+    if not best.merit.beats(trimmed.merit) { return trimmed }
+  }
+}
+
+// Goes once through those changes, and keeps the best that it finds for each of the plan's pipes.
+fn exchange(scope: Scope, budget: Money?, take start: Plan) -> Plan {
+  var best = best_of(single_moves(start.choices, scope), start, scope, budget), done = Set<Text>()
+  for pipe, _ in scope.sites {
+    if not best.choices.has(pipe) { continue }
+    done.add(pipe)
+    changes = changes_to(best.choices, scope)
+    others = changes.filter(change => not done.has(change.pipe))
+    var pairs = List<Move>()
+    for own in changes.filter(change => change.pipe == pipe) {
+      for other in others { pairs.push([own, other]) }
+    }
+
+    best = best_of(pairs, best, scope, budget)
+  }
+
+  best
+}
+
+fn single_moves(choices: Choices, scope: Scope) -> List<Move> {
+  changes_to(choices, scope).map(change => [change])
+}
+
+// Every way to add a pipe, drop one or give one another product.
+fn changes_to(choices: Choices, scope: Scope) -> List<Change> {
+  var changes = List<Change>()
+  for pipe, _ in scope.sites {
+    if choices.has(pipe) { changes.push(Change { pipe, product: none }) }
+    for product in 0..scope.products.size {
+      if choices.get(pipe) != some(product) { changes.push(Change { pipe, product }) }
+    }
+  }
+
+  changes
+}
+
+// Tries each move on the current plan, which it returns if none is better.
+fn best_of(moves: [Move], current: Plan, scope: Scope, budget: Money?) -> Plan {
+  var best = copy current
+  for move in moves {
+    choices = changed(current.choices, move)
+    if better_than(best, scope, choices, budget) is some(better) { best = better }
+  }
+
+  best
 }
 
 // Drops replacements and buys them cheaper, for as long as that gives a better plan. The pipes take
@@ -72,11 +126,11 @@ fn cheapened(current: Plan, scope: Scope, pipe: Str, budget: Money?) -> Plan? {
   paid = costs[current.choices[pipe]]
   cheaper = List.filled_by(costs.size, i => Size(i)).filter(product => costs[product] < paid)
   for product in cheaper.sorted_by(product => -costs[product]) {
-    choices = changed(current.choices, Change { pipe, product })
+    choices = changed(current.choices, [Change { pipe, product }])
     if better_than(current, scope, choices, budget) is some(better) { return better }
   }
 
-  better_than(current, scope, changed(current.choices, Change { pipe, product: none }), budget)
+  better_than(current, scope, changed(current.choices, [Change { pipe, product: none }]), budget)
 }
 
 // Returns the plan of these choices if it's both allowed and better.
@@ -85,12 +139,14 @@ fn better_than(current: Plan, scope: Scope, choices: Choices, budget: Money?) ->
   if found.merit.beats(current.merit) { found } else { none }
 }
 
-fn changed(before: Choices, change: Change) -> Choices {
+fn changed(before: Choices, changes: [Change]) -> Choices {
   var choices = copy before
-  if change.product is some(product) {
-    choices[change.pipe] = product
-  } else {
-    _ = choices.swap_remove(change.pipe)
+  for change in changes {
+    if change.product is some(product) {
+      choices[change.pipe] = product
+    } else {
+      _ = choices.swap_remove(change.pipe)
+    }
   }
 
   choices
