@@ -11,6 +11,9 @@ import ./network { Network }
 
 pub data Estimate { flows: List<F64>, heads: List<F64>, rounds: Size }
 
+// Flows that may be far from settled. No node's head will settle above its ceiling.
+pub data Rough { link_flows: List<F64>, ceilings: List<F64> }
+
 // The imbalance to aim for, in metres.
 const goal = 1e-9
 
@@ -27,6 +30,10 @@ const correction_precision = 1e-4
 
 const max_halvings = 60
 
+// A loss is only known to about a tenth of this share of itself, since that's how powers are
+// checked.
+const loss_precision = 1e-9
+
 type Problem {
   network: read Network,
   forest: read Forest,
@@ -39,9 +46,7 @@ type Problem {
 type State { link_flows: List<F64>, flows: List<F64>, losses: List<F64>, imbalances: List<F64> }
 
 pub fn settle(network: Network, forest: Forest, friction: Friction, max_rounds: Size) -> Estimate {
-  demands = network.nodes.map(node => node.demand())
-  levels = network.nodes.map(node => F64(node.height))
-  problem = Problem { network, forest, friction, demands, levels }
+  problem = Problem.new(network, forest, friction)
 
   // The trees start out carrying all of the demand.
   var state = problem.state_at(List.filled(forest.links.size, 0.0)), rounds = 0
@@ -50,7 +55,39 @@ pub fn settle(network: Network, forest: Forest, friction: Friction, max_rounds: 
     rounds += 1
   }
 
-  Estimate { flows: state.flows, heads: forest.heads(levels, state.losses), rounds }
+  Estimate { flows: state.flows, heads: forest.heads(problem.levels, state.losses), rounds }
+}
+
+// Corrects any flows for the links this many times, and says how high the heads could yet go.
+//
+// No head is further from where it will settle than all of the imbalances together. Take the nodes
+// that will rise by more than some amount. They'll draw what they do now, so not every pipe that
+// leaves them can carry more away, and across one that doesn't, the rise drops by no more than that
+// pipe's imbalance. That holds for every amount, down to the tanks, which don't rise at all.
+pub fn rough_out(
+  network: Network,
+  forest: Forest,
+  friction: Friction,
+  take link_flows: List<F64>,
+  rounds: Size,
+) -> Rough {
+  problem = Problem.new(network, forest, friction)
+  var state = problem.state_at(link_flows)
+  for _ in 0..rounds {
+    if state.worst_imbalance() <= goal { break }
+    state = problem.corrected(state) else break
+  }
+
+  error = math.sum_of(state.imbalances, imbalance => imbalance.abs())
+    + loss_precision * math.sum_of(state.losses, loss => loss.abs())
+  ceilings = forest.heads(problem.levels, state.losses).map(head => head + error)
+  Rough { link_flows: state.link_flows, ceilings }
+}
+
+fn Problem.new(network: Network, forest: Forest, friction: Friction) -> Problem {
+  demands = network.nodes.map(node => node.demand())
+  levels = network.nodes.map(node => F64(node.height))
+  Problem { network, forest, friction, demands, levels }
 }
 
 fn State.worst_imbalance(self) -> F64 {

@@ -1,5 +1,7 @@
 // Each answer here is worked out by hand.
-import ./samples { are_near, network_of, square_law, unit_bore }
+import random
+import ./samples { are_near, network_of, random_network, square_law, unit_bore }
+import ./solution
 
 fn estimate_for(lines: Str, max_rounds: Size = 20) -> Estimate {
   network = network_of(square_law, lines)
@@ -84,4 +86,26 @@ test "a path of many short pipes settles as quickly as one long pipe" {
   for i in 1..2000 { lines += "junction N{i} height=0\n" }
   for i in 0..2000 { lines += "pipe P{i} N{i} N{i + 1} length=0.01 {unit_bore}\n" }
   expect estimate_for(lines, max_rounds: 8).flows[0].is_near(1.0, 1e-9)
+}
+
+test "from any flows, no head settles above its ceiling, which closes in on it" (seed: u32) {
+  network = random_network(seed, 20)
+  solved = solution.solve(network) catch :cut_off(_) { return }
+  friction = Friction.of(network)
+  var rng = random.new(seed)
+  spread = 10.0.pow(1.0 - 5.0 * rng.float())
+  start = solved.forest.links.map(link => solved.flows[link] + spread * (rng.float() - 0.5))
+  for rounds in [0, 1, 2, 200] {
+    rough = rough_out(network, solved.forest, friction, copy start, Size(rounds))
+    for i, found in solved.heads {
+      head = found else continue
+      expect head <= rough.ceilings[i] + 1e-6
+      if rounds == 200 {
+        expect rough.ceilings[i].is_near(
+          head,
+          1e-4 + 1e-7 * math.sum_of(solved.losses, loss => loss.abs()),
+        )
+      }
+    }
+  }
 }
