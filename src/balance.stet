@@ -11,8 +11,8 @@ import ./network { Network }
 
 pub data Estimate { flows: List<F64>, heads: List<F64>, rounds: Size }
 
-// Flows that may be far from settled. No node's head will settle above its ceiling.
-pub data Rough { link_flows: List<F64>, ceilings: List<F64> }
+// Flows that may be far from settled. Each head will settle within `error` of where it is.
+pub data Rough { link_flows: List<F64>, heads: List<F64>, error: F64 }
 
 // The imbalance to aim for, in metres.
 const goal = 1e-9
@@ -58,12 +58,13 @@ pub fn settle(network: Network, forest: Forest, friction: Friction, max_rounds: 
   Estimate { flows: state.flows, heads: forest.heads(problem.levels, state.losses), rounds }
 }
 
-// Corrects any flows for the links this many times, and says how high the heads could yet go.
+// Corrects any flows for the links this many times, and says how far the heads could yet move.
 //
 // No head is further from where it will settle than all of the imbalances together. Take the nodes
 // that will rise by more than some amount. They'll draw what they do now, so not every pipe that
 // leaves them can carry more away, and across one that doesn't, the rise drops by no more than that
-// pipe's imbalance. That holds for every amount, down to the tanks, which don't rise at all.
+// pipe's imbalance. That holds for every amount, down to the tanks, which don't rise at all. The
+// same goes for a fall.
 pub fn rough_out(
   network: Network,
   forest: Forest,
@@ -80,8 +81,7 @@ pub fn rough_out(
 
   error = math.sum_of(state.imbalances, imbalance => imbalance.abs())
     + loss_precision * math.sum_of(state.losses, loss => loss.abs())
-  ceilings = forest.heads(problem.levels, state.losses).map(head => head + error)
-  Rough { link_flows: state.link_flows, ceilings }
+  Rough { link_flows: state.link_flows, heads: forest.heads(problem.levels, state.losses), error }
 }
 
 fn Problem.new(network: Network, forest: Forest, friction: Friction) -> Problem {

@@ -88,7 +88,7 @@ test "a path of many short pipes settles as quickly as one long pipe" {
   expect estimate_for(lines, max_rounds: 8).flows[0].is_near(1.0, 1e-9)
 }
 
-test "from any flows, no head settles above its ceiling, which closes in on it" (seed: u32) {
+test "from any flows, each head settles within the error, which shrinks to nothing" (seed: u32) {
   network = random_network(seed, 20)
   solved = solution.solve(network) catch :cut_off(_) { return }
   friction = Friction.of(network)
@@ -98,14 +98,10 @@ test "from any flows, no head settles above its ceiling, which closes in on it" 
   for rounds in [0, 1, 2, 200] {
     rough = rough_out(network, solved.forest, friction, copy start, Size(rounds))
     for i, found in solved.heads {
-      head = found else continue
-      expect head <= rough.ceilings[i] + 1e-6
-      if rounds == 200 {
-        expect rough.ceilings[i].is_near(
-          head,
-          1e-4 + 1e-7 * math.sum_of(solved.losses, loss => loss.abs()),
-        )
-      }
+      if found is some(head) { expect head.is_near(rough.heads[i], rough.error + 1e-6) }
     }
+
+    total_loss = math.sum_of(solved.losses, loss => loss.abs())
+    if rounds == 200 { expect rough.error <= 1e-5 + 1e-8 * total_loss }
   }
 }

@@ -79,6 +79,12 @@ fn resistance_of(formula: Formula, pipe: Pipe, diameter_power: F64, roughness_po
 // A smaller float has lost digits, which a later product or quotient would make visible.
 fn is_precise(number: F64) -> Bool { number.is_finite() and number >= F64.smallest_normal() }
 
+pub fn Friction.set_resistance(edit self, pipe: Size, resistance: F64) {
+  require resistance.is_finite(), resistance > 0.0
+
+  @resistances[pipe] = resistance
+}
+
 // Each loss has the sign of its flow.
 pub fn Friction.losses(self, flows: [F64]) -> List<F64> {
   claim if succeeds { result.size == flows.size }

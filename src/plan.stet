@@ -7,6 +7,22 @@ import ./survey { Survey }
 // For each pipe that's replaced, its product's position on the price list.
 pub type Choices = Map<Text, Size>
 
+// Gives a pipe a product, or with none, leaves it as it is.
+pub data Change { pipe: Text, product: Size? }
+
+pub fn changed(before: Choices, changes: [Change]) -> Choices {
+  var choices = copy before
+  for change in changes {
+    if change.product is some(product) {
+      choices[change.pipe] = product
+    } else {
+      _ = choices.swap_remove(change.pipe)
+    }
+  }
+
+  choices
+}
+
 // Of two plans, the one with fewer places not ok is better, then the cheaper, and then the one with
 // fewer pipes. The cents are wider than Money, so that any two plans can be compared.
 pub data Merit { not_ok: Int, cents: i128, pipes: Int }

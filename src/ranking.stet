@@ -2,7 +2,7 @@
 import ./network { Bore, Network, Pipe, Product }
 import ./routes { Steps, has_route_within }
 import ./solution { Unsolved }
-import ./survey { Metres, Survey, blocks }
+import ./survey { Metres, Reading, Survey, blocks }
 
 pub type Money = Decimal(2)
 
@@ -193,9 +193,13 @@ pub fn worsens_any(before: Survey, after: Survey) -> Bool {
 
   claim result == not harms_nobody(before, after)
 
-  for i, found in before.readings {
+  worsens(before.readings, after.readings)
+}
+
+pub fn worsens(before: [Reading?], after: [Reading?]) -> Bool {
+  for i, found in before {
     was = found else continue
-    now = after.readings[i] else panic("a new bore doesn't cut anything off")
+    now = after[i] else panic("a new bore doesn't cut anything off")
     if now.status.severity > was.status.severity { return true }
   }
 

@@ -1,11 +1,9 @@
 // Looks for the best plan. There are too many to try, so it starts from a few likely ones, and
 // improves each by small changes until none helps.
-import ./plan { Choices, Plan, is_allowed }
+import ./plan { Change, Choices, Merit, Plan, changed, is_allowed }
 import ./ranking { Money }
 import ./scope { Scope }
-
-// Gives a pipe a product, or with none, leaves it as it is.
-data Change { pipe: Text, product: Size? }
+import ./screen { Screen }
 
 // Changes to different pipes, which are tried together.
 type Move = List<Change>
@@ -19,13 +17,20 @@ pub fn find(scope: Scope, budget: Money?) -> Plan {
 }
 
 fn search(scope: Scope, budget: Money?) -> Plan {
-  var best = best_of(single_moves(Map(), scope), Plan.empty(scope), scope, budget)
+  var best = best_single(scope, budget)
   if Plan.of(scope, widest(scope), budget) is some(wide) {
     trimmed = trim(scope, budget, wide)
     if trimmed.merit.beats(best.merit) { best = trimmed }
   }
 
   improve(scope, budget, best)
+}
+
+// It's the empty plan if no single replacement is better.
+fn best_single(scope: Scope, budget: Money?) -> Plan {
+  var screen = Screen.new(Plan.empty(scope))
+  _ = make_best_move(edit screen, single_moves(Map(), scope), scope, budget)
+  screen.plan
 }
 
 // The widest product, in every pipe that's narrower in some scenario.
@@ -46,31 +51,39 @@ fn widest(scope: Scope) -> Choices {
 // Stops at a plan that can't be bettered by changing any one pipe, or one of its own along with any
 // other.
 fn improve(scope: Scope, budget: Money?, take start: Plan) -> Plan {
-  var best = start
-  loop {
-    trimmed = trim(scope, budget, best)
-    best = exchange(scope, budget, trimmed)
-    if not best.merit.beats(trimmed.merit) { return trimmed }
+  var screen = Screen.new(start)
+  make_single_moves(edit screen, scope, budget)
+
+  // The pipes take turns. One is done if no pair that it's in betters the plan as it now stands.
+  var turns = scope.sites.keys(), done = Set<Text>()
+  while turns.find_where(pipe => screen.plan.choices.has(pipe) and not done.has(pipe))
+      is some(next) {
+    pipe = turns.remove(next)
+    turns.push(pipe)
+    done.add(pipe)
+    if make_best_move(
+      edit screen,
+      paired_moves(screen.plan.choices, scope, pipe, done),
+      scope,
+      budget,
+    ) {
+      make_single_moves(edit screen, scope, budget)
+      done.clear()
+    }
   }
+
+  screen.plan
 }
 
-// Goes once through those changes, and keeps the best that it finds for each of the plan's pipes.
-fn exchange(scope: Scope, budget: Money?, take start: Plan) -> Plan {
-  var best = best_of(single_moves(start.choices, scope), start, scope, budget), done = Set<Text>()
-  for pipe, _ in scope.sites {
-    if not best.choices.has(pipe) { continue }
-    done.add(pipe)
-    changes = changes_to(best.choices, scope)
-    others = changes.filter(change => not done.has(change.pipe))
-    var pairs = List<Move>()
-    for own in changes.filter(change => change.pipe == pipe) {
-      for other in others { pairs.push([own, other]) }
-    }
+fn make_single_moves(edit screen: Screen, scope: Scope, budget: Money?) {
+  while make_best_move(edit screen, single_moves(screen.plan.choices, scope), scope, budget) {}
+}
 
-    best = best_of(pairs, best, scope, budget)
-  }
-
-  best
+// Each change to this pipe, with each change to a pipe that isn't done.
+fn paired_moves(choices: Choices, scope: Scope, pipe: Str, done: Set<Text>) -> List<Move> {
+  changes = changes_to(choices, scope)
+  others = changes.filter(change => not done.has(change.pipe))
+  changes.filter(change => change.pipe == pipe).flat_map(own => others.map(other => [own, other]))
 }
 
 fn single_moves(choices: Choices, scope: Scope) -> List<Move> {
@@ -90,15 +103,21 @@ fn changes_to(choices: Choices, scope: Scope) -> List<Change> {
   changes
 }
 
-// Tries each move on the current plan, which it returns if none is better.
-fn best_of(moves: [Move], current: Plan, scope: Scope, budget: Money?) -> Plan {
-  var best = copy current
+// Tries each move on the screen's plan, and goes on to the best that's better, if there is one.
+fn make_best_move(edit screen: Screen, moves: [Move], scope: Scope, budget: Money?) -> Bool {
+  var best = copy screen.plan
   for move in moves {
-    choices = changed(current.choices, move)
+    choices = changed(screen.plan.choices, move)
+    level = Merit { ..best.merit, cents: plan.cents_of(scope, choices), pipes: choices.size }
+    most_not_ok = if level.beats(best.merit) { level.not_ok } else { level.not_ok - 1 }
+    if most_not_ok < 0 or not plan.is_within(budget, level.cents) { continue }
+    if screen.rules_out(scope, move, most_not_ok) { continue }
     if better_than(best, scope, choices, budget) is some(better) { best = better }
   }
 
-  best
+  if not best.merit.beats(screen.plan.merit) { return false }
+  screen = Screen.new(best)
+  true
 }
 
 // Drops replacements and buys them cheaper, for as long as that gives a better plan. The pipes take
@@ -137,17 +156,4 @@ fn cheapened(current: Plan, scope: Scope, pipe: Str, budget: Money?) -> Plan? {
 fn better_than(current: Plan, scope: Scope, choices: Choices, budget: Money?) -> Plan? {
   found = try Plan.of(scope, choices, budget)
   if found.merit.beats(current.merit) { found } else { none }
-}
-
-fn changed(before: Choices, changes: [Change]) -> Choices {
-  var choices = copy before
-  for change in changes {
-    if change.product is some(product) {
-      choices[change.pipe] = product
-    } else {
-      _ = choices.swap_remove(change.pipe)
-    }
-  }
-
-  choices
 }

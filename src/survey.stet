@@ -156,6 +156,22 @@ pub fn Survey.of(network: Network, minimum: Minimum) -> Survey {
   Survey { solution: solved, minimum, readings }
 }
 
+// How the same places would be judged at other heads, or none if one is beyond what can be judged.
+pub fn Survey.readings_at(self, heads: [F64]) -> List<Reading?>? {
+  network = @solution.network
+  var readings = List<Reading?>.filled(network.nodes.size, none)
+  for i, node in network.nodes {
+    if @readings[i] is none { continue }
+    readings[i] = judge(node.kind, try round(heads[i] - node.height), @minimum)
+  }
+
+  if readings.any(found => found is some(reading) and reading.status.blocks_routes) {
+    doubt_blocked_taps(network, edit readings)
+  }
+
+  readings
+}
+
 // A tap's pressure is only there on paper if its water has to pass a dry tap or suction.
 fn doubt_blocked_taps(network: Network, edit readings: List<Reading?>) {
   require readings.size == network.nodes.size
@@ -240,9 +256,11 @@ pub fn Survey.count(self, status: Status) -> Int {
   @readings.count(found => found is some(reading) and reading.status == status)
 }
 
+pub fn Survey.not_ok(self) -> Int { count_not_ok(@readings) }
+
 // Doubtful taps count, though they aren't short.
-pub fn Survey.not_ok(self) -> Int {
-  @readings.count(found => found is some(reading) and reading.status is not :ok)
+pub fn count_not_ok(readings: [Reading?]) -> Int {
+  readings.count(found => found is some(reading) and reading.status is not :ok)
 }
 
 pub fn Survey.is_below_zero(self) -> Bool {

@@ -46,3 +46,16 @@ grid 15 > town.txt
 "$PROGRAM" suggest town.txt > out
 grep -q 'would help' out
 if grep 'could not be solved' out; then exit 1; fi
+
+# Sixty pipes, five products and four scenarios are planned within a minute. The demand is so heavy
+# that some taps stay short, so dearer plans have to be looked at as well as cheaper ones.
+{
+  grid 6 | grep -v '^product\|^pipe p1[37] '
+  for size in 28:2.1 35:2.9 44:4.2 55:6.3 79:11.5; do
+    echo "product PE${size%:*} diameter=${size%:*} roughness=140 price=${size#*:}"
+  done
+  printf 'scenario peak from=base\nscale demand=6\nscenario repair from=growth\nclose p2\n'
+} > village.txt
+test "$(grep -c '^pipe' village.txt)" = 60
+timeout 60 "$PROGRAM" plan village.txt > out
+grep -q '^Total' out
