@@ -1,5 +1,6 @@
 // Looks for the best plan. There are too many to try, so it starts from a few likely ones, and
 // improves each by small changes until none helps.
+import ./greedy
 import ./plan { Change, Choices, Merit, Plan, changed, is_allowed }
 import ./ranking { Money }
 import ./scope { Scope }
@@ -18,8 +19,8 @@ pub fn find(scope: Scope, budget: Money?) -> Plan {
 
 fn search(scope: Scope, budget: Money?) -> Plan {
   var best = best_single(scope, budget)
-  if Plan.of(scope, widest(scope), budget) is some(wide) {
-    trimmed = trim(scope, budget, wide)
+  for found in [Plan.of(scope, widest(scope), budget), some(greedy.build(scope, budget))] {
+    trimmed = trim(scope, budget, found else continue)
     if trimmed.merit.beats(best.merit) { best = trimmed }
   }
 

@@ -34,6 +34,10 @@ test "pipes that only cure together are all bought, and no wider than they need 
   expect bought(chain(90)) == ["First Wide", "Second Wide", "Third Wide"]
 }
 
+test "they're found too if the widest product is over the budget" {
+  expect bought(chain(90), 60) == ["First Wide", "Second Wide", "Third Wide"]
+}
+
 test "nothing is bought if it cures no place, however much it gains" {
   expect bought(chain(94)).is_empty() and bought(chain(72), 19.99).is_empty()
 }
