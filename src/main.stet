@@ -117,6 +117,21 @@ fn suggest(village: Village, search: Search) {
 }
 
 fn plan(village: Village, brief: Brief) {
+  // What `find` guarantees is about the scenarios, the price list and the budget that were asked
+  // for, and it's that plan which is shown.
+  claim before planner.find(covered, budget) {
+    covers(covered.scenarios, village, brief.scenarios)
+      and (identical(covered.products, village.products)
+        or every scenario in covered.scenarios { scenario.before.not_ok() == 0 })
+      and budget == brief.budget
+  }
+
+  claim before shopping.describe(described, shown) {
+    last planner.find(covered, _) returned found
+      and identical(covered, described)
+      and identical(found, shown)
+  }
+
   refuse_empty_price_list(village)
   scenarios = covered_scenarios(village, brief.scenarios)
 
@@ -134,23 +149,18 @@ fn plan(village: Village, brief: Brief) {
 
 // Solves the scenarios that are named, or all of them if none is.
 fn covered_scenarios(village: Village, names: [Text]) -> List<Scenario> {
-  claim if succeeds {
-    every scenario in result { is_survey_of(scenario.before, village, scenario.name) }
-  }
-
-  claim if succeeds {
-    result.map(scenario => scenario.name)
-      == village.scenarios.keys().filter(name => names.is_empty() or names.has(name))
-  }
+  claim if succeeds { covers(result, village, names) }
 
   for name in names {
     if not village.scenarios.has(name) { fail unknown_scenario(village, name) }
   }
 
+  wanted = village.scenarios.keys().filter(name => names.is_empty() or names.has(name))
   var scenarios = List<Scenario>(), failures = List<Text>()
-  for name, network in village.scenarios {
-    if not (names.is_empty() or names.has(name)) { continue }
-    before = Survey.of(network, village.minimum) catch reason {
+  for at, name in wanted {
+    invariant if failures.is_empty() { scenarios.map(scenario => scenario.name) == wanted[..at] }
+
+    before = Survey.of(village.scenarios[name], village.minimum) catch reason {
       failures.push(report.unsolved_scenario(name, reason))
       continue
     }
@@ -160,6 +170,14 @@ fn covered_scenarios(village: Village, names: [Text]) -> List<Scenario> {
 
   refuse_unsolved(failures)
   scenarios
+}
+
+// Whether these are the named scenarios, or all if none is named, once each and in the file's
+// order.
+spec fn covers(scenarios: [Scenario], village: Village, names: [Text]) -> Bool {
+  (every scenario in scenarios { is_survey_of(scenario.before, village, scenario.name) })
+    and scenarios.map(scenario => scenario.name)
+      == village.scenarios.keys().filter(name => names.is_empty() or names.has(name))
 }
 
 fn read_village(file: cli.File) -> Village {

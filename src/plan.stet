@@ -11,6 +11,8 @@ pub type Choices = Map<Text, Size>
 pub data Change { pipe: Text, product: Size? }
 
 pub fn changed(before: Choices, changes: [Change]) -> Choices {
+  claim if changes is [only] { is_changed(before, only.pipe, only.product, result) }
+
   var choices = copy before
   for change in changes {
     if change.product is some(product) {
@@ -21,6 +23,13 @@ pub fn changed(before: Choices, changes: [Change]) -> Choices {
   }
 
   choices
+}
+
+// Whether the choices differ only in that this pipe has this product, or none.
+pub spec fn is_changed(before: Choices, pipe: Str, product: Size?, after: Choices) -> Bool {
+  every name: Text {
+    after.get(name) == if name == pipe { product } else { before.get(name) }
+  }
 }
 
 // Of two plans, the one with fewer places not ok is better, then the cheaper, and then the one with
@@ -50,7 +59,15 @@ pub fn Plan.empty(scope: Scope) -> Plan {
 // Returns the plan if it's allowed.
 pub fn Plan.of(scope: Scope, choices: Choices, budget: Money?) -> Plan? {
   claim if succeeds and result is some(plan) {
-    identical(plan.choices, choices) and is_allowed(plan, scope, budget)
+    plan.choices == choices and is_allowed(plan, scope, budget)
+  }
+
+  // It's only refused for one of the reasons that the rules give.
+  claim if succeeds and result is none {
+    not choices.is_empty()
+      and ((budget is some(limit) and total_of(scope, choices) > limit.units)
+        or (any harmless_survey(_, _, _) returned found { found is none })
+        or any gains(_, _) returned is_enough { not is_enough })
   }
 
   if choices.is_empty() { return Plan.empty(scope) }
@@ -58,7 +75,17 @@ pub fn Plan.of(scope: Scope, choices: Choices, budget: Money?) -> Plan? {
   if not is_within(budget, cents) { return none }
 
   var after = List<Survey>()
-  for scenario in scope.scenarios { after.push(try harmless_survey(scope, scenario, choices)) }
+  for at, scenario in scope.scenarios {
+    invariant after.size == at and every i, survey in after {
+      before = scope.scenarios[i].before
+      is_solved_with(scope, choices, before, survey)
+        and harms_nobody(before, survey)
+        and stays_ok(before, survey)
+    }
+
+    after.push(try harmless_survey(scope, scenario, choices))
+  }
+
   if not gains(scope, after) { return none }
 
   merit = Merit { not_ok: after.sum(survey => survey.not_ok()), cents, pipes: choices.size }
@@ -66,7 +93,12 @@ pub fn Plan.of(scope: Scope, choices: Choices, budget: Money?) -> Plan? {
 }
 
 pub fn cents_of(scope: Scope, choices: Choices) -> i128 {
-  choices.map((pipe, product) => i128(scope.sites[pipe].costs[product].units)).sum()
+  claim result == total_of(scope, choices)
+  claim every pipe, _ in choices { scope.sites.has(pipe) }
+
+  var cents: i128 = 0
+  for choice in choices.entry_list() { cents += scope.sites[choice.key].costs[choice.value].units }
+  cents
 }
 
 pub fn is_within(budget: Money?, cents: i128) -> Bool {
@@ -79,6 +111,14 @@ fn harmless_survey(scope: Scope, scenario: Scenario, choices: Choices) -> Survey
     is_solved_with(scope, choices, scenario.before, after)
       and harms_nobody(scenario.before, after)
       and stays_ok(scenario.before, after)
+  }
+
+  claim if succeeds and result is none {
+    Survey.of failed _
+      or any Survey.of(_, _) returned after {
+        is_solved_with(scope, choices, scenario.before, after)
+          and not harms_nobody(scenario.before, after)
+      }
   }
 
   before = scenario.before
@@ -98,6 +138,17 @@ pub fn relaid(scope: Scope, choices: Choices, network: Network) -> Network {
 
   var changed = copy network
   for i, pipe in network.pipes {
+    invariant identical(changed.formula, network.formula)
+      and identical(changed.nodes, network.nodes)
+    invariant changed.pipes.size == network.pipes.size
+    invariant every j, was in network.pipes {
+      if j < i {
+        is_chosen(scope, choices, was, changed.pipes[j])
+      } else {
+        identical(changed.pipes[j], was)
+      }
+    }
+
     if choices.get(pipe.name) is some(product) { changed.set_bore(i, scope.products[product].bore) }
   }
 
@@ -106,8 +157,17 @@ pub fn relaid(scope: Scope, choices: Choices, network: Network) -> Network {
 
 // Rounding each pressure can make a loss look like a gain, so the heads have to show it too.
 fn gains(scope: Scope, after: [Survey]) -> Bool {
+  require after.size == scope.scenarios.size
+
+  claim result == really_gains(scope, after)
+
   var gain = 0, unrounded_gain = 0.0
   for i, scenario in scope.scenarios {
+    invariant gain
+      == scope.scenarios[..i].sum(each => each.before.missing())
+        - after[..i].sum(survey => survey.missing())
+    invariant identical(unrounded_gain, unrounded_gain_of(scope, after, i))
+
     gain += scenario.before.shortfall().units - after[i].shortfall().units
     unrounded_gain += scenario.before.unrounded_shortfall() - after[i].unrounded_shortfall()
   }
@@ -128,11 +188,23 @@ pub spec fn is_allowed(plan: Plan, scope: Scope, budget: Money?) -> Bool {
 
 // Whether the plan's figures are those of its choices.
 pub spec fn is_solved(plan: Plan, scope: Scope) -> Bool {
-  plan.merit.cents == cents_of(scope, plan.choices)
+  (every pipe, _ in plan.choices { scope.sites.has(pipe) })
+    and plan.merit.cents == total_of(scope, plan.choices)
     and plan.after.size == scope.scenarios.size
     and every i, scenario in scope.scenarios {
       is_solved_with(scope, plan.choices, scenario.before, plan.after[i])
     }
+}
+
+// In cents, with each pipe paid for once.
+spec fn total_of(scope: Scope, choices: Choices) -> Int {
+  choices.entry_list().sum(choice => {
+    if scope.sites.get(choice.key) is some(site) and site.costs.get(choice.value) is some(cost) {
+      cost.units
+    } else {
+      0
+    }
+  })
 }
 
 spec fn is_solved_with(scope: Scope, choices: Choices, before: Survey, after: Survey) -> Bool {
@@ -145,14 +217,12 @@ spec fn is_relaid(scope: Scope, choices: Choices, before: Network, after: Networ
   identical(after.formula, before.formula)
     and identical(after.nodes, before.nodes)
     and after.pipes.size == before.pipes.size
-    and every i, was in before.pipes {
-      if choices.get(was.name) is some(chosen) {
-        scope.products.get(chosen) is some(product)
-          and identical(after.pipes[i], Pipe { ..was, bore: product.bore })
-      } else {
-        identical(after.pipes[i], was)
-      }
-    }
+    and every i, was in before.pipes { is_chosen(scope, choices, was, after.pipes[i]) }
+}
+
+spec fn is_chosen(scope: Scope, choices: Choices, was: Pipe, now: Pipe) -> Bool {
+  some(chosen) = choices.get(was.name) else return identical(now, was)
+  scope.products.get(chosen) is some(product) and identical(now, Pipe { ..was, bore: product.bore })
 }
 
 // The scenarios' shortfall falls as it's printed, and by half a centimetre or more before any

@@ -1,7 +1,7 @@
 // Looks for the best plan. There are too many to try, so it starts from a few likely ones, and
 // improves each by small changes until none helps.
 import ./greedy
-import ./plan { Change, Choices, Merit, Plan, changed, is_allowed }
+import ./plan { Change, Choices, Merit, Plan, changed, is_allowed, is_changed }
 import ./ranking { Money }
 import ./scope { Scope }
 import ./screen { Screen }
@@ -12,9 +12,31 @@ type Move = List<Change>
 pub fn find(scope: Scope, budget: Money?) -> Plan {
   claim if succeeds { is_allowed(result, scope, budget) }
 
+  // No money is wasted: each replacement has been dropped, and bought in each cheaper way, and that
+  // wasn't allowed or left more places not ok.
+  claim if succeeds {
+    every pipe, _ in result.choices {
+      any cheapened(judged, covered, tried, limit) returned found {
+        identical(judged, result)
+          and identical(covered, scope)
+          and tried == pipe
+          and limit == budget
+          and found is none
+      }
+    }
+  }
+
   // A budget that this plan fits only takes away rivals, so it needs no search of its own.
   unlimited = search(scope, none)
-  if plan.is_within(budget, unlimited.merit.cents) { unlimited } else { search(scope, budget) }
+  proposed = if plan.is_within(budget, unlimited.merit.cents) {
+    unlimited
+  } else {
+    search(scope, budget)
+  }
+
+  // The claims rest on these two calls alone, so the search and its screen need no proof.
+  allowed = Plan.of(scope, proposed.choices, budget) else panic("the search keeps to allowed plans")
+  trim(scope, budget, allowed)
 }
 
 fn search(scope: Scope, budget: Money?) -> Plan {
@@ -113,7 +135,8 @@ fn make_best_move(edit screen: Screen, moves: [Move], scope: Scope, budget: Mone
     most_not_ok = if level.beats(best.merit) { level.not_ok } else { level.not_ok - 1 }
     if most_not_ok < 0 or not plan.is_within(budget, level.cents) { continue }
     if screen.rules_out(scope, move, most_not_ok) { continue }
-    if better_than(best, scope, choices, budget) is some(better) { best = better }
+    found = Plan.of(scope, choices, budget) else continue
+    if found.merit.beats(best.merit) { best = found }
   }
 
   if not best.merit.beats(screen.plan.merit) { return false }
@@ -125,11 +148,36 @@ fn make_best_move(edit screen: Screen, moves: [Move], scope: Scope, budget: Mone
 // turns, a size at a time, so that the first doesn't use up all of the pressure to spare.
 fn trim(scope: Scope, budget: Money?, take start: Plan) -> Plan {
   claim if succeeds and is_allowed(old start, scope, budget) { is_allowed(result, scope, budget) }
+  claim if succeeds {
+    every pipe, _ in result.choices {
+      any cheapened(judged, covered, tried, limit) returned found {
+        identical(judged, result)
+          and identical(covered, scope)
+          and tried == pipe
+          and limit == budget
+          and found is none
+      }
+    }
+  }
 
   var best = start
   loop {
     var is_improved = false
-    for pipe in best.choices.keys() {
+    pipes = best.choices.keys()
+    spec untrimmed = best
+    for at, pipe in pipes {
+      invariant if not is_improved {
+        identical(best, untrimmed) and every earlier in pipes[..at] {
+          any cheapened(judged, covered, tried, limit) returned found {
+            identical(judged, best)
+              and identical(covered, scope)
+              and tried == earlier
+              and limit == budget
+              and found is none
+          }
+        }
+      }
+
       if cheapened(best, scope, pipe, budget) is some(better) {
         best = better
         is_improved = true
@@ -140,21 +188,63 @@ fn trim(scope: Scope, budget: Money?, take start: Plan) -> Plan {
   }
 }
 
-// The better plan that saves least on this one of its pipes, if there is one.
+// Saves on this one pipe, by as little as it can, without leaving more places not ok.
 fn cheapened(current: Plan, scope: Scope, pipe: Str, budget: Money?) -> Plan? {
-  costs = scope.sites[pipe].costs
-  paid = costs[current.choices[pipe]]
-  cheaper = List.filled_by(costs.size, i => Size(i)).filter(product => costs[product] < paid)
-  for product in cheaper.sorted_by(product => -costs[product]) {
-    choices = changed(current.choices, [Change { pipe, product }])
-    if better_than(current, scope, choices, budget) is some(better) { return better }
+  claim if succeeds and result is some(found) { is_allowed(found, scope, budget) }
+
+  // It only gives up once every saving has been refused, or has left more places not ok.
+  claim if succeeds and result is none {
+    every product: Size? {
+      if is_saving(scope.sites[pipe].costs, current.choices[pipe], product) {
+        any Plan.of(covered, tried, limit) returned found {
+          identical(covered, scope)
+            and is_changed(current.choices, pipe, product, tried)
+            and limit == budget
+            and if found is some(rival) { rival.merit.not_ok > current.merit.not_ok }
+        }
+      }
+    }
   }
 
-  better_than(current, scope, changed(current.choices, [Change { pipe, product: none }]), budget)
+  products = savings(scope.sites[pipe].costs, current.choices[pipe])
+  for at, product in products {
+    invariant every earlier in products[..at] {
+      any Plan.of(covered, tried, limit) returned found {
+        identical(covered, scope)
+          and is_changed(current.choices, pipe, earlier, tried)
+          and limit == budget
+          and if found is some(rival) { rival.merit.not_ok > current.merit.not_ok }
+      }
+    }
+
+    found =
+      Plan.of(scope, changed(current.choices, [Change { pipe, product }]), budget) else continue
+    if found.merit.not_ok <= current.merit.not_ok { return found }
+  }
+
+  none
 }
 
-// Returns the plan of these choices if it's both allowed and better.
-fn better_than(current: Plan, scope: Scope, choices: Choices, budget: Money?) -> Plan? {
-  found = try Plan.of(scope, choices, budget)
-  if found.merit.beats(current.merit) { found } else { none }
+// The products that cost less than the chosen one, from the dearest down, and then none at all.
+fn savings(costs: [Money], chosen: Size) -> List<Size?> {
+  claim every product: Size? {
+    if is_saving(costs, chosen, product) { result.has(product) }
+  }
+
+  var cheaper = List<Size>()
+  for product, cost in costs {
+    invariant every earlier in 0..product {
+      if costs[earlier] < costs[chosen] { cheaper.has(Size(earlier)) }
+    }
+
+    if cost < costs[chosen] { cheaper.push(product) }
+  }
+
+  cheaper.sort_by(product => -costs[product])
+  cheaper.map(product => some(product)) + [none]
+}
+
+spec fn is_saving(costs: [Money], chosen: Int, product: Size?) -> Bool {
+  some(other) = product else return true
+  costs.get(other) is some(cost) and costs.get(chosen) is some(paid) and cost < paid
 }

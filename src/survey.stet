@@ -256,7 +256,13 @@ pub fn Survey.count(self, status: Status) -> Int {
   @readings.count(found => found is some(reading) and reading.status == status)
 }
 
-pub fn Survey.not_ok(self) -> Int { count_not_ok(@readings) }
+pub fn Survey.not_ok(self) -> Int {
+  claim result == @readings.count(found => {
+    found is some(reading) and reading.status is :doubtful | :weak | :dry | :suction
+  })
+
+  count_not_ok(@readings)
+}
 
 // Doubtful taps count, though they aren't short.
 pub fn count_not_ok(readings: [Reading?]) -> Int {
