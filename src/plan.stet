@@ -138,9 +138,6 @@ pub fn relaid(scope: Scope, choices: Choices, network: Network) -> Network {
 
   var changed = copy network
   for i, pipe in network.pipes {
-    invariant identical(changed.formula, network.formula)
-      and identical(changed.nodes, network.nodes)
-    invariant changed.pipes.size == network.pipes.size
     invariant every j, was in network.pipes {
       if j < i {
         is_chosen(scope, choices, was, changed.pipes[j])

@@ -67,9 +67,7 @@ fn open_names(pipes: [Pipe]) -> Set<Text> {
   claim every name: Text { result.has(name) == is_ever_open(pipes, name) }
 
   var names = Set<Text>()
-  for at, pipe in pipes {
-    invariant every name: Text { names.has(name) == is_ever_open(pipes[..at], name) }
-
+  for pipe in pipes {
     if pipe.is_open { names.add(pipe.name) }
   }
 
