@@ -27,11 +27,11 @@ pub fn find(scope: Scope, budget: Money?) -> Plan {
   }
 
   // A budget that this plan fits only takes away rivals, so it needs no search of its own.
-  unlimited = search(scope, none)
+  unlimited = search(scope, none, none)
   proposed = if plan.is_within(budget, unlimited.merit.cents) {
     unlimited
   } else {
-    search(scope, budget)
+    search(scope, budget, greedy.cut_back(scope, budget, unlimited))
   }
 
   // The claims rest on these two calls alone, so the search and its screen need no proof.
@@ -39,9 +39,10 @@ pub fn find(scope: Scope, budget: Money?) -> Plan {
   trim(scope, budget, allowed)
 }
 
-fn search(scope: Scope, budget: Money?) -> Plan {
+// `likely` is one more plan to start from, which has to be allowed.
+fn search(scope: Scope, budget: Money?, take likely: Plan?) -> Plan {
   var best = best_single(scope, budget)
-  for found in [Plan.of(scope, widest(scope), budget), some(greedy.build(scope, budget))] {
+  for found in [Plan.of(scope, widest(scope), budget), some(greedy.build(scope, budget)), likely] {
     trimmed = trim(scope, budget, found else continue)
     if trimmed.merit.beats(best.merit) { best = trimmed }
   }
