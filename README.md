@@ -1,7 +1,7 @@
 # Village Water Network Balancer
 
 Finds the flows and pressures in a looped, gravity-fed pipe network, shows which taps run weak, and
-suggests which pipe to replace.
+suggests which pipes to replace.
 
 Build it with `stet build`, which needs a C compiler and writes tmp/main. Keep the folder
 main.foreign beside the program.
@@ -11,9 +11,12 @@ main.foreign beside the program.
     tmp/main loops samples/hillside.txt                     # the losses around each loop
     tmp/main compare samples/hillside.txt                   # every scenario, side by side
     tmp/main suggest samples/hillside.txt -s growth --budget 1000 --top 5
+    tmp/main plan samples/hillside.txt                      # one shopping list for every scenario
+    tmp/main plan samples/hillside.txt -s growth -s extension --budget 1500
 
 It exits with 0 if the network is solved, even if taps are weak, with 1 if it isn't solved (for
-`compare`, if any scenario isn't), with 2 for a mistake in the input, and with 3 if output was lost.
+`compare`, if any scenario isn't, and for `plan`, any that it covers), with 2 for a mistake in the
+input, and with 3 if output was lost.
 
 ## A village file
 
@@ -69,6 +72,29 @@ cost. Under `Still short`, a place that would lose pressure is followed by how m
 `Clinic (down 3.81 m), Upper, Lower`. More than three places are counted, and then only those that
 lose are named: `5 places, including Clinic (down 3.81 m)`.
 
+## Planning several replacements
+
+`plan` covers the scenarios that are named, or all of them. It gives some pipes one product each,
+the same in every covered scenario, and overrides a scenario's `replace`. It may choose any pipe
+that's open in one of them, which stays closed where it's closed. Pipes of the same name are one
+pipe, paid for once, at the longest covered length.
+
+The empty plan is always **allowed**. Any other has to be within the budget, solve in every covered
+scenario with none of the harms that `suggest` refuses, and lower their shortfall in all. A plan is
+**better** if it leaves fewer places not ok, counted in each scenario with the doubtful taps, then
+if it costs less, and then if it has fewer pipes.
+
+There are too many plans to try, so **a better one may exist,** even after `No plan was found.` But
+none of these is both allowed and better than the one that's shown:
+- the empty plan, or any single replacement;
+- the same plan with one pipe added, dropped or given another product;
+- the same plan with one of its own pipes changed like that, along with any one other pipe;
+- the widest product (the first, if several) in every pipe that's narrower;
+- with a budget, the plan that's shown without one.
+
+The report lists what to buy. Then for each scenario it gives the places not ok and the shortfall,
+before and after, and who is still short.
+
 ## How sure it is
 
 **Checked on every solve,** and proved to hold of every network that counts as solved:
@@ -113,6 +139,24 @@ without that check. The C code runs in a sandbox.
 - The list is in order of gain, and then of cost. One that helps is only left off if the list is
   full of others that rank as high.
 
+**Proved of a plan,** which is solved and checked again once the search has proposed it:
+- It's for the scenarios, the price list and the budget that were asked for.
+- It comes with a solution of each covered scenario, with all of its replacements and no other
+  change. The report is handed that plan and those solutions.
+- Each of its pipes is open in some covered scenario. Each cost is rounded as above, for the longest
+  covered length, and the total is their sum. Unless the plan is empty, that's within the budget.
+- In no covered scenario does a tap lose the minimum or go dry, a junction come under suction, or an
+  ok tap become doubtful.
+- Unless it's empty, the scenarios' shortfall in all falls, both as it's printed and by half a
+  centimetre or more with no pressure rounded.
+- No money is wasted. Each replacement has been dropped, and bought as each cheaper product, and
+  every such plan was refused or left more places not ok. One is only refused if it's over the
+  budget, isn't solved, gains nothing or does one of those harms.
+
+That no other plan in the list above is better is only tested, on random villages, against a slow
+model that solves them all. The search itself skips most of them, by a bound on how high their
+pressures can be, and that bound is only tested too.
+
 **Where the proofs stop:**
 - They start from the village and the options that a command is handed, and end before the reports
   are written.
@@ -132,4 +176,7 @@ solver is tested against answers worked by hand, and against a separate model of
 networks. So are the figures that `solve` prints.
 
 A grid of 40,000 taps solves in 4 to 8 seconds. `suggest` solves once for each pipe and product,
-which takes about 4 seconds for 570 pipes and 5 products, and grows with the square of the size.
+which takes about 4 seconds for 570 pipes and 5 products, and grows with the square of the size. `plan`
+usually takes under 15 seconds for 60 pipes, 5 products and 4 scenarios. The slowest of about 40
+such villages took 41 seconds, with many loops, 40 pipes to replace and a tight budget. With
+120 pipes, of which half have to be replaced, it takes minutes.

@@ -754,6 +754,16 @@ test "plan needs a price list, known scenarios, sensible options and costs that 
   expect run_on("plan v --budget=-1", price_list) == 2 and Stdout.out == ""
 }
 
+test "plan prints nothing if C goes wrong partway through" {
+  // The first four answers are right, and solve the network as it stands.
+  for answer in [[1.0, 1.0], [1.0, 1.0], [1e-6, 0.0], [1e-6, 0.0], [F64.nan(), 1.0]] {
+    Glibc.pow.answer_next(copy answer)
+  }
+
+  expect run_on("plan v", "{price_list}\nclose Out\nlevel High to=90") == 1 and Stdout.out == ""
+  expect Log.lines[0].starts_with("balancer: not solved: pow(1, 5) isn't finite")
+}
+
 test "plan counts no costs if every place is ok" {
   expect run_on("plan v", "close Out\nproduct Gold {unit_bore} price=1e300") == 0
   expect Stdout.out.starts_with("Nothing needs replacing.\n")

@@ -40,6 +40,16 @@ test "$4 $6" = '6.00 none'
 expect_exit 0 "$PROGRAM" solve mended.txt --scenario mended
 expect_text out 'Every tap has at least 7.00 m of pressure.'
 
+# Making a plan's replacements by hand cures the scenario, as was promised.
+expect_exit 0 "$PROGRAM" plan "$samples/hillside.txt"
+{
+  cat "$samples/hillside.txt"
+  echo 'scenario mended from=growth'
+  awk '$1 == "Total" { exit } NR > 1 { print "replace", $1, $2 }' out
+} > mended.txt
+expect_exit 0 "$PROGRAM" solve mended.txt --scenario mended
+expect_text out 'Every tap has at least 7.00 m of pressure.'
+
 # With the diameters in metres by mistake, the losses are too large to balance.
 sed 's/diameter=\([0-9][0-9]\) /diameter=0.0\1 /' "$samples/hillside.txt" > metres.txt
 expect_exit 1 "$PROGRAM" solve metres.txt
