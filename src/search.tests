@@ -85,8 +85,8 @@ test "one pipe is exchanged for another, where neither change is better alone" {
 // The places that aren't ok, the cents and the pipes.
 type Score = (Int, Int, Int)
 
-// Returns none if the plan isn't allowed.
-fn model_score(whole: Village, choices: Choices, budget: Money?) -> Score? {
+// Returns none if the plan isn't allowed. `surveys` has each scenario as it stands.
+fn model_score(whole: Village, surveys: [Survey], choices: Choices, budget: Money?) -> Score? {
   var cents = 0
   for name, product in choices {
     var decimetres = 0
@@ -100,13 +100,13 @@ fn model_score(whole: Village, choices: Choices, budget: Money?) -> Score? {
   }
 
   var not_ok = 0, gain = 0, unrounded_gain = 0.0
-  for _, network in whole.scenarios {
+  for before in surveys {
+    network = before.solution.network
     var mended = copy network
     for i, pipe in network.pipes {
       if choices.has(pipe.name) { mended.set_bore(i, whole.products[choices[pipe.name]].bore) }
     }
 
-    before = Survey.of(network, whole.minimum)
     after = Survey.of(mended, whole.minimum)
     for i, found in before.readings {
       (some(was), some(now)) = (found, after.readings[i]) else continue
@@ -159,9 +159,16 @@ fn model_rivals(whole: Village, shown: Choices) -> List<Choices> {
 
 fn expect_unbeaten(whole: Village, shown: Plan, more: [Choices], budget: Money?) {
   score = (shown.merit.not_ok, Int(shown.merit.cents), shown.merit.pipes)
-  expect model_score(whole, shown.choices, budget) == score
+  surveys = whole.scenarios.values().map(network => Survey.of(network, whole.minimum))
+  expect model_score(whole, surveys, shown.choices, budget) == score
+
+  var seen = Set<List<(Text, Size)>>()
   for rival in model_rivals(whole, shown.choices) + more {
-    if model_score(whole, rival, budget) is some(other) { expect other >= score }
+    // Most rivals can be reached in several ways.
+    key = rival.map((pipe, product) => (pipe, product)).sorted()
+    if seen.has(key) { continue }
+    seen.add(key)
+    if model_score(whole, surveys, rival, budget) is some(other) { expect other >= score }
   }
 }
 
