@@ -1,11 +1,10 @@
 # Notes
 
 ## Open questions about the spec
-- **Which total does `plan` refuse as too large to count?** Only that of the plan that it would show.
-  The others are compared exactly, so a dear product that isn't needed does no harm. The alternative
-  is to refuse as soon as any plan that's tried has such a total.
-- **Is a pipe narrower than the widest product if its bore differs between scenarios?** It's taken
-  to be if it's narrower in any covered scenario. The alternative is that it has to be in all.
+- **Does `--budget` have to cover the contingency?** It's taken to, since `Total` includes it and a
+  plan never costs more than the budget (rule 11). So with both options, `plan` looks for the best
+  plan whose `Total` fits, which may buy less. The alternative is to hold only the pipes to the
+  budget, and show a `Total` that's over it.
 
 ## Rules that must always hold
 1. No water appears or vanishes: what enters a junction is what leaves it or is drawn there, within
@@ -26,11 +25,13 @@
 9. A listed replacement never takes pressure from a short place without showing how much.
 10. A plan is only shown after every covered scenario has been solved again with all of its
     replacements together, and the figures shown are from those solutions.
-11. A plan never costs more than the budget, and in no covered scenario does it take the minimum from
-    a tap, make a running tap dry or an ok tap doubtful, or put a junction under suction. Unless it's
-    empty, the shortfall of those scenarios together falls as in rule 6.
+11. A plan never costs more than the budget, with any contingency included. In no covered scenario
+    does it take the minimum from a tap, make a running tap dry or an ok tap doubtful, or put a
+    junction under suction. Unless it's empty, the shortfall of those scenarios together falls as in
+    rule 6.
 12. No money is wasted: dropping any one replacement from a plan, or buying it cheaper, gives a plan
     that isn't allowed or leaves more places not ok.
+13. A shopping list's `Total` is exactly the sum of the rows above it, to the cent.
 
 ## Other rules
 - A tap that's cut off leaves the network unsolved even if its demand is 0. A junction that's cut
@@ -69,6 +70,10 @@
   the order that those scenarios first have them.
 - A scenario in which a pipe is closed still counts for that pipe's longest length, for its place in
   the list, and for whether it's narrower than the widest product.
+- A pipe is narrower than the widest product if it's narrower in any covered scenario.
+- Only the `Total` that would be shown, with any contingency, is refused as too large to count. Other
+  plans' totals are compared exactly.
+- `--contingency` is read as `--budget` is, by its value, so `10.000`, `+10` and `1e1` all mean 10.
 - A plan that cures no place is never shown, however much shortfall it removes, since the empty plan
   is cheaper.
 - If a covered scenario isn't solved as it stands, `plan` prints no report, and names each such
