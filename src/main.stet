@@ -4,6 +4,7 @@ import io
 import system
 import ./advice
 import ./comparison { Comparison }
+import ./contingency { Percent }
 import ./glibc { Glibc }
 import ./powers
 import ./ranking { ExtremeCost, Money }
@@ -35,7 +36,8 @@ data Search {
 
 data Brief {
   scenarios: List<Text>,  // a scenario to cover, if not all of them
-  budget: Budget?,        // the most that the plan may cost
+  budget: Budget?,        // the most that the plan may cost, with any contingency
+  contingency: Percent?,  // add this percentage of the pipes' cost
 }
 
 type Budget = Money where it >= 0
@@ -44,7 +46,12 @@ type Top = Int where it >= 1
 Command is cli.Cli
 Choice is cli.Cli { scenario as "-s --scenario NAME" }
 Search is cli.Cli { scenario as "-s --scenario NAME", budget as "--budget COST" }
-Brief is cli.Cli { scenarios as "-s --scenario NAME", budget as "--budget COST" }
+
+Brief is cli.Cli {
+  scenarios as "-s --scenario NAME",
+  budget as "--budget COST",
+  contingency as "--contingency PERCENT"
+}
 
 data Failure { exit_code: u8, message: Text }
 
@@ -123,13 +130,15 @@ fn plan(village: Village, brief: Brief) {
     covers(covered.scenarios, village, brief.scenarios)
       and (identical(covered.products, village.products)
         or every scenario in covered.scenarios { scenario.before.not_ok() == 0 })
-      and budget == brief.budget
+      and budget
+        == brief.budget.map(all => contingency.left_for_pipes(all, brief.contingency else 0))
   }
 
-  claim before shopping.describe(described, shown) {
+  claim before shopping.describe(described, shown, percent) {
     last planner.find(covered, _) returned found
       and identical(covered, described)
       and identical(found, shown)
+      and percent == brief.contingency
   }
 
   refuse_empty_price_list(village)
@@ -139,8 +148,12 @@ fn plan(village: Village, brief: Brief) {
   is_all_ok = scenarios.all(scenario => scenario.before.not_ok() == 0)
   products = if is_all_ok { village.products[..0] } else { village.products[..] }
   covered = Scope.of(scenarios, products) catch cost { fail extreme_cost(cost) }
-  found = planner.find(covered, brief.budget) catch reason { fail not_solved_for(reason) }
-  text = shopping.describe(covered, found) catch ExtremeTotal(_) {
+
+  // Dearer pipes always make a dearer total, so the search only needs to know what they may cost.
+  for_pipes =
+    brief.budget.map(budget => contingency.left_for_pipes(budget, brief.contingency else 0))
+  found = planner.find(covered, for_pipes) catch reason { fail not_solved_for(reason) }
+  text = shopping.describe(covered, found, brief.contingency) catch ExtremeTotal(_) {
     fail Failure { exit_code: bad_input, message: "the plan's total is too large to count" }
   }
 

@@ -900,3 +900,160 @@ test "plan pays once for pipes of the same name, at the longest length" {
 
     """
 }
+
+test "a contingency has a row of its own, and is in the total" {
+  expect run_on_file("plan v --contingency 10", hillside) == 0
+  expect Stdout.out == """
+    Pipe         Product     Cost
+    Clinic-Rd    PE50     1260.00
+    Steps        PE40      406.00
+    Contingency            166.60
+    Total                 1832.60
+
+    Scenario   Not ok  After  Shortfall m  After  Still short
+    base            2      0         6.00   0.00  none
+    growth          3      0        33.49   0.00  none
+    repair          3      0        22.31   0.00  none
+    extension       3      0        17.27   0.00  none
+
+    """
+}
+
+// Both pipes have to be replaced, for 725.55.
+const school_spur = """
+  {hazen_williams}
+  pressure minimum=7
+  tank Spring level=130
+  junction Fork height=100
+  tap School height=115 demand=0.3
+  pipe Main Spring Fork length=200.2 diameter=20 roughness=100
+  pipe Spur Fork School length=145.3 diameter=20 roughness=100
+  product PE32 diameter=28 roughness=140 price=2.10
+  """
+
+test "a contingency is rounded once, on the sum of the pipes" {
+  expect run_on_file("plan v --contingency 10", school_spur) == 0
+  expect Stdout.out == """
+    Pipe         Product    Cost
+    Main         PE32     420.42
+    Spur         PE32     305.13
+    Contingency            72.56
+    Total                 798.11
+
+    Scenario  Not ok  After  Shortfall m  After  Still short
+    base           1      0        32.95   0.00  none
+
+    """
+}
+
+test "a contingency's percentage may have two decimals" {
+  expect run_on_file("plan v -s base --contingency 12.25", saddle) == 0
+  expect Stdout.out == """
+    Pipe         Product     Cost
+    Climb        PE40     1450.00
+    Contingency            177.63
+    Total                 1627.63
+
+    Scenario  Not ok  After  Shortfall m  After  Still short
+    base           3      0         3.35   0.00  none
+
+    """
+}
+
+test "a contingency of nothing still has its row" {
+  expect run_on_file("plan v --contingency 0", saddle) == 0
+  expect Stdout.out == """
+    Pipe         Product     Cost
+    Climb        PE40     1450.00
+    Contingency              0.00
+    Total                 1450.00
+
+    Scenario  Not ok  After  Shortfall m  After  Still short
+    base           3      0         3.35   0.00  none
+    night          0      0         0.00   0.00  none
+
+    """
+}
+
+test "a contingency may be as much as the pipes" {
+  expect run_on_file("plan v --contingency 100", school_spur) == 0
+  expect Stdout.out == """
+    Pipe         Product     Cost
+    Main         PE32      420.42
+    Spur         PE32      305.13
+    Contingency            725.55
+    Total                 1451.10
+
+    Scenario  Not ok  After  Shortfall m  After  Still short
+    base           1      0        32.95   0.00  none
+
+    """
+}
+
+test "the empty plan has no contingency" {
+  expect run_on_file("plan v -s night --contingency 15", saddle) == 0
+  expect Stdout.out == """
+    Nothing needs replacing.
+
+    Scenario  Not ok  After  Shortfall m  After  Still short
+    night          0      0         0.00   0.00  none
+
+    """
+}
+
+test "a contingency has to be a number from 0 to 100, with two decimals at most" {
+  percent = each("100.01", "7.125", "-0.01", "10%", "ten", "1,5", "nan", "1e30", "")
+  expect run_on_file("plan v --contingency {percent}", school_spur) == 2 and Stdout.out == ""
+  expect Log.lines[0].contains("--contingency")
+}
+
+test "a contingency is read by its value, as a budget is" {
+  expect run_on_file("plan v --contingency {each("10.000", "+10", "1e1")}", school_spur) == 0
+  expect Stdout.out.contains("Contingency            72.56\n")
+}
+
+test "only plan takes a contingency" {
+  command = each("solve", "loops", "compare", "suggest")
+  expect run_on_file("{command} v --contingency 10", school_spur) == 2 and Stdout.out == ""
+  expect Log.lines[0].contains("--contingency")
+}
+
+test "the budget has to cover the contingency, and can be spent to the last cent" {
+  (budget, expected) =
+    each(("798.11", "Total                 798.11\n"), ("798.10", "No plan was found.\n\nScenario"))
+  expect run_on_file("plan v --contingency 10 --budget {budget}", school_spur) == 0
+  expect Stdout.out.contains(expected)
+}
+
+test "a contingency that's rounded down fits the budget as it's shown" {
+  // Before it's rounded, the total is 740.061.
+  expect run_on_file("plan v --contingency 2 --budget 740.06", school_spur) == 0
+  expect Stdout.out.contains("Total                 740.06\n")
+}
+
+test "a cheaper plan is found if the contingency takes the best one over the budget" {
+  expect run_on_file("plan v --contingency 10 --budget 1700", hillside) == 0
+  expect Stdout.out == """
+    Pipe         Product     Cost
+    Clinic-Rd    PE40      870.00
+    Steps        PE50      588.00
+    Contingency            145.80
+    Total                 1603.80
+
+    Scenario   Not ok  After  Shortfall m  After  Still short
+    base            2      0         6.00   0.00  none
+    growth          3      1        33.49   4.10  School
+    repair          3      0        22.31   0.00  none
+    extension       3      1        17.27   1.11  Orchard
+
+    """
+}
+
+test "a total is refused if it's the contingency that makes it too large to count" {
+  // The pipes come to 8e16, and a little over 9.223e16 can be counted.
+  valley = vast_valley.replace("price=5e9", "price=4e9")
+  expect run_on_file("plan v --contingency 15.3", valley) == 2 and Stdout.out == ""
+  expect Log.lines == ["balancer: the plan's total is too large to count"]
+  expect run_on_file("plan v --contingency 15.29", valley) == 0
+  expect Stdout.out.contains("Total                 92232000000000000.00\n")
+}
