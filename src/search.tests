@@ -1,3 +1,4 @@
+import ./contingency { Percent }
 import ./samples { covering, random_village, scope_of, unit_bore }
 import ./survey { Survey }
 import ./village { Village }
@@ -82,11 +83,17 @@ test "one pipe is exchanged for another, where neither change is better alone" {
 
 // The rest is a slow model, which is written from the rules alone and uses neither Scope nor Plan.
 
-// The places that aren't ok, the cents and the pipes.
+// The places that aren't ok, the cents with their contingency, and the pipes.
 type Score = (Int, Int, Int)
 
 // Returns none if the plan isn't allowed. `surveys` has each scenario as it stands.
-fn model_score(whole: Village, surveys: [Survey], choices: Choices, budget: Money?) -> Score? {
+fn model_score(
+  whole: Village,
+  surveys: [Survey],
+  choices: Choices,
+  budget: Money?,
+  percent: Percent,
+) -> Score? {
   var cents = 0
   for name, product in choices {
     var decimetres = 0
@@ -98,6 +105,9 @@ fn model_score(whole: Village, surveys: [Survey], choices: Choices, budget: Mone
 
     cents += (whole_number(whole.products[product].price * 32.0) * decimetres * 10 + 16) / 32
   }
+
+  share = cents * percent.units
+  cents += share / 10_000 + if share % 10_000 >= 5000 { 1 } else { 0 }
 
   var not_ok = 0, gain = 0, unrounded_gain = 0.0
   for before in surveys {
@@ -157,10 +167,17 @@ fn model_rivals(whole: Village, shown: Choices) -> List<Choices> {
   [wide] + starts.flat_map(start => names.flat_map(name => model_variants(whole, start, name)))
 }
 
-fn expect_unbeaten(whole: Village, shown: Plan, more: [Choices], budget: Money?) {
-  score = (shown.merit.not_ok, Int(shown.merit.cents), shown.merit.pipes)
+fn expect_unbeaten(
+  whole: Village,
+  shown: Plan,
+  more: [Choices],
+  budget: Money?,
+  percent: Percent = 0,
+) {
+  total = shown.merit.cents + contingency.cents_on(shown.merit.cents, percent)
+  score = (shown.merit.not_ok, Int(total), shown.merit.pipes)
   surveys = whole.scenarios.values().map(network => Survey.of(network, whole.minimum))
-  expect model_score(whole, surveys, shown.choices, budget) == score
+  expect model_score(whole, surveys, shown.choices, budget, percent) == score
 
   var seen = Set<List<(Text, Size)>>()
   for rival in model_rivals(whole, shown.choices) + more {
@@ -168,7 +185,7 @@ fn expect_unbeaten(whole: Village, shown: Plan, more: [Choices], budget: Money?)
     key = rival.map((pipe, product) => (pipe, product)).sorted()
     if seen.has(key) { continue }
     seen.add(key)
-    if model_score(whole, surveys, rival, budget) is some(other) { expect other >= score }
+    if model_score(whole, surveys, rival, budget, percent) is some(other) { expect other >= score }
   }
 }
 
@@ -184,4 +201,22 @@ test "in any village, the plan is allowed, and none of the promised rivals is be
 
   budget = Money.units(Int(unlimited.merit.cents) * (3 + Int(share) % 8) / 10)
   expect_unbeaten(whole, find(scope, budget), [unlimited.choices], budget)
+}
+
+test "that holds too when the budget has to cover a contingency" (
+  seed: u32,
+  share: u8,
+  percent: Percent,
+) {
+  set_time_limit(120s)
+  whole = random_village(seed, 6)
+  scope = covering(whole)
+  unlimited = find(scope, none)
+
+  // It's half of what that plan needs, enough for its pipes alone, a cent short, or just enough.
+  pipes = Int(unlimited.merit.cents)
+  total = pipes + Int(contingency.cents_on(pipes, percent))
+  budget = Money.units([total / 2, pipes, max(total - 1, 0), total][share % 4])
+  shown = find(scope, contingency.left_for_pipes(budget, percent))
+  expect_unbeaten(whole, shown, [unlimited.choices], budget, percent)
 }
