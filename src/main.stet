@@ -3,6 +3,7 @@ import cli
 import io
 import system
 import ./advice
+import ./bill { Bill, ExtremeTotal }
 import ./comparison { Comparison }
 import ./contingency { Percent }
 import ./glibc { Glibc }
@@ -11,7 +12,7 @@ import ./ranking { ExtremeCost, Money }
 import ./report
 import ./scope { Scenario, Scope }
 import ./search as planner
-import ./shopping { ExtremeTotal }
+import ./shopping
 import ./solution { Unsolved }
 import ./survey { Survey }
 import ./village { Village, is_survey_of }
@@ -139,6 +140,11 @@ fn plan(village: Village, brief: Brief) {
       and identical(covered, described)
       and identical(found, shown)
       and percent == brief.contingency
+  }
+
+  // The total, with its contingency, is never over the budget.
+  claim if brief.budget is some(budget) {
+    every Bill.of(_, _, _) returned billed { billed.total <= budget }
   }
 
   refuse_empty_price_list(village)

@@ -1,20 +1,17 @@
 // Writes the report on a plan: the shopping list, and what it does for each scenario.
 import unicode
 import ./advice
+import ./bill { Bill }
 import ./contingency { Percent }
 import ./plan { Plan, is_solved }
-import ./ranking { Money }
 import ./report
 import ./scope { Scope }
-
-// The plan's total is too large to count.
-pub data ExtremeTotal {}
 
 pub fn describe(scope: Scope, shown: Plan, percent: Percent?) -> Text {
   proved require is_solved(shown, scope)
 
   purchases = if not shown.choices.is_empty() {
-    purchase_table(scope, shown, percent)
+    purchase_table(scope, Bill.of(scope, shown, percent))
   } else if shown.merit.not_ok == 0 {
     "Nothing needs replacing.\n"
   } else {
@@ -26,21 +23,16 @@ pub fn describe(scope: Scope, shown: Plan, percent: Percent?) -> Text {
   if is_below_zero { "{text}\n{report.below_zero_warning}" } else { text }
 }
 
-fn purchase_table(scope: Scope, shown: Plan, percent: Percent?) -> Text {
+fn purchase_table(scope: Scope, bill: Bill) -> Text {
   var rows: List<List<Text>> = [["Pipe", "Product", "Cost"]]
-  for pipe, site in scope.sites {
-    if shown.choices.get(pipe) is some(product) {
-      rows.push([pipe, scope.products[product].name, "{site.costs[product]}"])
-    }
+  for row in bill.purchases {
+    rows.push([row.pipe, scope.products[row.product].name, "{row.cost}"])
   }
 
-  extra = contingency.cents_on(shown.merit.cents, percent else 0)
-  if percent is not none { rows.push(["Contingency", "", "{counted(extra)}"]) }
-  rows.push(["Total", "", "{counted(shown.merit.cents + extra)}"])
+  if bill.contingency is some(extra) { rows.push(["Contingency", "", "{extra}"]) }
+  rows.push(["Total", "", "{bill.total}"])
   unicode.format_table(rows, [:left, :left, :right])
 }
-
-fn counted(cents: i128) -> Money { Money.units(Int.of(cents) else fail ExtremeTotal {}) }
 
 fn scenario_table(scope: Scope, shown: Plan) -> Text {
   proved require is_solved(shown, scope)
