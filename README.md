@@ -13,6 +13,7 @@ main.foreign beside the program.
     tmp/main suggest samples/hillside.txt -s growth --budget 1000 --top 5
     tmp/main plan samples/hillside.txt                      # one shopping list for every scenario
     tmp/main plan samples/hillside.txt -s growth -s extension --budget 1500
+    tmp/main plan samples/hillside.txt --contingency 10
 
 It exits with 0 if the network is solved, even if taps are weak, with 1 if it isn't solved (for
 `compare`, if any scenario isn't, and for `plan`, any that it covers), with 2 for a mistake in the
@@ -95,6 +96,19 @@ none of these is both allowed and better than the one that's shown:
 The report lists what to buy. Then for each scenario it gives the places not ok and the shortfall,
 before and after, and who is still short.
 
+`--contingency PERCENT` adds a **contingency** to the list. The percentage is from 0 to 100, with two
+decimals at most and no percent sign. It's taken of the sum of the pipes' costs, and rounded once, to
+the nearest cent with a half going up. The empty plan has no list, and so no contingency.
+
+    Pipe         Product     Cost
+    Clinic-Rd    PE50     1260.00
+    Steps        PE40      406.00
+    Contingency            166.60
+    Total                 1832.60
+
+**The budget is for the `Total`,** so a contingency leaves less of it for pipes, and may change which
+plan is shown.
+
 ## How sure it is
 
 **Checked on every solve,** and proved to hold of every network that counts as solved:
@@ -140,11 +154,16 @@ without that check. The C code runs in a sandbox.
   full of others that rank as high.
 
 **Proved of a plan,** which is solved and checked again once the search has proposed it:
-- It's for the scenarios, the price list and the budget that were asked for.
+- It's for the scenarios, the price list, the budget and the contingency that were asked for.
 - It comes with a solution of each covered scenario, with all of its replacements and no other
   change. The report is handed that plan and those solutions.
 - Each of its pipes is open in some covered scenario. Each cost is rounded as above, for the longest
-  covered length, and the total is their sum. Unless the plan is empty, that's within the budget.
+  covered length.
+- Its list has a contingency just when one is asked for. That's the given percentage of the pipes'
+  sum, rounded as above.
+- The list's total is exactly the sum of its pipes' costs and any contingency, and is within the
+  budget. No more of the budget is held back than the contingency needs. Putting the rows in order
+  and writing them out is only tested.
 - In no covered scenario does a tap lose the minimum or go dry, a junction come under suction, or an
   ok tap become doubtful.
 - Unless it's empty, the scenarios' shortfall in all falls, both as it's printed and by half a
