@@ -118,8 +118,8 @@ plan is shown.
   within 0.000001 m, starting from the tanks' levels.
 
 Each power from C's `pow` is also checked on every call: it has to be finite, and agree to one part
-in ten billion with a logarithm that's computed without C. One that's too small for a float to hold
-in full may be out by as much as the smallest full one may. It's proved that no power gets past
+in ten billion with a logarithm that's computed without C. A power below about 1e-308, where
+floats lose digits, only has to be right within about 1e-318. It's proved that no power gets past
 without that check. The C code runs in a sandbox.
 
 **Proved of a solved network:**
@@ -154,27 +154,27 @@ without that check. The C code runs in a sandbox.
   full of others that rank as high.
 
 **Proved of a plan,** which is solved and checked again once the search has proposed it:
-- It's for the scenarios, the price list, the budget and the contingency that were asked for.
+- It's for the scenarios, the price list and the budget that were asked for.
 - It comes with a solution of each covered scenario, with all of its replacements and no other
   change. The report is handed that plan and those solutions.
 - Each of its pipes is open in some covered scenario. Each cost is rounded as above, for the longest
   covered length.
-- Its list has a contingency just when one is asked for. That's the given percentage of the pipes'
-  sum, rounded as above.
+- A contingency is its percentage of the pipes' sum, rounded as above. That the list is given the
+  percentage that was asked for, and so has a contingency just when it should, is only tested.
 - The list's total is exactly the sum of its pipes' costs and any contingency, and is within the
-  budget. No more of the budget is held back than the contingency needs. Putting the rows in order
-  and writing them out is only tested.
+  budget. No more of the budget is held back than the contingency needs. That each pipe has just one
+  row, in the right order, is only tested.
 - In no covered scenario does a tap lose the minimum or go dry, a junction come under suction, or an
   ok tap become doubtful.
 - Unless it's empty, the scenarios' shortfall in all falls, both as it's printed and by half a
   centimetre or more with no pressure rounded.
-- No money is wasted. Each replacement has been dropped, and bought as each cheaper product, and
-  every such plan was refused or left more places not ok. One is only refused if it's over the
-  budget, isn't solved, gains nothing or does one of those harms.
+- No one replacement can be dropped or bought cheaper. Each such saving has been tried, and gave a
+  plan that leaves more places not ok, isn't solved, gains nothing or does one of those harms. A
+  different set of pipes may still do as well for much less.
 
-That no other plan in the list above is better is only tested, on random villages, against a slow
-model that solves them all. The search itself skips most of them, by a bound on how high their
-pressures can be, and that bound is only tested too.
+**It isn't proved that the search finds a good plan, or any.** That none of the rivals listed under
+"Planning several replacements" is better is only tested, on random villages, against a slow model
+that solves them all. So is the shortcut by which the search skips most of them.
 
 **Where the proofs stop:**
 - They start from the village and the options that a command is handed, and end before the reports
