@@ -1,10 +1,7 @@
 # Notes
 
 ## Open questions about the spec
-- **Does `--budget` have to cover the contingency?** It's taken to, since `Total` includes it and a
-  plan never costs more than the budget (rule 11). So with both options, `plan` looks for the best
-  plan whose `Total` fits, which may buy less. The alternative is to hold only the pipes to the
-  budget, and show a `Total` that's over it.
+None.
 
 ## Rules that must always hold
 1. No water appears or vanishes: what enters a junction is what leaves it or is drawn there, within
@@ -40,7 +37,7 @@
   tap. A junction is never doubtful.
 - `solve` and `suggest` name the doubtful taps in the file's order, after the weak taps, the dry taps
   and the junctions under suction. `compare` always has a row that counts them, after `Dry taps`.
-- A tank never runs dry or overflows. Water may run into one, and the report marks it as filling.
+- A tank never overflows. Water may run into one, and the report marks it as filling.
 - There are no losses at fittings, and no pumps or pressure-reducing valves.
 - The flow's exponent has to be at least 1, which catches Hazen-Williams's 0.54 given by mistake.
 - The solver gives up after 200 corrections. A head or a pressure beyond a billion metres either way

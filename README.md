@@ -66,6 +66,10 @@ passes a dry tap or a junction under suction. Water may never reach it. The dire
 and the size of the demand don't matter, so **one clear route is enough for a tap to be ok, even if
 most of its water comes by another.**
 
+**Every tank has its own endless supply, even if the pipe that feeds it is closed.** So check a
+break-pressure tank's `Outflow` in `solve`, which is what leaves it less what enters. If that's above
+zero, the tank would really empty, though its taps are shown as ok.
+
 The **shortfall** adds up the pressure that's missing: up to the minimum at taps, and up to zero at
 junctions. A doubtful tap adds nothing to it, and doesn't count as short. `suggest` tries each
 product in place of each open pipe, and ranks them by the shortfall that they remove, and then by

@@ -63,6 +63,22 @@ test "a village with enough pressure is told so" {
   expect Stdout.out.ends_with("\nEvery tap has at least 7.00 m of pressure.\n")
 }
 
+test "a tank supplies its taps though its feed is closed, and its outflow shows that" {
+  text = """
+    {hazen_williams}
+    pressure minimum=7
+    tank Spring level=200
+    tank Break level=140
+    tap School height=110 demand=0.5
+    pipe Feed Spring Break length=900 diameter=15 roughness=140
+    pipe Main Break School length=300 diameter=32 roughness=140
+    """
+  (more, outflow) = each(("", "0.356"), ("close Feed", "0.500"))
+  expect run_on_file("solve v", "{text}\n{more}") == 0
+  expect Stdout.out.contains("Break    140.00        {outflow}\n")
+  expect Stdout.out.ends_with("\nEvery tap has at least 7.00 m of pressure.\n")
+}
+
 test "a pressure below zero comes with a warning" {
   expect run_on("solve v", "junction Crest height=95\npipe Up Well Crest length=1 {unit_bore}") == 0
   expect Stdout.out.contains("Junctions under suction: Crest\nGravity can't deliver these demands.")
