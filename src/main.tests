@@ -1073,3 +1073,110 @@ test "a total is refused if it's the contingency that makes it too large to coun
   expect run_on_file("plan v --contingency 15.29", valley) == 0
   expect Stdout.out.contains("Total                 92232000000000000.00\n")
 }
+
+// With Back closed, Mill needs a wider Lane. With Back open, that drains School into Low.
+const mill_lane = """
+  {hazen_williams}
+  pressure minimum=7
+  tank Spring level=130
+  tank Low level=100
+  tap School height=118 demand=0.1
+  tap Mill height=90 demand=0.4
+  pipe Main Spring School length=300 diameter=32 roughness=140
+  pipe Lane School Mill length=400 diameter=20 roughness=140
+  pipe Back Low Mill length=100 diameter=40 roughness=140
+  product PE40 diameter=35 roughness=140 price=2.90
+
+  """
+
+const repair = "scenario repair from=base\nclose Back\n"
+
+test "suggest says whom a replacement would harm in another scenario" {
+  expect run_on_file("suggest v -s repair", mill_lane + repair) == 0
+  expect Stdout.out == """
+    Dry taps, with no pressure: Mill
+    {report.below_zero_warning}The shortfall, which adds up all the pressure that's missing, is 15.29 m.
+
+    Pipe  Product     Cost  Gain m  Cost per m gained  Still short
+    Lane  PE40     1160.00   15.29              75.87  none
+    Main  PE40      870.00    1.76             494.32  Mill
+
+    Each replacement was tried alone, by solving the whole network again:
+      2 would help
+
+    Lane in PE40 would harm base: School
+
+    """
+}
+
+test "plan says whom it would harm in a scenario that it doesn't cover" {
+  expect run_on_file("plan v -s repair", mill_lane + repair) == 0
+  expect Stdout.out == """
+    Pipe   Product     Cost
+    Lane   PE40     1160.00
+    Total           1160.00
+
+    Scenario  Not ok  After  Shortfall m  After  Still short
+    repair         1      0        15.29   0.00  none
+
+    This plan would harm base: School
+
+    """
+}
+
+// Farm is beyond School, so it's doubtful if School is dry. Burst isn't solved.
+const mill_farm = """
+  {mill_lane}
+  tap Farm height=95 demand=0.02
+  pipe Track School Farm length=150 diameter=25 roughness=140
+
+  """
+
+const mill_seasons = """
+  {repair}
+  scenario burst from=base
+    close Track
+  scenario drought from=base
+    level Spring to=128
+  scenario wet from=base
+    level Low to=128
+
+  """
+
+test "each harmed scenario has a line, which names a tap that would be doubtful too" {
+  trial = "scenario trial from=repair\nreplace Main PE40\ndemand Mill to=0.6"
+  expect run_on_file("suggest v -s repair", mill_farm + mill_seasons + trial) == 0
+  expect Stdout.out == """
+    Weak taps, under 7.00 m: School
+    Dry taps, with no pressure: Mill
+    {report.below_zero_warning}The shortfall, which adds up all the pressure that's missing, is 16.01 m.
+
+    Pipe  Product     Cost  Gain m  Cost per m gained  Still short
+    Lane  PE40     1160.00   15.66              74.07  School
+    Main  PE40      870.00    2.24             388.39  Mill
+
+    Each replacement was tried alone, by solving the whole network again:
+      2 would help
+      1 would gain nothing
+
+    Lane in PE40 would harm base: School, Farm
+    Lane in PE40 would harm drought: School, Farm
+
+    """
+}
+
+test "a scenario that only the change leaves unsolved is named" {
+  // In flood, the head at Well is within what can be checked for Vast, and not for Wide.
+  more = """
+    close Out
+    level High to=93.5
+    product Wide diameter=2000 roughness=1 price=30
+    product Vast diameter=4000 roughness=1 price=90
+    scenario flood from=base
+      replace In Vast
+      demand Well to=500000
+    """
+  (command, subject) = each(("suggest", "In in Wide"), ("plan", "This plan"))
+  expect run_on("{command} v -s base", more) == 0
+  expect Stdout.out.ends_with("\n\n{subject} would leave flood unsolved\n")
+}
