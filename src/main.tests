@@ -1,7 +1,7 @@
 // These tests run the real main, and the real C library, on a fake disk.
 import system { FakeDisk, FakeEnv, FakeLog, FakeStdout }
 import ./glibc { Glibc }
-import ./samples { hazen_williams, square_law, unit_bore }
+import ./samples { hazen_williams, random_file, square_law, unit_bore }
 
 with Env = FakeEnv.new(),
   Fs, Disk = FakeDisk.new(),
@@ -1179,4 +1179,95 @@ test "a scenario that only the change leaves unsolved is named" {
   (command, subject) = each(("suggest", "In in Wide"), ("plan", "This plan"))
   expect run_on("{command} v -s base", more) == 0
   expect Stdout.out.ends_with("\n\n{subject} would leave flood unsolved\n")
+}
+
+// The rest compare what's printed for random villages with slow models, written from the rules.
+
+fn output_of(command: Str, text: Str) -> Text {
+  Stdout.out.clear()
+  expect run_on_file(command, text) == 0
+  Stdout.out.utf8_lossy()
+}
+
+fn lines_with(output: Str, words: Str) -> List<Text> {
+  output.lines().filter(line => line.contains(words)).map(line => copy line)
+}
+
+// The pipe and the product in each row of the report's table of replacements.
+fn listed_in(output: Str) -> List<(Text, Text)> {
+  var listed = List<(Text, Text)>()
+  lines = output.lines()
+  header = lines.find_where(line => line.starts_with("Pipe ")) else return listed
+  for line in lines[header + 1..] {
+    [pipe, product, _, ..] = line.words().list() else break
+    listed.push((pipe, product))
+  }
+
+  listed
+}
+
+// It makes the replacements as the engineer would by hand, in a new scenario at the end of the
+// file.
+fn model_warnings(text: Str, named: Str, subject: Str, listed: [(Text, Text)]) -> List<Text> {
+  whole = Village.read(text)
+  var warnings = List<Text>()
+  for name, network in whole.scenarios {
+    if name == named { continue }
+    before = Survey.of(network, whole.minimum) catch _ { continue }
+    var by_hand = "{text}\nscenario tried from={name}"
+    for (pipe, product) in listed {
+      if network.pipes.any(each => each.name == pipe) { by_hand += "\nreplace {pipe} {product}" }
+    }
+
+    after = Survey.of(Village.read(by_hand).scenarios["tried"], whole.minimum)
+    var harmed = List<Text>()
+    for i, node in network.nodes {
+      (some(was), some(now)) = (before.readings[i], after.readings[i]) else continue
+      if (was.status, now.status) is (:ok, :doubtful | :weak | :dry | :suction)
+          | (:doubtful, :weak | :dry)
+          | (:weak, :dry) {
+        harmed.push(node.name)
+      }
+    }
+
+    if not harmed.is_empty() {
+      warnings.push("{subject} would harm {name}: {harmed.join(", ")}")
+    }
+  }
+
+  warnings
+}
+
+// It adds a scenario that isn't solved, and two in which a wider pipe is likely to do harm.
+fn random_seasons(seed: u32) -> Text {
+  """
+    {random_file(seed, 6)}
+    scenario burst from=base
+      tap Stranded height=0 demand=0
+    scenario drought from=base
+      level Pond to={90 + seed % 25}
+    scenario relaid from=base
+      product Wide diameter=60 roughness=140 price=9
+      replace P1 Wide
+      replace P2 Wide
+    """
+}
+
+test "in any village, advice names just the places that it would harm in other scenarios" (
+  seed: u32,
+  choice: u8,
+) {
+  set_time_limit(120s)
+  text = random_seasons(seed)
+  names = Village.read(text).scenarios.keys().filter(name => name != "burst")
+  name = names[Int(choice) % names.size]
+
+  ranked = output_of("suggest v -s {name}", text)
+  expect lines_with(ranked, " would harm ") == listed_in(ranked).flat_map(((pipe, product)) => {
+    model_warnings(text, name, "{pipe} in {product}", [(pipe, product)])
+  })
+
+  planned = output_of("plan v -s {name}", text)
+  expect lines_with(planned, " would harm ")
+    == model_warnings(text, name, "This plan", listed_in(planned))
 }

@@ -82,10 +82,14 @@ pub fn random_network(seed: u32, max_nodes: Size) -> Network {
   network
 }
 
+pub fn random_village(seed: u32, max_places: Size) -> Village {
+  Village.read(random_file(seed, max_places))
+}
+
 // A village of up to three scenarios, whose pipes and price list are close enough to what its taps
 // need that the choice is hard. Some products are free or of the same size, and a scenario may
 // close a pipe, replace one, or add one that has the same name as another scenario's.
-pub fn random_village(seed: u32, max_places: Size) -> Village {
+pub fn random_file(seed: u32, max_places: Size) -> Text {
   var rng = random.new(seed)
   var lines: List<Text> = [hazen_williams, "pressure minimum=7", "tank N0 level=130"]
   places = 2 + rng.below(max_places - 1)
@@ -124,7 +128,7 @@ pub fn random_village(seed: u32, max_places: Size) -> Village {
     }
   }
 
-  Village.read(lines.join("\n"))
+  lines.join("\n")
 }
 
 fn random_pipe(edit rng: random.Rng, name: Str, ends: Str) -> Text {
