@@ -1,5 +1,5 @@
 // Judges a choice of replacements by solving every covered scenario with all of them together.
-import ./network { Network, Pipe }
+import ./network { Network, Pipe, Product }
 import ./ranking { Money, harms_nobody, least_gain, stays_ok }
 import ./scope { Scenario, Scope }
 import ./survey { Survey }
@@ -78,7 +78,7 @@ pub fn Plan.of(scope: Scope, choices: Choices, budget: Money?) -> Plan? {
   for at, scenario in scope.scenarios {
     invariant after.size == at and every i, survey in after {
       before = scope.scenarios[i].before
-      is_solved_with(scope, choices, before, survey)
+      is_solved_with(scope.products, choices, before, survey)
         and harms_nobody(before, survey)
         and stays_ok(before, survey)
     }
@@ -108,7 +108,7 @@ pub fn is_within(budget: Money?, cents: i128) -> Bool {
 // Returns none if the scenario isn't solved with the choices, or is harmed by them.
 fn harmless_survey(scope: Scope, scenario: Scenario, choices: Choices) -> Survey? {
   claim if succeeds and result is some(after) {
-    is_solved_with(scope, choices, scenario.before, after)
+    is_solved_with(scope.products, choices, scenario.before, after)
       and harms_nobody(scenario.before, after)
       and stays_ok(scenario.before, after)
   }
@@ -116,37 +116,33 @@ fn harmless_survey(scope: Scope, scenario: Scenario, choices: Choices) -> Survey
   claim if succeeds and result is none {
     Survey.of failed _
       or any Survey.of(_, _) returned after {
-        is_solved_with(scope, choices, scenario.before, after)
+        is_solved_with(scope.products, choices, scenario.before, after)
           and not harms_nobody(scenario.before, after)
       }
   }
 
   before = scenario.before
-  after = Survey.of(relaid(scope, choices, before.solution.network), before.minimum) catch reason {
-    // If the C library is wrong, then no answer can be trusted, and not just this one.
-    if reason is :bad_power(error) and error.is_wrong_answer() { fail reason }
-    return none
-  }
-
+  after =
+    try Survey.if_solved(relaid(scope.products, choices, before.solution.network), before.minimum)
   if ranking.worsens_any(before, after) { return none }
   proof ranking.harmless_stays_ok(before, after)
   after
 }
 
-pub fn relaid(scope: Scope, choices: Choices, network: Network) -> Network {
-  claim is_relaid(scope, choices, network, result)
+pub fn relaid(products: [Product], choices: Choices, network: Network) -> Network {
+  claim is_relaid(products, choices, network, result)
 
   var changed = copy network
   for i, pipe in network.pipes {
     invariant every j, was in network.pipes {
       if j < i {
-        is_chosen(scope, choices, was, changed.pipes[j])
+        is_chosen(products, choices, was, changed.pipes[j])
       } else {
         identical(changed.pipes[j], was)
       }
     }
 
-    if choices.get(pipe.name) is some(product) { changed.set_bore(i, scope.products[product].bore) }
+    if choices.get(pipe.name) is some(product) { changed.set_bore(i, products[product].bore) }
   }
 
   changed
@@ -189,7 +185,7 @@ pub spec fn is_solved(plan: Plan, scope: Scope) -> Bool {
     and plan.merit.cents == total_of(scope, plan.choices)
     and plan.after.size == scope.scenarios.size
     and every i, scenario in scope.scenarios {
-      is_solved_with(scope, plan.choices, scenario.before, plan.after[i])
+      is_solved_with(scope.products, plan.choices, scenario.before, plan.after[i])
     }
 }
 
@@ -204,22 +200,27 @@ spec fn total_of(scope: Scope, choices: Choices) -> Int {
   })
 }
 
-spec fn is_solved_with(scope: Scope, choices: Choices, before: Survey, after: Survey) -> Bool {
-  is_relaid(scope, choices, before.solution.network, after.solution.network)
+spec fn is_solved_with(
+  products: [Product],
+  choices: Choices,
+  before: Survey,
+  after: Survey,
+) -> Bool {
+  is_relaid(products, choices, before.solution.network, after.solution.network)
     and after.minimum == before.minimum
 }
 
 // Whether the two networks differ only in that each chosen pipe has its product's bore.
-spec fn is_relaid(scope: Scope, choices: Choices, before: Network, after: Network) -> Bool {
+spec fn is_relaid(products: [Product], choices: Choices, before: Network, after: Network) -> Bool {
   identical(after.formula, before.formula)
     and identical(after.nodes, before.nodes)
     and after.pipes.size == before.pipes.size
-    and every i, was in before.pipes { is_chosen(scope, choices, was, after.pipes[i]) }
+    and every i, was in before.pipes { is_chosen(products, choices, was, after.pipes[i]) }
 }
 
-spec fn is_chosen(scope: Scope, choices: Choices, was: Pipe, now: Pipe) -> Bool {
+spec fn is_chosen(products: [Product], choices: Choices, was: Pipe, now: Pipe) -> Bool {
   some(chosen) = choices.get(was.name) else return identical(now, was)
-  scope.products.get(chosen) is some(product) and identical(now, Pipe { ..was, bore: product.bore })
+  products.get(chosen) is some(product) and identical(now, Pipe { ..was, bore: product.bore })
 }
 
 // The scenarios' shortfall falls as it's printed, and by half a centimetre or more before any

@@ -1,7 +1,6 @@
 // Tries every product in place of every open pipe, and ranks the replacements that help.
 import ./network { Bore, Network, Pipe, Product }
 import ./routes { Steps, has_route_within }
-import ./solution { Unsolved }
 import ./survey { Metres, Reading, Survey, blocks }
 
 pub type Money = Decimal(2)
@@ -159,11 +158,7 @@ fn try_replacing(before: Survey, pipe: Size, product: Product, budget: Money?) -
 
   var network = copy before.solution.network
   network.set_bore(pipe, product.bore)
-  after = Survey.of(network, before.minimum) catch reason {
-    // If the C library is wrong, then no answer can be trusted, and not just this one.
-    if reason is :bad_power(error) and error.is_wrong_answer() { fail reason }
-    return :not_solved
-  }
+  after = Survey.if_solved(network, before.minimum) else return :not_solved
 
   // Rounding each pressure can make a loss look like a gain of a centimetre or two.
   gain = before.shortfall() - after.shortfall()

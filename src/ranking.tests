@@ -1,5 +1,6 @@
 import ./glibc { Glibc }
 import ./samples { network_of, random_network }
+import ./solution { Unsolved }
 import ./survey { Minimum }
 
 // A pipe loses its length times the square of its flow, divided by its roughness number.

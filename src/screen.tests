@@ -23,7 +23,7 @@ fn expect_sound(scope: Scope, seed: u32, must_be_sharp: Bool) {
     var not_ok = 0, is_harmful = false
     for scenario in scope.scenarios {
       before = scenario.before
-      after = Survey.of(relaid(scope, choices, before.solution.network), before.minimum)
+      after = Survey.of(relaid(scope.products, choices, before.solution.network), before.minimum)
       not_ok += after.not_ok()
       if ranking.worsens_any(before, after) { is_harmful = true }
     }

@@ -156,6 +156,15 @@ pub fn Survey.of(network: Network, minimum: Minimum) -> Survey {
   Survey { solution: solved, minimum, readings }
 }
 
+// Returns none if the network isn't solved. It still fails if the C library is wrong, since then no
+// answer can be trusted, and not just this one.
+pub fn Survey.if_solved(network: Network, minimum: Minimum) -> Survey? {
+  Survey.of(network, minimum) catch reason {
+    if reason is :bad_power(error) and error.is_wrong_answer() { fail reason }
+    return none
+  }
+}
+
 // How the same places would be judged at other heads, or none if one is beyond what can be judged.
 pub fn Survey.readings_at(self, heads: [F64]) -> List<Reading?>? {
   network = @solution.network
