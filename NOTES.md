@@ -29,6 +29,8 @@ None.
 12. No money is wasted: dropping any one replacement from a plan, or buying it cheaper, gives a plan
     that isn't allowed or leaves more places not ok.
 13. A shopping list's `Total` is exactly the sum of the rows above it, to the cent.
+14. No listed replacement or plan harms a place, in any solved scenario of the file, without the
+    report naming it. The harms are those of rule 7.
 
 ## Other rules
 - A tap that's cut off leaves the network unsolved even if its demand is 0. A junction that's cut
@@ -48,17 +50,18 @@ None.
 - A closed pipe stays closed when a scenario replaces it.
 - `close` and the other changes also work above the first scenario, where they apply to base.
   `friction` and `pressure` can only go there. A product is on sale in every scenario.
-- `suggest` judges one replacement at a time, in the chosen scenario alone, and suggests nothing if
+- `suggest` ranks one replacement at a time, by the chosen scenario alone, and suggests nothing if
   there's no shortfall. Of two that gain as much for the same cost, the one that comes first in the
   file is listed first.
+- Warnings of harm go in the list's order, and then in the file's. Places go in the file's order.
 - A replacement may make a short place shorter, if the whole shortfall falls. Its fall is the
   difference between the two pressures as `solve` would print them, so 0.01 m is shown too. That
   goes for weak taps, dry taps and junctions under suction.
 - A gain is the difference between two shortfalls as they're printed, so it can be out by up to a
   centimetre for each place that's short, and close gains are ranked as they round.
 - A replacement that can't be solved is counted and left out, but a wrong power from C stops
-  `suggest` or `plan` altogether. An answer that isn't finite is wrong, unless the true power is too
-  large for a float.
+  `suggest` or `plan` altogether, even in a scenario that wasn't named. An answer that isn't finite
+  is wrong, unless the true power is too large for a float.
 - A replacement's cost is its price times the pipe's length, to the nearest cent, and a half cent
   goes up. Prices and lengths count to nine decimals. If either is above about nine billion,
   `suggest` and `plan` refuse the cost as too large to count, even if it's over the budget. If every
@@ -74,4 +77,4 @@ None.
 - A plan that cures no place is never shown, however much shortfall it removes, since the empty plan
   is cheaper.
 - If a covered scenario isn't solved as it stands, `plan` prints no report, and names each such
-  scenario. One that isn't covered doesn't matter.
+  scenario. One that isn't covered is skipped.

@@ -113,6 +113,20 @@ the nearest cent with a half going up. The empty plan has no list, and so no con
 **The budget is for the `Total`,** so a contingency leaves less of it for pipes, and may change which
 plan is shown.
 
+## Harm in other scenarios
+
+`suggest` and `plan` refuse four harms in the scenarios that they're run for: a tap loses the minimum,
+a running tap goes dry, an ok tap becomes doubtful, or a junction comes under suction. **What does
+one of those in another scenario of the file may still be recommended,** but the report then ends
+with a line for each such scenario:
+
+    Lane in PE40 would harm base: School, Farm
+    This plan would leave drought unsolved
+
+Each listed replacement, or the whole plan, is applied there as a plan is: by the pipe's name,
+overriding `replace`, and leaving a closed pipe closed. A scenario that isn't solved as it stands is
+skipped.
+
 ## How sure it is
 
 **Checked on every solve,** and proved to hold of every network that counts as solved:
@@ -175,6 +189,15 @@ without that check. The C code runs in a sandbox.
 - No one replacement can be dropped or bought cheaper. Each such saving has been tried, and gave a
   plan that leaves more places not ok, isn't solved, gains nothing or does one of those harms. A
   different set of pipes may still do as well for much less.
+
+**Proved of the warnings of harm:**
+- Each listed replacement, or the whole plan, is tried in every other scenario of the file. One is
+  only skipped if solving it as it stands has failed.
+- Either the scenario has been solved with that change and suffers none of the four harms, or the
+  report is handed a line for it. The places for that line are just those that are harmed, and it
+  only counts as unsolved if a solve has failed.
+- The lines' wording and order, and printing them, are only tested, on random villages against a
+  slow model.
 
 **It isn't proved that the search finds a good plan, or any.** That none of the rivals listed under
 "Planning several replacements" is better is only tested, on random villages, against a slow model

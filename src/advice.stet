@@ -14,7 +14,7 @@ data ShortPlace { name: Text, fall: Metres? }
 // How many places are still short after a replacement, and those of them that are named.
 data ShortList { count: Size, named: List<ShortPlace> }
 
-pub fn advise(before: Survey, ranking: Ranking) -> Text {
+pub fn advise(before: Survey, ranking: Ranking, warnings: [Text]) -> Text {
   proved require every replacement in ranking.best { are_comparable(before, replacement.after) }
 
   shortfall =
@@ -25,7 +25,7 @@ pub fn advise(before: Survey, ranking: Ranking) -> Text {
     choice_table(before, ranking.best)
   }
 
-  "{report.verdict(before)}{shortfall}\n\n{choices}\n{tally(ranking)}"
+  "{report.verdict(before)}{shortfall}\n\n{choices}\n{tally(ranking)}{report.closing(warnings)}"
 }
 
 fn choice_table(before: Survey, best: [Replacement]) -> Text {
@@ -35,14 +35,13 @@ fn choice_table(before: Survey, best: [Replacement]) -> Text {
     ["Pipe", "Product", "Cost", "Gain m", "Cost per m gained", "Still short"],
   ]
   for replacement in best {
-    after = replacement.after
     rows.push([
-      after.solution.network.pipes[replacement.pipe].name,
+      replacement.pipe_name(),
       replacement.product.name,
       "{replacement.cost}",
       "{replacement.gain}",
       cost_per_metre(replacement.cost, replacement.gain),
-      still_short(before, after),
+      still_short(before, replacement.after),
     ])
   }
 

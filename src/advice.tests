@@ -46,7 +46,7 @@ test "in any network, each row shows just the falls that solving again would sho
   before = Survey.of(random_network(seed, 12), 40) catch :cut_off(_) { return }
   middling = Product { name: "Any", bore: Bore { diameter: 60.0, roughness: 110.0 }, price: 2.0 }
   ranked = ranking.rank(before, [middling], none, 100)
-  lines = advise(before, ranked).lines()
+  lines = advise(before, ranked, []).lines()
   for replacement in ranked.best {
     pipe = before.solution.network.pipes[replacement.pipe].name
     row = lines.first_where(line => line.starts_with("{pipe} ")) else panic("it's listed")

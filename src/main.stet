@@ -7,6 +7,7 @@ import ./bill { Bill, ExtremeTotal }
 import ./comparison { Comparison }
 import ./contingency { Percent }
 import ./glibc { Glibc }
+import ./harms
 import ./powers
 import ./ranking { ExtremeCost, Money }
 import ./report
@@ -101,10 +102,21 @@ fn suggest(village: Village, search: Search) {
       and top == search.top
   }
 
-  claim before advice.advise(surveyed, advised) {
+  claim before advice.advise(surveyed, advised, _) {
     last ranking.rank(ranked_from, _, _, _) returned ranked
       and identical(ranked_from, surveyed)
       and identical(ranked, advised)
+  }
+
+  // The report is handed the warnings for what it lists, from all of the other solved scenarios.
+  claim before advice.advise(_, advised, given) {
+    last harms.warnings_for_each(listed, judged) returned lines
+      and identical(listed, advised.best)
+      and lines == given
+      and last solved_scenarios(whole, skipped) returned others
+      and identical(whole, village)
+      and skipped == [search.scenario]
+      and identical(others, judged)
   }
 
   refuse_empty_price_list(village)
@@ -121,7 +133,12 @@ fn suggest(village: Village, search: Search) {
     }
   }
 
-  print(advice.advise(before, ranked))
+  others = solved_scenarios(village, except: [search.scenario])
+  warnings = harms.warnings_for_each(ranked.best, others) catch reason {
+    fail not_solved_for(reason)
+  }
+
+  print(advice.advise(before, ranked, warnings))
 }
 
 fn plan(village: Village, brief: Brief) {
@@ -135,11 +152,25 @@ fn plan(village: Village, brief: Brief) {
         == brief.budget.map(all => contingency.left_for_pipes(all, brief.contingency else 0))
   }
 
-  claim before shopping.describe(described, shown, percent) {
+  claim before shopping.describe(described, shown, percent, _) {
     last planner.find(covered, _) returned found
       and identical(covered, described)
       and identical(found, shown)
       and percent == brief.contingency
+  }
+
+  // The report is handed that plan's warnings, from all of the other solved scenarios, unless
+  // there's nothing to buy.
+  claim before shopping.describe(described, shown, _, given) {
+    shown.choices.is_empty()
+      or (last harms.warnings(_, offered, choices, judged) returned lines
+        and identical(offered, described.products)
+        and choices == shown.choices
+        and lines == given
+        and last solved_scenarios(whole, skipped) returned others
+        and identical(whole, village)
+        and skipped == described.scenarios.map(scenario => scenario.name)
+        and identical(others, judged))
   }
 
   // The total, with its contingency, is never over the budget.
@@ -159,7 +190,18 @@ fn plan(village: Village, brief: Brief) {
   for_pipes =
     brief.budget.map(budget => contingency.left_for_pipes(budget, brief.contingency else 0))
   found = planner.find(covered, for_pipes) catch reason { fail not_solved_for(reason) }
-  text = shopping.describe(covered, found, brief.contingency) catch ExtremeTotal(_) {
+  names = scenarios.map(scenario => scenario.name)
+  others = if found.choices.is_empty() {
+    List<Scenario>()
+  } else {
+    solved_scenarios(village, except: names)
+  }
+
+  warnings = harms.warnings("This plan", products, found.choices, others) catch reason {
+    fail not_solved_for(reason)
+  }
+
+  text = shopping.describe(covered, found, brief.contingency, warnings) catch ExtremeTotal(_) {
     fail Failure { exit_code: bad_input, message: "the plan's total is too large to count" }
   }
 
@@ -197,6 +239,35 @@ spec fn covers(scenarios: [Scenario], village: Village, names: [Text]) -> Bool {
   (every scenario in scenarios { is_survey_of(scenario.before, village, scenario.name) })
     and scenarios.map(scenario => scenario.name)
       == village.scenarios.keys().filter(name => names.is_empty() or names.has(name))
+}
+
+// The scenarios that are solved as they stand, in the file's order.
+fn solved_scenarios(village: Village, except: [Text]) -> List<Scenario> {
+  claim if succeeds {
+    every scenario in result {
+      is_survey_of(scenario.before, village, scenario.name) and not except.has(scenario.name)
+    }
+  }
+
+  // No other is left out unless it has been tried, and wasn't solved.
+  claim if succeeds {
+    every name, network in village.scenarios {
+      except.has(name)
+        or (any scenario in result { scenario.name == name })
+        or any Survey.of(tried, minimum) failed _ {
+          identical(tried, network) and minimum == village.minimum
+        }
+    }
+  }
+
+  var scenarios = List<Scenario>()
+  for name, network in village.scenarios {
+    if except.has(name) { continue }
+    found = Survey.if_solved(network, village.minimum) catch reason { fail not_solved_for(reason) }
+    if found is some(before) { scenarios.push(Scenario { name, before }) }
+  }
+
+  scenarios
 }
 
 fn read_village(file: cli.File) -> Village {

@@ -1181,6 +1181,19 @@ test "a scenario that only the change leaves unsolved is named" {
   expect Stdout.out.ends_with("\n\n{subject} would leave flood unsolved\n")
 }
 
+test "a wrong power from C stops the advice, in whichever scenario it comes" {
+  command = each("suggest v -s base", "plan v -s base")
+  more = "{price_list}\nclose Out\nlevel High to=93.5\nscenario low from=base\nlevel High to=93.2"
+  expect run_on(command, more) == 0
+  Stdout.out.clear()
+  answers = Glibc.pow.calls.filter_map(call => call.result)
+  for at, answer in answers {
+    for earlier in answers[..at] { Glibc.pow.answer_next(copy earlier) }
+    Glibc.pow.answer_next(answer + [1.0])
+    expect run_on(command, more) == 1 and Stdout.out == ""
+  }
+}
+
 // The rest compare what's printed for random villages with slow models, written from the rules.
 
 fn output_of(command: Str, text: Str) -> Text {

@@ -200,7 +200,7 @@ spec fn total_of(scope: Scope, choices: Choices) -> Int {
   })
 }
 
-spec fn is_solved_with(
+pub spec fn is_solved_with(
   products: [Product],
   choices: Choices,
   before: Survey,

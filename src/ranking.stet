@@ -11,6 +11,8 @@ type Billionths = Decimal(9)
 // `after` is the whole network, solved with the new pipe, and `gain` is the shortfall that's gone.
 pub data Replacement { pipe: Size, product: Product, cost: Money, gain: Metres, after: Survey }
 
+pub fn Replacement.pipe_name(self) -> Str { @after.solution.network.pipes[@pipe].name }
+
 pub data Ranking {
   best: List<Replacement> = [],
 

@@ -98,6 +98,11 @@ pub const below_zero_warning = """
 
   """
 
+// The lines that end a report go together, after one blank line.
+pub fn closing(lines: [Text]) -> Text {
+  if lines.is_empty() { "" } else { "\n{lines.join("\n")}\n" }
+}
+
 fn meaning(status: Status, survey: Survey) -> Text {
   match status {
     :ok => "Ok"

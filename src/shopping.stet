@@ -7,7 +7,7 @@ import ./plan { Plan, is_solved }
 import ./report
 import ./scope { Scope }
 
-pub fn describe(scope: Scope, shown: Plan, percent: Percent?) -> Text {
+pub fn describe(scope: Scope, shown: Plan, percent: Percent?, warnings: [Text]) -> Text {
   proved require is_solved(shown, scope)
 
   purchases = if not shown.choices.is_empty() {
@@ -18,9 +18,9 @@ pub fn describe(scope: Scope, shown: Plan, percent: Percent?) -> Text {
     "No plan was found.\n"
   }
 
-  text = "{purchases}\n{scenario_table(scope, shown)}"
-  is_below_zero = shown.after.any(survey => survey.is_below_zero())
-  if is_below_zero { "{text}\n{report.below_zero_warning}" } else { text }
+  var text = "{purchases}\n{scenario_table(scope, shown)}"
+  if shown.after.any(survey => survey.is_below_zero()) { text += "\n{report.below_zero_warning}" }
+  text + report.closing(warnings)
 }
 
 fn purchase_table(scope: Scope, bill: Bill) -> Text {

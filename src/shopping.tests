@@ -12,7 +12,7 @@ test "in any village, the printed rows add up, and a contingency changes no pipe
   set_time_limit(120s)
   scope = covering(random_village(seed, 6))
   shown = search.find(scope, none)
-  (plain, padded) = (describe(scope, shown, none), describe(scope, shown, percent))
+  (plain, padded) = (describe(scope, shown, none, []), describe(scope, shown, percent, []))
   if shown.choices.is_empty() {
     expect padded == plain
     return

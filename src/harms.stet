@@ -1,0 +1,135 @@
+// Warns of what advice would do to the scenarios that it wasn't chosen for.
+import ./advice { are_comparable }
+import ./network { Product }
+import ./plan { Choices, is_solved_with }
+import ./ranking { Replacement }
+import ./scope { Scenario }
+import ./survey { Survey }
+
+// The scenario is no longer solved, or these places in it are harmed.
+type Harm = unsolved | places(List<Text>)
+
+// Each replacement is judged as a plan of one pipe. The lines go in the list's order.
+pub fn warnings_for_each(listed: [Replacement], others: [Scenario]) -> List<Text> {
+  claim if succeeds {
+    every replacement in listed {
+      any warnings(_, products, choices, judged) returned lines {
+        products is [only]
+          and identical(only, replacement.product)
+          and (every name: Text {
+            choices.get(name) == if name == replacement.pipe_name() { some(0) } else { none }
+          })
+          and identical(judged, others)
+          and every line in lines { result.has(line) }
+      }
+    }
+  }
+
+  var lines = List<Text>()
+  for replacement in listed {
+    (pipe, product) = (replacement.pipe_name(), replacement.product)
+    var choices: Choices = Map()
+    choices[pipe] = 0
+    lines += warnings("{pipe} in {product.name}", [product], choices, others)
+  }
+
+  lines
+}
+
+// A line for each scenario that the choices would harm. The subject is what the line calls them.
+pub fn warnings(
+  subject: Str,
+  products: [Product],
+  choices: Choices,
+  others: [Scenario],
+) -> List<Text> {
+  // Every scenario is tried, and none is harmed without a line.
+  claim if succeeds {
+    every scenario in others {
+      any harm_to(before, offered, tried) returned found {
+        identical(before, scenario.before)
+          and identical(offered, products)
+          and tried == choices
+          and if found is some(harm) { result.has(warning(subject, scenario.name, harm)) }
+      }
+    }
+  }
+
+  var lines = List<Text>()
+  for scenario in others {
+    harm = harm_to(scenario.before, products, choices) else continue
+    lines.push(warning(subject, scenario.name, harm))
+  }
+
+  lines
+}
+
+fn warning(subject: Str, scenario: Str, harm: Harm) -> Text {
+  match harm {
+    :unsolved => "{subject} would leave {scenario} unsolved"
+    :places(names) => "{subject} would harm {scenario}: {names.join(", ")}"
+  }
+}
+
+fn harm_to(before: Survey, products: [Product], choices: Choices) -> Harm? {
+  claim if succeeds {
+    match result {
+      none => any Survey.of(_, _) returned after {
+        is_solved_with(products, choices, before, after)
+          and ranking.harms_nobody(before, after)
+          and ranking.stays_ok(before, after)
+      }
+      some(:places(names)) => any Survey.of(_, _) returned after {
+        is_solved_with(products, choices, before, after) and are_harmed(names, before, after)
+      }
+      some(:unsolved) => Survey.of failed _
+    }
+  }
+
+  network = plan.relaid(products, choices, before.solution.network)
+  after = Survey.if_solved(network, before.minimum) else return :unsolved
+  names = harmed_places(before, after)
+  if names.is_empty() { none } else { :places(names) }
+}
+
+fn harmed_places(before: Survey, after: Survey) -> List<Text> {
+  proved require are_comparable(before, after)
+
+  claim are_harmed(result, before, after)
+  claim if result.is_empty() {
+    ranking.harms_nobody(before, after) and ranking.stays_ok(before, after)
+  }
+
+  var names = List<Text>()
+  for i, node in before.solution.network.nodes {
+    was = before.readings[i] else continue
+    now = after.readings[i] else panic("a new bore doesn't cut anything off")
+    is_doubted = was.status is :ok and now.status is :doubtful
+    if is_doubted or now.status.severity > was.status.severity { names.push(node.name) }
+  }
+
+  names
+}
+
+// Whether these are the names of all of the places that are harmed, and of no others.
+spec fn are_harmed(names: [Text], before: Survey, after: Survey) -> Bool {
+  nodes = before.solution.network.nodes
+  (every i, node in nodes {
+    if is_harmed(before, after, i) { names.has(node.name) }
+  })
+    and every name in names {
+      any i, node in nodes { node.name == name and is_harmed(before, after, i) }
+    }
+}
+
+// A tap loses the minimum, stops running or goes from ok to doubtful, or a junction comes under
+// suction.
+spec fn is_harmed(before: Survey, after: Survey, place: Int) -> Bool {
+  some(node) = before.solution.network.nodes.get(place) else return false
+  some(some(was)) = before.readings.get(place) else return false
+  some(some(now)) = after.readings.get(place) else return false
+  if node.kind is not :tap(_) { return now.pressure < 0 <= was.pressure }
+  now.pressure < before.minimum <= was.pressure
+    or now.pressure <= 0 < was.pressure
+    or (was.status is :ok and now.status is :doubtful)
+}
