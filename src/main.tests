@@ -1194,6 +1194,21 @@ test "a wrong power from C stops the advice, in whichever scenario it comes" {
   }
 }
 
+test "covering one scenario finds the pair that cures them all" {
+  (options, more) = each(("", ""), ("--budget 1700", "scenario burst from=base\nclose Spur"))
+  expect run_on_file("plan v -s growth {options}", "{hillside}\n{more}") == 0
+  expect Stdout.out == """
+    Pipe       Product     Cost
+    Clinic-Rd  PE50     1260.00
+    Steps      PE40      406.00
+    Total               1666.00
+
+    Scenario  Not ok  After  Shortfall m  After  Still short
+    growth         3      0        33.49   0.00  none
+
+    """
+}
+
 // The rest compare what's printed for random villages with slow models, written from the rules.
 
 fn output_of(command: Str, text: Str) -> Text {
