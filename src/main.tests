@@ -1,6 +1,9 @@
 // These tests run the real main, and the real C library, on a fake disk.
+import random
 import system { FakeDisk, FakeEnv, FakeLog, FakeStdout }
 import ./glibc { Glibc }
+import ./plan { Choices }
+import ./rivals { unbeaten_score }
 import ./samples { hazen_williams, random_file, square_law, unit_bore }
 
 with Env = FakeEnv.new(),
@@ -1298,4 +1301,48 @@ test "in any village, advice names just the places that it would harm in other s
   planned = output_of("plan v -s {name}", text)
   expect lines_with(planned, " would harm ")
     == model_warnings(text, name, "This plan", listed_in(planned))
+}
+
+fn choices_in(output: Str, whole: Village) -> Choices {
+  Map.of(listed_in(output), ((pipe, name)) => {
+    (pipe, whole.products.find_where(product => product.name == name) else panic("it's on sale"))
+  })
+}
+
+// Plans for just these scenarios, with no budget, and then with this share of what that costs.
+fn expect_no_worse_than_for_all(text: Str, names: [Text], percent_of_cost: Int) {
+  whole = Village.read(text)
+  var covered = copy whole
+  covered.scenarios.retain((name, _) => names.has(name))
+  pipes = covered.scenarios.values().flat_map(network => network.pipes)
+  var for_all = choices_in(output_of("plan v", text), whole)
+  for_all.retain((name, _) => pipes.any(pipe => pipe.name == name and pipe.is_open))
+
+  command = "plan v -s {names.join(" -s ")}"
+  unlimited = choices_in(output_of(command, text), whole)
+  (_, cents, _) = unbeaten_score(covered, unlimited, [for_all], none)
+
+  budget = Money.units(cents * percent_of_cost / 100)
+  limited = choices_in(output_of("{command} --budget {budget}", text), whole)
+  _ = unbeaten_score(covered, limited, [for_all, unlimited], budget)
+}
+
+// The search seldom misses the best plan in a small random village, and often does in one like
+// hillside.
+fn random_hillside(edit rng: random.Rng) -> Text {
+  hillside
+    .replace("scale demand=1.25", "scale demand={1.15 + 0.2 * rng.float()}")
+    .replace("School   height=112", "School height={110.0 + 4.0 * rng.float()}")
+    .replace("length=260 diameter=25", "length=260 diameter={12 + rng.below(14)}")
+}
+
+test "in any village, naming fewer scenarios gives no worse a plan than the one for all" (
+  seed: u32,
+) {
+  set_time_limit(120s)
+  var rng = random.new(seed)
+  text = each(random_hillside(edit rng), random_file(seed, 6))
+  all = Village.read(text).scenarios.keys()
+  names = [all[rng.below(all.size)], all[rng.below(all.size)]]
+  expect_no_worse_than_for_all(text, names, 60 + rng.below(50))
 }
