@@ -26,7 +26,7 @@ fn model_score(
       }
     }
 
-    cents += (whole_number(whole.products[product].price * 32.0) * decimetres * 10 + 16) / 32
+    cents += (whole_number(whole.products[product].price * 100_000.0) * decimetres + 5000) / 10_000
   }
 
   share = cents * percent.units
