@@ -1,7 +1,11 @@
 # Notes
 
 ## Open questions about the spec
-None.
+- **With a budget, should `plan -s` also be held against the plan for all with that budget?** Rule 15
+  is taken to mean the plan for all with no budget, which is the one rival that its ticket adds and
+  allows time for. If that one is over the budget, naming fewer scenarios can still do worse. With
+  hillside's growth at 1.35 and `--budget 1100`, plain `plan` cures a tap in growth for 1050.00, and
+  `plan -s growth` finds no plan. Closing that gap would take one more search.
 
 ## Rules that must always hold
 1. No water appears or vanishes: what enters a junction is what leaves it or is drawn there, within
@@ -31,6 +35,9 @@ None.
 13. A shopping list's `Total` is exactly the sum of the rows above it, to the cent.
 14. No listed replacement or plan harms a place, in any solved scenario of the file, without the
     report naming it. The harms are those of rule 7.
+15. Naming fewer scenarios never gives a worse plan than the one for all of them, where that one is
+    allowed. It's the plan shown with no budget for all that are solved as they stand, less any pipe
+    that the covered scenarios can't choose.
 
 ## Other rules
 - A tap that's cut off leaves the network unsolved even if its demand is 0. A junction that's cut
@@ -73,6 +80,8 @@ None.
 - A pipe is narrower than the widest product if it's narrower in any covered scenario.
 - Only the `Total` that would be shown, with any contingency, is refused as too large to count. Other
   plans' totals are compared exactly.
+- A cost that's too large to count doesn't stop `plan` if only an uncovered scenario has it. No plan
+  would be shown for all of the scenarios then, so there's no such rival.
 - `--contingency` is read as `--budget` is, by its value, so `10.000`, `+10` and `1e1` all mean 10.
 - A plan that cures no place is never shown, however much shortfall it removes, since the empty plan
   is cheaper.

@@ -95,7 +95,9 @@ none of these is both allowed and better than the one that's shown:
 - the same plan with one pipe added, dropped or given another product;
 - the same plan with one of its own pipes changed like that, along with any one other pipe;
 - the widest product (the first, if several) in every pipe that's narrower;
-- with a budget, the plan that's shown without one.
+- with a budget, the plan that's shown without one;
+- the plan that's shown, with no budget, for all of the file's scenarios that are solved as they
+  stand, less any pipe that the covered scenarios can't choose.
 
 The report lists what to buy. Then for each scenario it gives the places not ok and the shortfall,
 before and after, and who is still short.
@@ -189,6 +191,10 @@ without that check. The C code runs in a sandbox.
 - No one replacement can be dropped or bought cheaper. Each such saving has been tried, and gave a
   plan that leaves more places not ok, isn't solved, gains nothing or does one of those harms. A
   different set of pipes may still do as well for much less.
+- If some place isn't ok and a solved scenario isn't covered, the plan for all of the solved ones has
+  been found, unless one of their costs can't be counted. Less the pipes that can't be chosen, it
+  has been tried, and isn't allowed or isn't better. That this is the very plan that another run
+  shows for them all is only tested.
 
 **Proved of the warnings of harm:**
 - Each listed replacement, or the whole plan, is tried in every other scenario of the file. One is
@@ -199,9 +205,9 @@ without that check. The C code runs in a sandbox.
 - The lines' wording and order, and printing them, are only tested, on random villages against a
   slow model.
 
-**It isn't proved that the search finds a good plan, or any.** That none of the rivals listed under
-"Planning several replacements" is better is only tested, on random villages, against a slow model
-that solves them all. So is the shortcut by which the search skips most of them.
+**It isn't proved that the search finds a good plan, or any.** That none of the other rivals listed
+under "Planning several replacements" is better is only tested, on random villages, against a slow
+model that solves them all. So is the shortcut by which the search skips most of them.
 
 **Where the proofs stop:**
 - They start from the village and the options that a command is handed, and end before the reports
@@ -223,6 +229,7 @@ networks. So are the figures that `solve` prints.
 
 A grid of 40,000 taps solves in 4 to 8 seconds. `suggest` solves once for each pipe and product,
 which takes about 4 seconds for 570 pipes and 5 products, and grows with the square of the size. `plan`
-usually takes under 15 seconds for 60 pipes, 5 products and 4 scenarios. The slowest of about 40
-such villages took 41 seconds, with many loops, 40 pipes to replace and a tight budget. With
-120 pipes, of which half have to be replaced, it takes minutes.
+usually takes under 15 seconds for 60 pipes, 5 products and 4 scenarios. The slowest of about 250
+such villages takes about a minute, with many loops, most pipes to replace and a tight budget. With
+120 pipes, of which half have to be replaced, it takes minutes. Naming only some of the scenarios
+adds the time to plan for all of them.

@@ -8,6 +8,7 @@ import ./comparison { Comparison }
 import ./contingency { Percent }
 import ./glibc { Glibc }
 import ./harms
+import ./plan { Choices }
 import ./powers
 import ./ranking { ExtremeCost, Money }
 import ./report
@@ -144,19 +145,26 @@ fn suggest(village: Village, search: Search) {
 fn plan(village: Village, brief: Brief) {
   // What `find` guarantees is about the scenarios, the price list and the budget that were asked
   // for, and it's that plan which is shown.
-  claim before planner.find(covered, budget) {
-    covers(covered.scenarios, village, brief.scenarios)
+  claim before shopping.describe(described, shown, percent, _) {
+    last planner.find(covered, budget, _) returned found
+      and covers(covered.scenarios, village, brief.scenarios)
       and (identical(covered.products, village.products)
         or every scenario in covered.scenarios { scenario.before.not_ok() == 0 })
       and budget
         == brief.budget.map(all => contingency.left_for_pipes(all, brief.contingency else 0))
-  }
-
-  claim before shopping.describe(described, shown, percent, _) {
-    last planner.find(covered, _) returned found
       and identical(covered, described)
       and identical(found, shown)
       and percent == brief.contingency
+  }
+
+  // It's found against the plan for all of the scenarios, unless there's nothing to cure.
+  claim before shopping.describe(described, _, _, _) {
+    (every scenario in described.scenarios { scenario.before.not_ok() == 0 })
+      or (last planner.find(_, _, rival) returned _
+        and last rival_for(whole, covered) returned known
+        and identical(whole, village)
+        and identical(covered, described)
+        and known == rival)
   }
 
   // The report is handed that plan's warnings, from all of the other solved scenarios, unless
@@ -186,10 +194,12 @@ fn plan(village: Village, brief: Brief) {
   products = if is_all_ok { village.products[..0] } else { village.products[..] }
   covered = Scope.of(scenarios, products) catch cost { fail extreme_cost(cost) }
 
+  rival: Choices = if is_all_ok { Map() } else { rival_for(village, covered) }
+
   // Dearer pipes always make a dearer total, so the search only needs to know what they may cost.
   for_pipes =
     brief.budget.map(budget => contingency.left_for_pipes(budget, brief.contingency else 0))
-  found = planner.find(covered, for_pipes) catch reason { fail not_solved_for(reason) }
+  found = planner.find(covered, for_pipes, rival) catch reason { fail not_solved_for(reason) }
   names = scenarios.map(scenario => scenario.name)
   others = if found.choices.is_empty() {
     List<Scenario>()
@@ -206,6 +216,27 @@ fn plan(village: Village, brief: Brief) {
   }
 
   print(text)
+}
+
+// The plan for all of the scenarios that are solved. It's left empty if they're all covered, since
+// the search will then find it anyway.
+fn rival_for(village: Village, covered: Scope) -> Choices {
+  claim if succeeds {
+    covered.scenarios.size == village.scenarios.size
+      or (last solved_scenarios(whole, skipped) returned all
+        and identical(whole, village)
+        and skipped.is_empty()
+        and (all.size == covered.scenarios.size
+          or (last planner.rival_from(planned, chosen_for) returned rival
+            and identical(planned, all)
+            and identical(chosen_for, covered)
+            and rival == result)))
+  }
+
+  if covered.scenarios.size == village.scenarios.size { return Map() }
+  all = solved_scenarios(village, except: [])
+  if all.size == covered.scenarios.size { return Map() }
+  planner.rival_from(all, covered) catch reason { fail not_solved_for(reason) }
 }
 
 // Solves the scenarios that are named, or all of them if none is.

@@ -2,7 +2,6 @@
 import random
 import system { FakeDisk, FakeEnv, FakeLog, FakeStdout }
 import ./glibc { Glibc }
-import ./plan { Choices }
 import ./rivals { unbeaten_score }
 import ./samples { hazen_williams, random_file, square_law, unit_bore }
 
@@ -1212,7 +1211,21 @@ test "covering one scenario finds the pair that cures them all" {
     """
 }
 
+test "a cost that's too large to count doesn't matter in a scenario that isn't covered" {
+  more = "scenario far from=base\npipe Long Spring School length=1e12 diameter=20 roughness=100"
+  expect run_on_file("plan v", "{school_spur}\n{more}") == 2
+  expect run_on_file("plan v -s base", "{school_spur}\n{more}") == 0
+  expect Stdout.out.contains("Total           725.55\n")
+}
+
 // The rest compare what's printed for random villages with slow models, written from the rules.
+
+// Thousands of solves would spend most of their time calling into C's sandbox.
+type StetPowers {}
+
+StetPowers is Glibc {
+  fn pow(self, bases: [F64], exponent: F64) -> List<F64> { bases.map(base => base.pow(exponent)) }
+}
 
 fn output_of(command: Str, text: Str) -> Text {
   Stdout.out.clear()
@@ -1287,7 +1300,7 @@ fn random_seasons(seed: u32) -> Text {
 test "in any village, advice names just the places that it would harm in other scenarios" (
   seed: u32,
   choice: u8,
-) {
+) with Glibc = StetPowers {} {
   set_time_limit(120s)
   text = random_seasons(seed)
   names = Village.read(text).scenarios.keys().filter(name => name != "burst")
@@ -1327,8 +1340,7 @@ fn expect_no_worse_than_for_all(text: Str, names: [Text], percent_of_cost: Int) 
   _ = unbeaten_score(covered, limited, [for_all, unlimited], budget)
 }
 
-// The search seldom misses the best plan in a small random village, and often does in one like
-// hillside.
+// In a village like hillside, the search for one scenario often misses what the one for all finds.
 fn random_hillside(edit rng: random.Rng) -> Text {
   hillside
     .replace("scale demand=1.25", "scale demand={1.15 + 0.2 * rng.float()}")
@@ -1336,9 +1348,8 @@ fn random_hillside(edit rng: random.Rng) -> Text {
     .replace("length=260 diameter=25", "length=260 diameter={12 + rng.below(14)}")
 }
 
-test "in any village, naming fewer scenarios gives no worse a plan than the one for all" (
-  seed: u32,
-) {
+test "in any village, naming fewer scenarios gives no worse a plan than the one for all" (seed: u32)
+    with Glibc = StetPowers {} {
   set_time_limit(120s)
   var rng = random.new(seed)
   text = each(random_hillside(edit rng), random_file(seed, 6))

@@ -13,6 +13,16 @@ pub data Change { pipe: Text, product: Size? }
 pub fn changed(before: Choices, changes: [Change]) -> Choices {
   claim if changes is [only] { is_changed(before, only.pipe, only.product, result) }
 
+  claim if changes is [only] and before.has(only.pipe) { result.size <= before.size }
+
+  // The total only changes by what that pipe costs.
+  claim if changes is [only] {
+    every scope: Scope {
+      total_of(scope, result) - cents_at(scope, only.pipe, only.product)
+        == total_of(scope, before) - cents_at(scope, only.pipe, before.get(only.pipe))
+    }
+  }
+
   var choices = copy before
   for change in changes {
     if change.product is some(product) {
@@ -59,7 +69,10 @@ pub fn Plan.empty(scope: Scope) -> Plan {
 // Returns the plan if it's allowed.
 pub fn Plan.of(scope: Scope, choices: Choices, budget: Money?) -> Plan? {
   claim if succeeds and result is some(plan) {
-    plan.choices == choices and is_allowed(plan, scope, budget)
+    plan.choices == choices
+      and plan.merit.cents == total_of(scope, choices)
+      and plan.merit.pipes == choices.size
+      and is_allowed(plan, scope, budget)
   }
 
   // It's only refused for one of the reasons that the rules give.
@@ -191,13 +204,12 @@ pub spec fn is_solved(plan: Plan, scope: Scope) -> Bool {
 
 // In cents, with each pipe paid for once.
 spec fn total_of(scope: Scope, choices: Choices) -> Int {
-  choices.entry_list().sum(choice => {
-    if scope.sites.get(choice.key) is some(site) and site.costs.get(choice.value) is some(cost) {
-      cost.units
-    } else {
-      0
-    }
-  })
+  choices.entry_list().sum(choice => cents_at(scope, choice.key, choice.value))
+}
+
+spec fn cents_at(scope: Scope, pipe: Str, product: Size?) -> Int {
+  some(site) = scope.sites.get(pipe) else return 0
+  if product is some(chosen) and site.costs.get(chosen) is some(cost) { cost.units } else { 0 }
 }
 
 pub spec fn is_solved_with(

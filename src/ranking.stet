@@ -173,7 +173,7 @@ fn try_replacing(before: Survey, pipe: Size, product: Product, budget: Money?) -
 
 // This multiplies decimals, since a product of floats can fall just short of a half cent.
 pub fn cost_of(pipe: Pipe, product: Product) -> Money? {
-  claim if result is some(cost) { is_cost(pipe, product, cost) }
+  claim if result is some(cost) { is_cost(pipe, product, cost) and cost >= 0 }
 
   price = try Billionths.from_float(product.price, :half_up)
   length = try Billionths.from_float(pipe.length, :half_up)

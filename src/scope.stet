@@ -23,6 +23,7 @@ pub type Scope {
     is_longest(pipes_of(@scenarios), name, site.longest)
       and site.costs.size == @products.size
       and every i, product in @products { is_cost(site.longest, product, site.costs[i]) }
+      and every cost in site.costs { cost >= 0 }
   }
 
 spec fn pipes_of(scenarios: [Scenario]) -> [Pipe] {
@@ -94,6 +95,7 @@ fn costs_of(pipe: Pipe, products: [Product]) -> List<Money> {
   claim if succeeds {
     result.size == products.size
       and every i, product in products { is_cost(pipe, product, result[i]) }
+      and every cost in result { cost >= 0 }
   }
 
   var costs = List<Money>()

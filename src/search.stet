@@ -2,15 +2,26 @@
 // improves each by small changes until none helps.
 import ./greedy
 import ./plan { Change, Choices, Merit, Plan, changed, is_allowed, is_changed }
-import ./ranking { Money }
-import ./scope { Scope }
+import ./ranking { ExtremeCost, Money }
+import ./scope { Scenario, Scope }
 import ./screen { Screen }
 
 // Changes to different pipes, which are tried together.
 type Move = List<Change>
 
-pub fn find(scope: Scope, budget: Money?) -> Plan {
+// `rival` is a plan that's known from elsewhere, which needn't be allowed.
+pub fn find(scope: Scope, budget: Money?, rival: Choices = Map()) -> Plan {
   claim if succeeds { is_allowed(result, scope, budget) }
+
+  // The rival has been tried, and either isn't allowed or isn't better.
+  claim if succeeds {
+    any Plan.of(covered, tried, limit) returned found {
+      identical(covered, scope)
+        and tried == rival
+        and limit == budget
+        and if found is some(allowed) { not allowed.merit.beats(result.merit) }
+    }
+  }
 
   // No money is wasted: each replacement has been dropped, and bought in each cheaper way, and that
   // wasn't allowed or left more places not ok.
@@ -26,17 +37,64 @@ pub fn find(scope: Scope, budget: Money?) -> Plan {
     }
   }
 
+  // The claims don't rest on how the plan was proposed, so the search and its screen need no proof.
+  proposed = propose(scope, budget, rival)
+  allowed = Plan.of(scope, proposed.choices, budget) else panic("the search keeps to allowed plans")
+  trim(scope, budget, challenge(scope, budget, allowed, rival))
+}
+
+fn propose(scope: Scope, budget: Money?, rival: Choices) -> Plan {
   // A budget that this plan fits only takes away rivals, so it needs no search of its own.
-  unlimited = search(scope, none, none)
-  proposed = if plan.is_within(budget, unlimited.merit.cents) {
-    unlimited
+  searched = search(scope, none, none)
+  limited = if plan.is_within(budget, searched.merit.cents) {
+    searched
   } else {
-    search(scope, budget, greedy.cut_back(scope, budget, unlimited))
+    search(scope, budget, greedy.cut_back(scope, budget, searched))
   }
 
-  // The claims rest on these two calls alone, so the search and its screen need no proof.
-  allowed = Plan.of(scope, proposed.choices, budget) else panic("the search keeps to allowed plans")
-  trim(scope, budget, allowed)
+  // This is the plan that's shown without a budget.
+  unlimited = challenge(scope, none, searched, rival)
+  is_affordable = plan.is_within(budget, unlimited.merit.cents)
+  if is_affordable and unlimited.merit.beats(limited.merit) { unlimited } else { limited }
+}
+
+// The plan that's shown for all of these scenarios with no budget, less any pipe that the scope
+// can't choose. It's empty if one of their costs is too large to count, since no plan is shown
+// then.
+pub fn rival_from(all: [Scenario], scope: Scope) -> Choices {
+  claim if succeeds {
+    Scope.of failed _ or any find(whole, limit, known) returned found {
+      identical(whole.scenarios, all)
+        and identical(whole.products, scope.products)
+        and limit is none
+        and known.is_empty()
+        and every pipe: Text {
+          result.get(pipe) == if scope.sites.has(pipe) { found.choices.get(pipe) } else { none }
+        }
+    }
+  }
+
+  whole = Scope.of(all, scope.products) catch ExtremeCost(_) { return Map() }
+  var choices = copy find(whole, none).choices
+  choices.retain((pipe, _) => scope.sites.has(pipe))
+  choices
+}
+
+// Goes on from the rival if it's allowed and better. It isn't one of the search's starts, since a
+// better start can end in a worse plan.
+fn challenge(scope: Scope, budget: Money?, take best: Plan, rival: Choices) -> Plan {
+  claim if succeeds { is_no_worse(result, old best, scope, budget) }
+  claim if succeeds {
+    any Plan.of(covered, tried, limit) returned found {
+      identical(covered, scope)
+        and tried == rival
+        and limit == budget
+        and if found is some(allowed) { not allowed.merit.beats(result.merit) }
+    }
+  }
+
+  found = Plan.of(scope, rival, budget) else return best
+  if found.merit.beats(best.merit) { improve(scope, budget, found) } else { best }
 }
 
 // `likely` is one more plan to start from, which has to be allowed.
@@ -75,6 +133,8 @@ fn widest(scope: Scope) -> Choices {
 // Stops at a plan that can't be bettered by changing any one pipe, or one of its own along with any
 // other.
 fn improve(scope: Scope, budget: Money?, take start: Plan) -> Plan {
+  claim if succeeds { is_no_worse(result, old start, scope, budget) }
+
   var screen = Screen.new(start)
   make_single_moves(edit screen, scope, budget)
 
@@ -100,6 +160,8 @@ fn improve(scope: Scope, budget: Money?, take start: Plan) -> Plan {
 }
 
 fn make_single_moves(edit screen: Screen, scope: Scope, budget: Money?) {
+  claim if succeeds { is_no_worse(screen.plan, (old screen).plan, scope, budget) }
+
   while make_best_move(edit screen, single_moves(screen.plan.choices, scope), scope, budget) {}
 }
 
@@ -129,6 +191,8 @@ fn changes_to(choices: Choices, scope: Scope) -> List<Change> {
 
 // Tries each move on the screen's plan, and goes on to the best that's better, if there is one.
 fn make_best_move(edit screen: Screen, moves: [Move], scope: Scope, budget: Money?) -> Bool {
+  claim if succeeds { is_no_worse(screen.plan, (old screen).plan, scope, budget) }
+
   var best = copy screen.plan
   for move in moves {
     choices = changed(screen.plan.choices, move)
@@ -148,7 +212,10 @@ fn make_best_move(edit screen: Screen, moves: [Move], scope: Scope, budget: Mone
 // Drops replacements and buys them cheaper, for as long as that gives a better plan. The pipes take
 // turns, a size at a time, so that the first doesn't use up all of the pressure to spare.
 fn trim(scope: Scope, budget: Money?, take start: Plan) -> Plan {
-  claim if succeeds and is_allowed(old start, scope, budget) { is_allowed(result, scope, budget) }
+  claim if succeeds and is_allowed(old start, scope, budget) {
+    is_allowed(result, scope, budget) and not (old start).merit.beats(result.merit)
+  }
+
   claim if succeeds {
     every pipe, _ in result.choices {
       any cheapened(judged, covered, tried, limit) returned found {
@@ -192,6 +259,9 @@ fn trim(scope: Scope, budget: Money?, take start: Plan) -> Plan {
 // Saves on this one pipe, by as little as it can, without leaving more places not ok.
 fn cheapened(current: Plan, scope: Scope, pipe: Str, budget: Money?) -> Plan? {
   claim if succeeds and result is some(found) { is_allowed(found, scope, budget) }
+  claim if succeeds and result is some(found) and is_allowed(current, scope, budget) {
+    not current.merit.beats(found.merit)
+  }
 
   // It only gives up once every saving has been refused, or has left more places not ok.
   claim if succeeds and result is none {
@@ -232,6 +302,8 @@ fn savings(costs: [Money], chosen: Size) -> List<Size?> {
     if is_saving(costs, chosen, product) { result.has(product) }
   }
 
+  claim every product in result { is_saving(costs, chosen, product) }
+
   var cheaper = List<Size>()
   for product, cost in costs {
     invariant every earlier in 0..product {
@@ -243,6 +315,11 @@ fn savings(costs: [Money], chosen: Size) -> List<Size?> {
 
   cheaper.sort_by(product => -costs[product])
   cheaper.map(product => some(product)) + [none]
+}
+
+spec fn is_no_worse(after: Plan, before: Plan, scope: Scope, budget: Money?) -> Bool {
+  not before.merit.beats(after.merit)
+    and if is_allowed(before, scope, budget) { is_allowed(after, scope, budget) }
 }
 
 spec fn is_saving(costs: [Money], chosen: Int, product: Size?) -> Bool {

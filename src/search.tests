@@ -81,6 +81,27 @@ test "one pipe is exchanged for another, where neither change is better alone" {
   expect improve(scope, none, start).choices == Map.of_pairs([("First", 1), ("Second", 1)])
 }
 
+test "the plan for all of the scenarios loses the pipes that the covered ones can't choose" {
+  lines = """
+    tank A level=100
+    tap B height=90 demand=1
+    pipe Main A B length=9 {unit_bore}
+    pipe Spare A B length=9 {unit_bore}
+    close Spare
+    {price_list}
+    """
+  later = """
+    scenario later from=base
+      close Main
+      open Spare
+      tap C height=90 demand=1
+      pipe New A C length=9 {unit_bore}
+    """
+  all = scope_of("{lines}\n{later}")
+  expect bought(all) == ["Main Wide", "New Wide", "Spare Wide"]
+  expect rival_from(all.scenarios, scope_of(lines)) == Map.of_pairs([("Main", 1)])
+}
+
 fn expect_unbeaten(
   whole: Village,
   shown: Plan,
