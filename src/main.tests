@@ -644,6 +644,9 @@ test "suggest shows every fall, even when there are too many short places to nam
   )
 }
 
+const more_may_exist =
+  "A plan that cures more may exist. For help that cures no place, try suggest."
+
 const long_valley = """
   {hazen_williams}
   pressure minimum=7
@@ -673,6 +676,8 @@ test "plan finds three pipes that only cure a tap together" {
 
     Scenario  Not ok  After  Shortfall m  After  Still short
     base           2      1        28.63   5.25  Lookout
+
+    {more_may_exist}
 
     """
 }
@@ -708,6 +713,8 @@ test "plan shows who loses, and warns of a pressure below zero" {
     dry-season       4      3        24.91  24.43  Clinic, Lower (down 0.24 m), Farm
 
     {report.below_zero_warning}
+    {more_may_exist}
+
     """
 }
 
@@ -737,6 +744,8 @@ test "plan says so if it finds nothing" {
     night          0      0         0.00   0.00  none
 
     {report.below_zero_warning}
+    {more_may_exist}
+
     """
 }
 
@@ -876,6 +885,8 @@ test "plan cures as many places as the budget allows" {
     Scenario   Not ok  After  Shortfall m  After  Still short
     growth          3      1        33.49   2.86  School
     extension       3      0        17.27   0.00  none
+
+    {more_may_exist}
 
     """
 }
@@ -1064,6 +1075,8 @@ test "a cheaper plan is found if the contingency takes the best one over the bud
     repair          3      0        22.31   0.00  none
     extension       3      1        17.27   1.11  Orchard
 
+    {more_may_exist}
+
     """
 }
 
@@ -1216,6 +1229,28 @@ test "a cost that's too large to count doesn't matter in a scenario that isn't c
   expect run_on_file("plan v", "{school_spur}\n{more}") == 2
   expect run_on_file("plan v -s base", "{school_spur}\n{more}") == 0
   expect Stdout.out.contains("Total           725.55\n")
+}
+
+test "plan points to suggest if there's only help that cures no place" {
+  text = """
+    {hazen_williams}
+    pressure minimum=7
+    tank Spring level=130
+    tap School height=123.5 demand=0.5
+    pipe Main Spring School length=500 diameter=20 roughness=140
+    product PE63 diameter=55 roughness=140 price=6.30
+    """
+  expect run_on_file("plan v", text) == 0
+  expect Stdout.out == """
+    No plan was found.
+
+    Scenario  Not ok  After  Shortfall m  After  Still short
+    base           1      1        82.34  82.34  School
+
+    {report.below_zero_warning}
+    {more_may_exist}
+
+    """
 }
 
 // The rest compare what's printed for random villages with slow models, written from the rules.
