@@ -1392,3 +1392,16 @@ test "in any village, naming fewer scenarios gives no worse a plan than the one 
   names = [all[rng.below(all.size)], all[rng.below(all.size)]]
   expect_no_worse_than_for_all(text, names, 60 + rng.below(50))
 }
+
+test "in any village, plan says that more may be cured just when a place is left not ok" (
+  seed: u32,
+  budget: u16,
+) with Glibc = StetPowers {} {
+  set_time_limit(120s)
+  text = random_file(seed, 6)
+  output = output_of("plan v --budget {budget}", text)
+  whole = Village.read(text)
+  (not_ok, _, _) =
+    unbeaten_score(whole, choices_in(output, whole), [], Money.units(100 * Int(budget)))
+  expect output.ends_with("\n\n{more_may_exist}\n") == (not_ok > 0)
+}
