@@ -100,7 +100,10 @@ none of these is both allowed and better than the one that's shown:
   stand, less any pipe that the covered scenarios can't choose.
 
 The report lists what to buy. Then for each scenario it gives the places not ok and the shortfall,
-before and after, and who is still short.
+before and after, and who is still short. If a place is left not ok, by the empty plan or any other,
+it adds:
+
+    A plan that cures more may exist. For help that cures no place, try suggest.
 
 `--contingency PERCENT` adds a **contingency** to the list. The percentage is from 0 to 100, with two
 decimals at most and no percent sign. It's taken of the sum of the pipes' costs, and rounded once, to

@@ -20,7 +20,16 @@ pub fn describe(scope: Scope, shown: Plan, percent: Percent?, warnings: [Text]) 
 
   var text = "{purchases}\n{scenario_table(scope, shown)}"
   if shown.after.any(survey => survey.is_below_zero()) { text += "\n{report.below_zero_warning}" }
-  text + report.closing(warnings)
+  text + report.closing(warnings + caveats(shown))
+}
+
+fn caveats(shown: Plan) -> List<Text> {
+  var lines = List<Text>()
+  if shown.merit.not_ok > 0 {
+    lines.push("A plan that cures more may exist. For help that cures no place, try suggest.")
+  }
+
+  lines
 }
 
 fn purchase_table(scope: Scope, bill: Bill) -> Text {
