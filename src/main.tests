@@ -1253,6 +1253,65 @@ test "plan points to suggest if there's only help that cures no place" {
     """
 }
 
+test "plan names a pipe that its total takes as already replaced" {
+  mended = "scenario mended from=growth\nreplace Clinic-Rd PE50"
+  expect run_on_file("plan v -s mended", "{hillside}\n{mended}") == 0
+  expect Stdout.out == """
+    Pipe   Product    Cost
+    Steps  PE40     406.00
+    Total           406.00
+
+    Scenario  Not ok  After  Shortfall m  After  Still short
+    mended         2      0        14.03   0.00  none
+
+    Taken as already replaced, at no cost: Clinic-Rd
+
+    """
+}
+
+test "the empty plan names them too, even if they're closed or were replaced in base" {
+  expect run_on("plan v", "{price_list}\nreplace Out Wide\nclose Out") == 0
+  expect Stdout.out == """
+    Nothing needs replacing.
+
+    Scenario  Not ok  After  Shortfall m  After  Still short
+    base           0      0         0.00   0.00  none
+
+    Taken as already replaced, at no cost: Out
+
+    """
+}
+
+test "a plan's closing lines go together, and inherited replacements are in the pipes' order" {
+  text = """
+    {mill_farm}
+    tap Lookout height=126 demand=0.01
+    pipe Rise Spring Lookout length=80 diameter=25 roughness=140
+    {mill_seasons}
+    scenario trial from=repair
+      replace Track PE40
+      replace Main PE40
+    scenario later from=trial
+      demand Farm to=0.01
+    """
+  expect run_on_file("plan v -s later --budget 1300 --contingency 10", text) == 0
+  expect Stdout.out == """
+    Pipe         Product     Cost
+    Lane         PE40     1160.00
+    Contingency            116.00
+    Total                 1276.00
+
+    Scenario  Not ok  After  Shortfall m  After  Still short
+    later          2      1        16.65   3.00  Lookout
+
+    This plan would harm base: School, Farm
+    This plan would harm drought: School, Farm
+    {more_may_exist}
+    Taken as already replaced, at no cost: Main, Track
+
+    """
+}
+
 // The rest compare what's printed for random villages with slow models, written from the rules.
 
 // Thousands of solves would spend most of their time calling into C's sandbox.
