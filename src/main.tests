@@ -1464,3 +1464,56 @@ test "in any village, plan says that more may be cured just when a place is left
     unbeaten_score(whole, choices_in(output, whole), [], Money.units(100 * Int(budget)))
   expect output.ends_with("\n\n{more_may_exist}\n") == (not_ok > 0)
 }
+
+// The pipes that would be different in one of these scenarios if the file had no `replace` lines.
+fn model_replaced(text: Str, names: [Text]) -> Set<Text> {
+  whole = Village.read(text)
+  bare = Village.read(text.lines().filter(line => not line.starts_with("replace ")).join("\n"))
+  var replaced = Set<Text>()
+  for name in names {
+    for i, pipe in whole.scenarios[name].pipes {
+      if pipe.bore != bare.scenarios[name].pipes[i].bore { replaced.add(pipe.name) }
+    }
+  }
+
+  replaced
+}
+
+// It adds three scenarios, each of which starts from any before it and replaces a pipe. That one
+// may be closed, or its own.
+fn random_heirs(seed: u32, edit rng: random.Rng) -> Text {
+  var text = random_file(seed, 6)
+  for i in 0..3 {
+    names = Village.read(text).scenarios.keys()
+    text += "\nscenario H{i} from={names[rng.below(names.size)]}"
+    if rng.chance(0.5) { text += "\nclose L0" }
+    text += "\npipe Own{i} N0 N1 length=900 diameter=12 roughness=100"
+    text += "\nreplace {["P1", "P2", "L0", "Own{i}"][rng.below(4)]} S0"
+  }
+
+  text
+}
+
+test "in any village, plan names just the replaced pipes that it relies on and doesn't buy" (
+  seed: u32,
+) with Glibc = StetPowers {} {
+  set_time_limit(120s)
+  var rng = random.new(seed)
+  text = random_heirs(seed, edit rng)
+  whole = Village.read(text)
+  names = whole.scenarios.keys().filter(name => name == "H2" or rng.chance(0.4))
+  output = output_of("plan v -s {names.reversed().join(" -s ")}", text)
+
+  replaced = model_replaced(text, names)
+  bought = choices_in(output, whole)
+  var expected = List<Text>()
+  for pipe in names.flat_map(name => whole.scenarios[name].pipes) {
+    if replaced.has(pipe.name) and not bought.has(pipe.name) { expected.push_unique(pipe.name) }
+  }
+
+  if expected.is_empty() {
+    expect not output.contains("Taken as")
+  } else {
+    expect output.ends_with("\nTaken as already replaced, at no cost: {expected.join(", ")}\n")
+  }
+}
