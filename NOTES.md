@@ -61,6 +61,11 @@
   there's no shortfall. Of two that gain as much for the same cost, the one that comes first in the
   file is listed first.
 - Warnings of harm go in the list's order, and then in the file's. Places go in the file's order.
+- The warnings, the line that more may be cured and the pipes taken as replaced end a report, in that
+  order, together and after one blank line.
+- A pipe is only taken as already replaced if `replace` leaves it with another diameter or roughness
+  than its own line gave it, even if it's closed. Those pipes are named in the order that the covered
+  scenarios first have them.
 - A replacement may make a short place shorter, if the whole shortfall falls. Its fall is the
   difference between the two pressures as `solve` would print them, so 0.01 m is shown too. That
   goes for weak taps, dry taps and junctions under suction.

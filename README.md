@@ -105,6 +105,12 @@ it adds:
 
     A plan that cures more may exist. For help that cures no place, try suggest.
 
+**A scenario's own `replace` is taken as laid, and isn't in the `Total`.** So the last line names the
+pipes that it has changed in any covered scenario, inherited changes included, unless the plan buys
+them:
+
+    Taken as already replaced, at no cost: Clinic-Rd
+
 `--contingency PERCENT` adds a **contingency** to the list. The percentage is from 0 to 100, with two
 decimals at most and no percent sign. It's taken of the sum of the pipes' costs, and rounded once, to
 the nearest cent with a half going up. The empty plan has no list, and so no contingency.
@@ -120,10 +126,10 @@ plan is shown.
 
 ## Harm in other scenarios
 
-`suggest` and `plan` refuse four harms in the scenarios that they're run for: a tap loses the minimum,
-a running tap goes dry, an ok tap becomes doubtful, or a junction comes under suction. **What does
-one of those in another scenario of the file may still be recommended,** but the report then ends
-with a line for each such scenario:
+`suggest` and `plan` refuse four harms in the scenarios that they're run for: a tap loses the
+minimum, a running tap goes dry, an ok tap becomes doubtful, or a junction comes under suction.
+**What does one of those in another scenario of the file may still be recommended,** but the report
+then has a line for each such scenario:
 
     Lane in PE40 would harm base: School, Farm
     This plan would leave drought unsolved
@@ -225,10 +231,11 @@ model that solves them all. So is the shortcut by which the search skips most of
 **Only tested:** that a sound network does settle, that a flow is right to its last printed digit
 where a pipe loses too little for the tolerance on heads to pin it down, which taps are named as cut
 off, the loops and paths that `loops` lists, telling a wrong power from one that's just too large,
-that no replacement is listed twice, the cost per metre gained, the counts in `compare` and
-`suggest`, reading the command line, the file and its scenarios, and printing the reports. The
-solver is tested against answers worked by hand, and against a separate model of the laws on random
-networks. So are the figures that `solve` prints.
+that no replacement is listed twice, which pipes are named as already replaced, when `plan` says that
+more may be cured, the cost per metre gained, the counts in `compare` and `suggest`, reading the
+command line, the file and its scenarios, and printing the reports. The solver is tested against
+answers worked by hand, and against a separate model of the laws on random networks. So are the
+figures that `solve` prints.
 
 A grid of 40,000 taps solves in 4 to 8 seconds. `suggest` solves once for each pipe and product,
 which takes about 4 seconds for 570 pipes and 5 products, and grows with the square of the size. `plan`

@@ -1282,6 +1282,12 @@ test "the empty plan names them too, even if they're closed or were replaced in 
     """
 }
 
+test "a replace that leaves a pipe as its own line gave it isn't named" {
+  more = "{each("", "replace In Wide")}\nscenario same from=base\nreplace In Same"
+  expect run_on("plan v -s same", "{price_list}\nclose Out\n{more}") == 0
+  expect Stdout.out.ends_with("0.00  none\n")
+}
+
 test "a plan's closing lines go together, and inherited replacements are in the pipes' order" {
   text = """
     {mill_farm}
@@ -1462,7 +1468,7 @@ test "in any village, plan says that more may be cured just when a place is left
   whole = Village.read(text)
   (not_ok, _, _) =
     unbeaten_score(whole, choices_in(output, whole), [], Money.units(100 * Int(budget)))
-  expect output.ends_with("\n\n{more_may_exist}\n") == (not_ok > 0)
+  expect output.contains("\n\n{more_may_exist}\n") == (not_ok > 0)
 }
 
 // The pipes that would be different in one of these scenarios if the file had no `replace` lines.

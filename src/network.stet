@@ -37,7 +37,8 @@ pub data Bore { diameter: Positive, roughness: Positive }
 pub data Product { name: Text, bore: Bore, price: NonNegative }
 
 // The ends are positions in the network's nodes, and a flow is positive if it runs from `from` to
-// `to`. The length is in metres.
+// `to`. The length is in metres. A pipe is replaced if the file's `replace` has left it with
+// another bore than its own line gave it.
 pub data Pipe {
   name: Text,
   from: Size,
@@ -45,6 +46,7 @@ pub data Pipe {
   length: Positive,
   bore: Bore,
   is_open: Bool = true,
+  is_replaced: Bool = false,
 }
 
 pub type Network {
@@ -70,6 +72,10 @@ pub fn Network.add_pipe(edit self, take pipe: Pipe) {
 pub fn Network.set_open(edit self, pipe: Size, is_open: Bool) { @pipes[pipe].is_open = is_open }
 
 pub fn Network.set_bore(edit self, pipe: Size, bore: Bore) { @pipes[pipe].bore = bore }
+
+pub fn Network.set_replaced(edit self, pipe: Size, is_replaced: Bool) {
+  @pipes[pipe].is_replaced = is_replaced
+}
 
 pub fn Network.set_height(edit self, node: Size, height: Finite) { @nodes[node].height = height }
 

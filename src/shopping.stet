@@ -20,16 +20,29 @@ pub fn describe(scope: Scope, shown: Plan, percent: Percent?, warnings: [Text]) 
 
   var text = "{purchases}\n{scenario_table(scope, shown)}"
   if shown.after.any(survey => survey.is_below_zero()) { text += "\n{report.below_zero_warning}" }
-  text + report.closing(warnings + caveats(shown))
+  text + report.closing(warnings + caveats(scope, shown))
 }
 
-fn caveats(shown: Plan) -> List<Text> {
+fn caveats(scope: Scope, shown: Plan) -> List<Text> {
   var lines = List<Text>()
   if shown.merit.not_ok > 0 {
     lines.push("A plan that cures more may exist. For help that cures no place, try suggest.")
   }
 
+  replaced = taken_as_replaced(scope, shown)
+  if not replaced.is_empty() {
+    lines.push("Taken as already replaced, at no cost: {replaced.join(", ")}")
+  }
+
   lines
+}
+
+// In the order that the scenarios first have the pipes, whether or not they're replaced there.
+fn taken_as_replaced(scope: Scope, shown: Plan) -> List<Text> {
+  pipes = scope.scenarios.flat_map(scenario => scenario.before.solution.network.pipes)
+  replaced = Set.of(pipes.filter(pipe => pipe.is_replaced).map(pipe => pipe.name))
+  names = Set.of(pipes.map(pipe => pipe.name)).keys()
+  names.filter(name => replaced.has(name) and not shown.choices.has(name))
 }
 
 fn purchase_table(scope: Scope, bill: Bill) -> Text {

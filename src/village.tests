@@ -172,7 +172,7 @@ test "a scenario can replace a pipe from the price list" {
   expect village.products == [Product { name: "PE63", bore, price: 4.2 }]
 
   pipes = village.scenarios[base].pipes
-  expect village.scenarios["new"].pipes == [Pipe { ..pipes[0], bore }, pipes[1]]
+  expect village.scenarios["new"].pipes == [Pipe { ..pipes[0], bore, is_replaced: true }, pipes[1]]
 }
 
 test "a closed pipe stays closed when it's replaced" {
