@@ -59,3 +59,7 @@ if grep 'could not be solved' out; then exit 1; fi
 test "$(grep -c '^pipe' village.txt)" = 60
 timeout 60 "$PROGRAM" plan village.txt > out
 grep -q '^Total' out
+
+# Naming one scenario adds the time to plan for all four.
+timeout 120 "$PROGRAM" plan village.txt -s peak > out
+grep -q '^Total' out
