@@ -128,8 +128,8 @@ plan is shown.
 
 `suggest` and `plan` refuse four harms in the scenarios that they're run for: a tap loses the
 minimum, a running tap goes dry, an ok tap becomes doubtful, or a junction comes under suction.
-**What does one of those in another scenario of the file may still be recommended,** but the report
-then has a line for each such scenario:
+**Advice that does such harm in another scenario of the file may still be given,** but the report
+then has a line for each scenario that it would harm, or would stop being solved:
 
     Lane in PE40 would harm base: School, Farm
     This plan would leave drought unsolved
