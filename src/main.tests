@@ -1318,6 +1318,201 @@ test "a plan's closing lines go together, and inherited replacements are in the 
     """
 }
 
+test "loops lists a loop and a path together, in a scenario that opens a pipe" {
+  text = """
+    {square_law}
+    pressure minimum=7
+    tank High level=100
+    tank Low level=76
+    tap Well height=80 demand=1
+    pipe In High Well length=1 {unit_bore}
+    pipe Twin High Well length=4 {unit_bore}
+    pipe Out Well Low length=5 {unit_bore}
+    close Out
+    scenario joined from=base
+      open Out
+    """
+  expect run_on_file("loops v -s joined", text) == 0
+  expect Stdout.out == """
+    Loop from High, where the losses add up to 0 m:
+      Twin   4.000
+      In    -4.000
+    Path from High to Low, where the losses add up to 24.000 m:
+      In    4.000
+      Out  20.000
+
+    """
+}
+
+// At night the spring fills Store. In burst, Farm is beyond a closed pipe.
+const spring_and_store = """
+  {hazen_williams}
+  pressure minimum=7
+  tank Spring level=130
+  tank Store level=118
+  tap Market height=105 demand=0.3
+  junction Stub height=100
+  pipe Main Spring Market length=400 diameter=32 roughness=140
+  pipe Feed Store Market length=250 diameter=25 roughness=140
+  pipe Spare Market Stub length=60 diameter=20 roughness=140
+  close Spare
+  scenario night from=base
+    scale demand=0.1
+  scenario burst from=base
+    tap Farm height=95 demand=0
+    pipe Track Stub Farm length=90 diameter=20 roughness=140
+  """
+
+test "solve shows a scenario in which a tank fills, though another scenario isn't solved" {
+  expect run_on_file("solve v --scenario night", spring_and_store) == 0
+  expect Stdout.out == """
+    Solved after 4 corrections. Flows balance within 0.000001 L/s, and heads within 0.000001 m.
+
+    Tank    Level m  Outflow L/s
+    Spring   130.00        0.395
+    Store    118.00       -0.365  filling
+
+    Place   Height m  Demand L/s  Head m  Pressure m
+    Market    105.00       0.030  125.71       20.71  ok
+    Stub      100.00           -       -           -  isolated
+
+    Pipe   From    To      Bore mm  Flow L/s  Speed m/s  Loss m
+    Main   Spring  Market       32     0.395       0.49    4.29
+    Feed   Market  Store        25     0.365       0.74    7.71
+    Spare  Market  Stub         20    closed
+
+    Every tap has at least 7.00 m of pressure.
+
+    """
+}
+
+test "a scenario isn't solved if it adds a tap that's cut off, even one that draws nothing" {
+  expect run_on_file("solve v -s burst", spring_and_store) == 1 and Stdout.out == ""
+  expect Log.lines == ["balancer: not solved: these taps are cut off from every tank: Farm"]
+}
+
+test "a mistake's line number counts blank lines and comments" {
+  text = """
+    {hazen_williams}
+    pressure minimum=7
+    tank Spring level=130
+
+    # The school comes next.
+    tap School height=115 demand=0.3
+    pipe Main Spring Shcool length=400 diameter=25 roughness=140
+    """
+  expect run_on_file("compare v", text) == 2 and Stdout.out == ""
+  expect Log.lines == ["balancer: v:7: no tank, junction or tap above is named Shcool"]
+}
+
+test "suggest takes a scenario, a budget and a number to list, all at once" {
+  expect run_on_file("suggest v -s growth --budget 1008 --top 5", hillside) == 0
+  expect Stdout.out == """
+    Weak taps, under 7.00 m: Chapel
+    Dry taps, with no pressure: Terraces, School
+    {report.below_zero_warning}The shortfall, which adds up all the pressure that's missing, is 33.49 m.
+
+    Pipe       Product    Cost  Gain m  Cost per m gained  Still short
+    Steps      PE63     882.00   22.25              39.64  Chapel, Terraces, School
+    Steps      PE50     588.00   21.74              27.05  Chapel, Terraces, School
+    Steps      PE40     406.00   20.17              20.13  Chapel, Terraces, School
+    Steps      PE32     294.00   15.56              18.89  Chapel, Terraces, School
+    Mill-Lane  PE50     756.00    9.10              83.08  Terraces, School
+
+    Each replacement was tried alone, by solving the whole network again:
+      22 would help
+      4 would gain nothing
+      14 would cost more than the budget, and went untried
+
+    """
+}
+
+test "suggest counts four short places, and names only one that would lose pressure" {
+  text = """
+    {hazen_williams}
+    pressure minimum=7
+    tank Spring level=140
+    tank Pond level=121
+    tap Clinic height=129 demand=0.2
+    tap Upper height=120 demand=0.3
+    tap Lower height=119.5 demand=0.2
+    tap Yard height=119 demand=0.02
+    pipe Main Spring Clinic length=900 diameter=40 roughness=140
+    pipe Link Clinic Upper length=400 diameter=20 roughness=140
+    pipe Pond-Rd Pond Upper length=600 diameter=25 roughness=140
+    pipe Street Upper Lower length=100 diameter=32 roughness=140
+    pipe Alley Lower Yard length=40 diameter=25 roughness=140
+    product PE32 diameter=28 roughness=140 price=2.10
+    """
+  expect run_on_file("suggest v", text) == 0
+  expect Stdout.out == """
+    Weak taps, under 7.00 m: Clinic
+    Dry taps, with no pressure: Upper, Lower, Yard
+    {report.below_zero_warning}The shortfall, which adds up all the pressure that's missing, is 43.08 m.
+
+    Pipe     Product     Cost  Gain m  Cost per m gained  Still short
+    Link     PE32      840.00   19.60              42.86  4 places, including Clinic (down 3.80 m)
+    Pond-Rd  PE32     1260.00    8.93             141.10  4 places
+
+    Each replacement was tried alone, by solving the whole network again:
+      2 would help
+      3 would gain nothing
+
+    """
+}
+
+test "a pipe that a later scenario puts back as it was isn't named as replaced" {
+  text = """
+    {hazen_williams}
+    pressure minimum=7
+    tank Spring level=130
+    tap School height=115 demand=0.3
+    pipe Main Spring School length=400 diameter=22 roughness=140
+    product PE25 diameter=22 roughness=140 price=1.50
+    product PE32 diameter=28 roughness=140 price=2.10
+    scenario trial from=base
+      replace Main PE32
+    scenario undone from=trial
+      replace Main PE25
+      demand School to=0.1
+    """
+  expect run_on_file("plan v -s undone", text) == 0
+  expect Stdout.out == """
+    Nothing needs replacing.
+
+    Scenario  Not ok  After  Shortfall m  After  Still short
+    undone         0      0         0.00   0.00  none
+
+    """
+}
+
+test "plan is still shown if it would leave another scenario unsolved" {
+  text = """
+    {square_law}
+    pressure minimum=7
+    tank High level=93.5
+    tap Well height=86 demand=1
+    pipe In High Well length=1 {unit_bore}
+    product Wide diameter=2000 roughness=1 price=30
+    product Vast diameter=4000 roughness=1 price=90
+    scenario flood from=base
+      replace In Vast
+      demand Well to=500000
+    """
+  expect run_on_file("plan v -s base", text) == 0
+  expect Stdout.out == """
+    Pipe   Product   Cost
+    In     Wide     30.00
+    Total           30.00
+
+    Scenario  Not ok  After  Shortfall m  After  Still short
+    base           1      0         0.50   0.00  none
+
+    This plan would leave flood unsolved
+
+    """
+}
+
 // The rest compare what's printed for random villages with slow models, written from the rules.
 
 // Thousands of solves would spend most of their time calling into C's sandbox.
