@@ -13,7 +13,7 @@ import ./powers
 import ./ranking { ExtremeCost, Money }
 import ./report
 import ./scope { Scenario, Scope }
-import ./search as planner
+import ./search
 import ./shopping
 import ./solution { Unsolved }
 import ./survey { Survey }
@@ -21,23 +21,23 @@ import ./village { Village, is_survey_of }
 
 // Finds the flows and pressures in a village's gravity-fed water network.
 type Command =
-  | solve(village: cli.File, Choice)    // show the flows, the pressures and the weak taps
-  | loops(village: cli.File, Choice)    // show the losses around each loop and between tanks
-  | compare(village: cli.File)          // show every scenario's pressures side by side
-  | suggest(village: cli.File, Search)  // rank the pipe replacements that help
-  | plan(village: cli.File, Brief)      // choose replacements that together help every scenario
+  | solve(village: cli.File, ScenarioOptions)  // show the flows, the pressures and the weak taps
+  | loops(village: cli.File, ScenarioOptions)  // show the losses around each loop and between tanks
+  | compare(village: cli.File)  // show every scenario's pressures side by side
+  | suggest(village: cli.File, SuggestOptions)  // rank the pipe replacements that help
+  | plan(village: cli.File, PlanOptions)  // choose replacements that together help every scenario
 
-data Choice {
+data ScenarioOptions {
   scenario: Text = village.base,  // the scenario to use
 }
 
-data Search {
+data SuggestOptions {
   scenario: Text = village.base,  // the scenario to improve
   budget: Budget?,                // the most that a replacement may cost
   top: Top = 10,                  // how many replacements to list
 }
 
-data Brief {
+data PlanOptions {
   scenarios: List<Text>,  // a scenario to cover, if not all of them
   budget: Budget?,        // the most that the plan may cost, with any contingency
   contingency: Percent?,  // add this percentage of the pipes' cost
@@ -47,10 +47,10 @@ type Budget = Money where it >= 0
 type Top = Int where it >= 1
 
 Command is cli.Cli
-Choice is cli.Cli { scenario as "-s --scenario NAME" }
-Search is cli.Cli { scenario as "-s --scenario NAME", budget as "--budget COST" }
+ScenarioOptions is cli.Cli { scenario as "-s --scenario NAME" }
+SuggestOptions is cli.Cli { scenario as "-s --scenario NAME", budget as "--budget COST" }
 
-Brief is cli.Cli {
+PlanOptions is cli.Cli {
   scenarios as "-s --scenario NAME",
   budget as "--budget COST",
   contingency as "--contingency PERCENT"
@@ -76,13 +76,13 @@ fn main() -> u8 {
 
 fn run(command: Command) {
   match command {
-    :solve(file, choice) => print(report.solved(survey_of(read_village(file), choice.scenario)))
-    :loops(file, choice) => {
-      print(report.circuits(survey_of(read_village(file), choice.scenario).solution))
+    :solve(file, options) => print(report.solved(survey_of(read_village(file), options.scenario)))
+    :loops(file, options) => {
+      print(report.circuits(survey_of(read_village(file), options.scenario).solution))
     }
     :compare(file) => compare(read_village(file))
-    :suggest(file, search) => suggest(read_village(file), search)
-    :plan(file, brief) => plan(read_village(file), brief)
+    :suggest(file, options) => suggest(read_village(file), options)
+    :plan(file, options) => plan(read_village(file), options)
   }
 }
 
@@ -93,14 +93,14 @@ fn compare(village: Village) {
   refuse_unsolved(comparison.failures())
 }
 
-fn suggest(village: Village, search: Search) {
+fn suggest(village: Village, options: SuggestOptions) {
   // What `rank` guarantees is about the scenario, the price list and the budget that were asked
   // for.
   claim before ranking.rank(surveyed, products, budget, top) {
-    is_survey_of(surveyed, village, search.scenario)
+    is_survey_of(surveyed, village, options.scenario)
       and identical(products, village.products)
-      and budget == search.budget
-      and top == search.top
+      and budget == options.budget
+      and top == options.top
   }
 
   claim before advice.advise(surveyed, advised, _) {
@@ -116,25 +116,25 @@ fn suggest(village: Village, search: Search) {
       and lines == given
       and last solved_scenarios(whole, skipped) returned others
       and identical(whole, village)
-      and skipped == [search.scenario]
+      and skipped == [options.scenario]
       and identical(others, judged)
   }
 
   refuse_empty_price_list(village)
-  before = survey_of(village, search.scenario)
+  before = survey_of(village, options.scenario)
   if before.shortfall() == 0 {
     print("{report.verdict(before)}Nothing needs replacing.\n")
     return
   }
 
-  ranked = ranking.rank(before, village.products, search.budget, search.top) catch e {
+  ranked = ranking.rank(before, village.products, options.budget, options.top) catch e {
     fail match e {
       Unsolved(reason) => not_solved_for(reason)
       ExtremeCost(cost) => extreme_cost(cost)
     }
   }
 
-  others = solved_scenarios(village, except: [search.scenario])
+  others = solved_scenarios(village, except: [options.scenario])
   warnings = harms.warnings_for_each(ranked.best, others) catch reason {
     fail not_solved_for(reason)
   }
@@ -142,25 +142,25 @@ fn suggest(village: Village, search: Search) {
   print(advice.advise(before, ranked, warnings))
 }
 
-fn plan(village: Village, brief: Brief) {
+fn plan(village: Village, options: PlanOptions) {
   // What `find` guarantees is about the scenarios, the price list and the budget that were asked
   // for, and it's that plan which is shown.
   claim before shopping.describe(described, shown, percent, _) {
-    last planner.find(covered, budget, _) returned found
-      and covers(covered.scenarios, village, brief.scenarios)
+    last search.find(covered, budget, _) returned found
+      and covers(covered.scenarios, village, options.scenarios)
       and (identical(covered.products, village.products)
         or every scenario in covered.scenarios { scenario.before.not_ok() == 0 })
       and budget
-        == brief.budget.map(all => contingency.left_for_pipes(all, brief.contingency else 0))
+        == options.budget.map(all => contingency.left_for_pipes(all, options.contingency else 0))
       and identical(covered, described)
       and identical(found, shown)
-      and percent == brief.contingency
+      and percent == options.contingency
   }
 
   // It's found against the plan for all of the scenarios, unless there's nothing to cure.
   claim before shopping.describe(described, _, _, _) {
     (every scenario in described.scenarios { scenario.before.not_ok() == 0 })
-      or (last planner.find(_, _, rival) returned _
+      or (last search.find(_, _, rival) returned _
         and last rival_for(whole, covered) returned known
         and identical(whole, village)
         and identical(covered, described)
@@ -182,12 +182,12 @@ fn plan(village: Village, brief: Brief) {
   }
 
   // The total, with its contingency, is never over the budget.
-  claim if brief.budget is some(budget) {
+  claim if options.budget is some(budget) {
     every Bill.of(_, _, _) returned billed { billed.total <= budget }
   }
 
   refuse_empty_price_list(village)
-  scenarios = covered_scenarios(village, brief.scenarios)
+  scenarios = covered_scenarios(village, options.scenarios)
 
   // If every place is ok there's nothing to buy, so as in `suggest`, no cost is counted.
   is_all_ok = scenarios.all(scenario => scenario.before.not_ok() == 0)
@@ -198,8 +198,8 @@ fn plan(village: Village, brief: Brief) {
 
   // Dearer pipes always make a dearer total, so the search only needs to know what they may cost.
   for_pipes =
-    brief.budget.map(budget => contingency.left_for_pipes(budget, brief.contingency else 0))
-  found = planner.find(covered, for_pipes, rival) catch reason { fail not_solved_for(reason) }
+    options.budget.map(budget => contingency.left_for_pipes(budget, options.contingency else 0))
+  found = search.find(covered, for_pipes, rival) catch reason { fail not_solved_for(reason) }
   names = scenarios.map(scenario => scenario.name)
   others = if found.choices.is_empty() {
     List<Scenario>()
@@ -211,7 +211,7 @@ fn plan(village: Village, brief: Brief) {
     fail not_solved_for(reason)
   }
 
-  text = shopping.describe(covered, found, brief.contingency, warnings) catch ExtremeTotal(_) {
+  text = shopping.describe(covered, found, options.contingency, warnings) catch ExtremeTotal(_) {
     fail Failure { exit_code: bad_input, message: "the plan's total is too large to count" }
   }
 
@@ -227,7 +227,7 @@ fn rival_for(village: Village, covered: Scope) -> Choices {
         and identical(whole, village)
         and skipped.is_empty()
         and (all.size == covered.scenarios.size
-          or (last planner.rival_from(planned, chosen_for) returned rival
+          or (last search.rival_from(planned, chosen_for) returned rival
             and identical(planned, all)
             and identical(chosen_for, covered)
             and rival == result)))
@@ -236,7 +236,7 @@ fn rival_for(village: Village, covered: Scope) -> Choices {
   if covered.scenarios.size == village.scenarios.size { return Map() }
   all = solved_scenarios(village, except: [])
   if all.size == covered.scenarios.size { return Map() }
-  planner.rival_from(all, covered) catch reason { fail not_solved_for(reason) }
+  search.rival_from(all, covered) catch reason { fail not_solved_for(reason) }
 }
 
 // Solves the scenarios that are named, or all of them if none is.
