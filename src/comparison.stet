@@ -1,56 +1,43 @@
-// Solves every scenario of a village, and sets their taps' pressures side by side.
+// Sets the taps' pressures in a village's scenarios side by side.
 import math
 import unicode { Align }
+import ./network { Network }
 import ./report { fixed, label }
-import ./solution { Unsolved }
+import ./solving { Attempt }
 import ./survey { Survey }
 import ./village { Village, is_survey_of }
 
-type Outcome = solved(Survey) | not_solved(Unsolved)
-
-// `taps` has the position of each of the scenario's taps, by name.
-type Column { scenario: Text, taps: Map<Text, Size>, outcome: Outcome }
-
-pub type Comparison { columns: List<Column> }
+// For each scenario, `taps` has the position of each of its taps, by name.
+pub type Comparison { pub readonly attempts: List<Attempt>, taps: List<Map<Text, Size>> }
 
 pub fn Comparison.of(village: Village) -> Comparison {
-  claim result.columns.size == village.scenarios.size
-  claim every column in result.columns {
-    if column.outcome is :solved(survey) { is_survey_of(survey, village, column.scenario) }
+  claim result.attempts.size == village.scenarios.size
+  claim every attempt in result.attempts {
+    if attempt.outcome is :solved(survey) { is_survey_of(survey, village, attempt.name) }
   }
 
-  var columns = List<Column>()
-  for scenario, network in village.scenarios {
-    var taps = Map<Text, Size>()
-    for i, node in network.nodes {
-      if node.kind is :tap(_) { taps[node.name] = i }
-    }
-
-    outcome = Outcome.solved(Survey.of(network, village.minimum)) catch reason {
-      Outcome.not_solved(reason)
-    }
-
-    columns.push(Column { scenario, taps, outcome })
+  Comparison {
+    attempts: solving.attempt_each(village, village.scenarios.keys()),
+    taps: village.scenarios.map((_, network) => taps_of(network)),
   }
-
-  Comparison { columns }
 }
 
-// A sentence for each scenario that isn't solved.
-pub fn Comparison.failures(self) -> List<Text> {
-  @columns.filter_map(column => match column.outcome {
-    :solved(_) => none
-    :not_solved(reason) => some(report.unsolved_scenario(column.scenario, reason))
-  })
+fn taps_of(network: Network) -> Map<Text, Size> {
+  var taps = Map<Text, Size>()
+  for i, node in network.nodes {
+    if node.kind is :tap(_) { taps[node.name] = i }
+  }
+
+  taps
 }
 
 // Each scenario takes two columns of the table, for a figure and a note on it.
 pub fn Comparison.report(self) -> Text {
   var taps = Set<Text>(), alignments: List<Align> = [:left], header: List<Text> = ["Pressure m"]
-  for column in @columns {
-    taps.extend(column.taps.keys())
+  for i, attempt in @attempts {
+    taps.extend(@taps[i].keys())
     alignments.extend([:right, :left])
-    header.extend([column.scenario, ""])
+    header.extend([attempt.name, ""])
   }
 
   var rows = [header] + taps.map(tap => @tap_row(tap))
@@ -65,14 +52,14 @@ pub fn Comparison.report(self) -> Text {
 
   table = unicode.format_table(rows, alignments)
   is_below_zero =
-    @columns.any(column => column.outcome is :solved(survey) and survey.is_below_zero())
+    @attempts.any(attempt => attempt.outcome is :solved(survey) and survey.is_below_zero())
   if is_below_zero { "{table}\n{report.below_zero_warning}" } else { table }
 }
 
 fn Comparison.tap_row(self, tap: Str) -> List<Text> {
   var row: List<Text> = [tap]
-  for column in @columns {
-    row += match (column.taps.get(tap), column.outcome) {
+  for i, attempt in @attempts {
+    row += match (@taps[i].get(tap), attempt.outcome) {
       (none, _) => ["-", ""]
       (some(_), :not_solved(_)) => ["?", ""]
       (some(node), :solved(survey)) => {
@@ -87,8 +74,8 @@ fn Comparison.tap_row(self, tap: Str) -> List<Text> {
 
 fn Comparison.row(self, title: Str, if_not_solved: Str, figure: fn(Survey) -> Text) -> List<Text> {
   var row: List<Text> = [title]
-  for column in @columns {
-    row.push(if column.outcome is :solved(survey) { figure(survey) } else { if_not_solved })
+  for attempt in @attempts {
+    row.push(if attempt.outcome is :solved(survey) { figure(survey) } else { if_not_solved })
     row.push("")
   }
 

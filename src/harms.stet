@@ -3,7 +3,7 @@ import ./advice { are_comparable }
 import ./network { Product }
 import ./plan { Choices, is_solved_with }
 import ./ranking { Replacement }
-import ./scope { Scenario }
+import ./solving { Scenario }
 import ./survey { Survey }
 
 // The scenario is no longer solved, or these places in it are harmed.

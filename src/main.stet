@@ -12,11 +12,11 @@ import ./plan { Choices }
 import ./powers
 import ./ranking { ExtremeCost, Money }
 import ./report
-import ./scope { Scenario, Scope }
+import ./scope { Scope }
 import ./search
 import ./shopping
 import ./solution { Unsolved }
-import ./survey { Survey }
+import ./solving { Scenario, UnknownScenario, UnsolvedScenarios }
 import ./village { Village, is_survey_of }
 
 // Finds the flows and pressures in a village's gravity-fed water network.
@@ -56,7 +56,9 @@ PlanOptions is cli.Cli {
   contingency as "--contingency PERCENT"
 }
 
-data Failure { exit_code: u8, message: Text }
+data BadFile { message: Text }
+data EmptyPriceList {}
+data LostOutput { reason: Text }
 
 const not_solved: u8 = 1
 const bad_input: u8 = 2
@@ -67,18 +69,34 @@ claim never uses Glibc except [powers.raise]
 
 fn main() -> u8 {
   command = cli.read<Command>("balancer") catch e { return cli.report(e) }
-  run(command) catch failure {
-    return io.report(failure.exit_code, "balancer: {system.unquoted_line(failure.message)}")
+  run(command) catch e {
+    return match e {
+      BadFile(bad) => stop(bad_input, bad.message)
+      EmptyPriceList(_) => stop(bad_input, "the file has no product lines to choose from")
+      UnknownScenario(unknown) =>
+        stop(bad_input, "no scenario is named {unknown.name}, only: {unknown.known.join(", ")}")
+      ExtremeCost(cost) =>
+        stop(bad_input, "the cost of {cost.product} for pipe {cost.pipe} is too large to count")
+      ExtremeTotal(_) => stop(bad_input, "the plan's total is too large to count")
+      Unsolved(reason) => stop(not_solved, "not solved: {report.explain(reason)}")
+      UnsolvedScenarios(unsolved) => stop(not_solved, report.explain_each(unsolved.reasons))
+      LostOutput(lost) => stop(output_lost, "the output is incomplete: {lost.reason}")
+    }
   }
 
   0
 }
 
+fn stop(exit_code: u8, message: Str) -> u8 {
+  io.report(exit_code, "balancer: {system.unquoted_line(message)}")
+}
+
 fn run(command: Command) {
   match command {
-    :solve(file, options) => print(report.solved(survey_of(read_village(file), options.scenario)))
+    :solve(file, options) =>
+      print(report.solved(solving.solve_one(read_village(file), options.scenario)))
     :loops(file, options) => {
-      print(report.circuits(survey_of(read_village(file), options.scenario).solution))
+      print(report.circuits(solving.solve_one(read_village(file), options.scenario).solution))
     }
     :compare(file) => compare(read_village(file))
     :suggest(file, options) => suggest(read_village(file), options)
@@ -90,7 +108,7 @@ fn run(command: Command) {
 fn compare(village: Village) {
   comparison = Comparison.of(village)
   print(comparison.report())
-  refuse_unsolved(comparison.failures())
+  solving.refuse_unsolved(comparison.attempts)
 }
 
 fn suggest(village: Village, options: SuggestOptions) {
@@ -114,31 +132,22 @@ fn suggest(village: Village, options: SuggestOptions) {
     last harms.warnings_for_each(listed, judged) returned lines
       and identical(listed, advised.best)
       and lines == given
-      and last solved_scenarios(whole, skipped) returned others
+      and last solving.solve_others(whole, skipped) returned others
       and identical(whole, village)
       and skipped == [options.scenario]
       and identical(others, judged)
   }
 
   refuse_empty_price_list(village)
-  before = survey_of(village, options.scenario)
+  before = solving.solve_one(village, options.scenario)
   if before.shortfall() == 0 {
     print("{report.verdict(before)}Nothing needs replacing.\n")
     return
   }
 
-  ranked = ranking.rank(before, village.products, options.budget, options.top) catch e {
-    fail match e {
-      Unsolved(reason) => not_solved_for(reason)
-      ExtremeCost(cost) => extreme_cost(cost)
-    }
-  }
-
-  others = solved_scenarios(village, except: [options.scenario])
-  warnings = harms.warnings_for_each(ranked.best, others) catch reason {
-    fail not_solved_for(reason)
-  }
-
+  ranked = ranking.rank(before, village.products, options.budget, options.top)
+  others = solving.solve_others(village, except: [options.scenario])
+  warnings = harms.warnings_for_each(ranked.best, others)
   print(advice.advise(before, ranked, warnings))
 }
 
@@ -147,7 +156,7 @@ fn plan(village: Village, options: PlanOptions) {
   // for, and it's that plan which is shown.
   claim before shopping.describe(described, shown, percent, _) {
     last search.find(covered, budget, _) returned found
-      and covers(covered.scenarios, village, options.scenarios)
+      and solving.are_named(covered.scenarios, village, options.scenarios)
       and (identical(covered.products, village.products)
         or every scenario in covered.scenarios { scenario.before.not_ok() == 0 })
       and budget
@@ -175,7 +184,7 @@ fn plan(village: Village, options: PlanOptions) {
         and identical(offered, described.products)
         and choices == shown.choices
         and lines == given
-        and last solved_scenarios(whole, skipped) returned others
+        and last solving.solve_others(whole, skipped) returned others
         and identical(whole, village)
         and skipped == described.scenarios.map(scenario => scenario.name)
         and identical(others, judged))
@@ -187,35 +196,28 @@ fn plan(village: Village, options: PlanOptions) {
   }
 
   refuse_empty_price_list(village)
-  scenarios = covered_scenarios(village, options.scenarios)
+  scenarios = solving.solve_named(village, options.scenarios)
 
   // If every place is ok there's nothing to buy, so as in `suggest`, no cost is counted.
   is_all_ok = scenarios.all(scenario => scenario.before.not_ok() == 0)
   products = if is_all_ok { village.products[..0] } else { village.products[..] }
-  covered = Scope.of(scenarios, products) catch cost { fail extreme_cost(cost) }
+  covered = Scope.of(scenarios, products)
 
   rival: Choices = if is_all_ok { Map() } else { rival_for(village, covered) }
 
   // Dearer pipes always make a dearer total, so the search only needs to know what they may cost.
   for_pipes =
     options.budget.map(budget => contingency.left_for_pipes(budget, options.contingency else 0))
-  found = search.find(covered, for_pipes, rival) catch reason { fail not_solved_for(reason) }
+  found = search.find(covered, for_pipes, rival)
   names = scenarios.map(scenario => scenario.name)
   others = if found.choices.is_empty() {
     List<Scenario>()
   } else {
-    solved_scenarios(village, except: names)
+    solving.solve_others(village, except: names)
   }
 
-  warnings = harms.warnings("This plan", products, found.choices, others) catch reason {
-    fail not_solved_for(reason)
-  }
-
-  text = shopping.describe(covered, found, options.contingency, warnings) catch ExtremeTotal(_) {
-    fail Failure { exit_code: bad_input, message: "the plan's total is too large to count" }
-  }
-
-  print(text)
+  warnings = harms.warnings("This plan", products, found.choices, others)
+  print(shopping.describe(covered, found, options.contingency, warnings))
 }
 
 // The plan for all of the scenarios that are solved. It's left empty if they're all covered, since
@@ -223,7 +225,7 @@ fn plan(village: Village, options: PlanOptions) {
 fn rival_for(village: Village, covered: Scope) -> Choices {
   claim if succeeds {
     covered.scenarios.size == village.scenarios.size
-      or (last solved_scenarios(whole, skipped) returned all
+      or (last solving.solve_others(whole, skipped) returned all
         and identical(whole, village)
         and skipped.is_empty()
         and (all.size == covered.scenarios.size
@@ -234,77 +236,13 @@ fn rival_for(village: Village, covered: Scope) -> Choices {
   }
 
   if covered.scenarios.size == village.scenarios.size { return Map() }
-  all = solved_scenarios(village, except: [])
+  all = solving.solve_others(village, except: [])
   if all.size == covered.scenarios.size { return Map() }
-  search.rival_from(all, covered) catch reason { fail not_solved_for(reason) }
-}
-
-// Solves the scenarios that are named, or all of them if none is.
-fn covered_scenarios(village: Village, names: [Text]) -> List<Scenario> {
-  claim if succeeds { covers(result, village, names) }
-
-  for name in names {
-    if not village.scenarios.has(name) { fail unknown_scenario(village, name) }
-  }
-
-  wanted = village.scenarios.keys().filter(name => names.is_empty() or names.has(name))
-  var scenarios = List<Scenario>(), failures = List<Text>()
-  for at, name in wanted {
-    invariant if failures.is_empty() { scenarios.map(scenario => scenario.name) == wanted[..at] }
-
-    before = Survey.of(village.scenarios[name], village.minimum) catch reason {
-      failures.push(report.unsolved_scenario(name, reason))
-      continue
-    }
-
-    scenarios.push(Scenario { name, before })
-  }
-
-  refuse_unsolved(failures)
-  scenarios
-}
-
-// Whether these are the named scenarios, or all if none is named, once each and in the file's
-// order.
-spec fn covers(scenarios: [Scenario], village: Village, names: [Text]) -> Bool {
-  (every scenario in scenarios { is_survey_of(scenario.before, village, scenario.name) })
-    and scenarios.map(scenario => scenario.name)
-      == village.scenarios.keys().filter(name => names.is_empty() or names.has(name))
-}
-
-// The scenarios that are solved as they stand, in the file's order.
-fn solved_scenarios(village: Village, except: [Text]) -> List<Scenario> {
-  claim if succeeds {
-    every scenario in result {
-      is_survey_of(scenario.before, village, scenario.name) and not except.has(scenario.name)
-    }
-  }
-
-  // No other is left out unless it has been tried, and wasn't solved.
-  claim if succeeds {
-    every name, network in village.scenarios {
-      except.has(name)
-        or (any scenario in result { scenario.name == name })
-        or any Survey.of(tried, minimum) failed _ {
-          identical(tried, network) and minimum == village.minimum
-        }
-    }
-  }
-
-  var scenarios = List<Scenario>()
-  for name, network in village.scenarios {
-    if except.has(name) { continue }
-    found = Survey.if_solved(network, village.minimum) catch reason { fail not_solved_for(reason) }
-    if found is some(before) { scenarios.push(Scenario { name, before }) }
-  }
-
-  scenarios
+  search.rival_from(all, covered)
 }
 
 fn read_village(file: cli.File) -> Village {
-  text = io.read_text(file.path()) catch e {
-    fail Failure { exit_code: bad_input, message: "{e.unquoted()}" }
-  }
+  text = io.read_text(file.path()) catch e { fail BadFile { message: "{e.unquoted()}" } }
 
   Village.read(text) catch mistake {
     place = if mistake.line_number is some(number) {
@@ -313,45 +251,14 @@ fn read_village(file: cli.File) -> Village {
       "{file.text()}"
     }
 
-    fail Failure { exit_code: bad_input, message: "{place}: {mistake.message}" }
+    fail BadFile { message: "{place}: {mistake.message}" }
   }
-}
-
-fn survey_of(village: Village, scenario: Str) -> Survey {
-  claim if succeeds { is_survey_of(result, village, scenario) }
-
-  network = village.scenarios.get(scenario) else fail unknown_scenario(village, scenario)
-  Survey.of(network, village.minimum) catch reason { fail not_solved_for(reason) }
 }
 
 fn refuse_empty_price_list(village: Village) {
-  if village.products.is_empty() {
-    fail Failure { exit_code: bad_input, message: "the file has no product lines to choose from" }
-  }
-}
-
-fn refuse_unsolved(failures: [Text]) {
-  if not failures.is_empty() {
-    fail Failure { exit_code: not_solved, message: failures.join(". ") }
-  }
-}
-
-fn unknown_scenario(village: Village, name: Str) -> Failure {
-  known = village.scenarios.keys().join(", ")
-  Failure { exit_code: bad_input, message: "no scenario is named {name}, only: {known}" }
-}
-
-fn extreme_cost(cost: ExtremeCost) -> Failure {
-  message = "the cost of {cost.product} for pipe {cost.pipe} is too large to count"
-  Failure { exit_code: bad_input, message }
-}
-
-fn not_solved_for(reason: Unsolved) -> Failure {
-  Failure { exit_code: not_solved, message: "not solved: {report.explain(reason)}" }
+  if village.products.is_empty() { fail EmptyPriceList {} }
 }
 
 fn print(text: Str) {
-  io.write_stdout(text) catch e {
-    fail Failure { exit_code: output_lost, message: "the output is incomplete: {e.text()}" }
-  }
+  io.write_stdout(text) catch e { fail LostOutput { reason: "{e.text()}" } }
 }

@@ -4,6 +4,7 @@ import system { FakeDisk, FakeEnv, FakeLog, FakeStdout }
 import ./glibc { Glibc }
 import ./rivals { unbeaten_score }
 import ./samples { hazen_williams, random_file, square_law, unit_bore }
+import ./survey { Survey }
 
 with Env = FakeEnv.new(),
   Fs, Disk = FakeDisk.new(),

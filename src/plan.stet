@@ -1,7 +1,8 @@
 // Judges a choice of replacements by solving every covered scenario with all of them together.
 import ./network { Network, Pipe, Product }
 import ./ranking { Money, harms_nobody, least_gain, stays_ok }
-import ./scope { Scenario, Scope }
+import ./scope { Scope }
+import ./solving { Scenario }
 import ./survey { Survey }
 
 // For each pipe that's replaced, its product's position on the price list.

@@ -154,8 +154,9 @@ pub fn label(status: Status) -> Text {
 // Rounding first keeps a tiny negative number from printing as -0.00.
 pub fn fixed(number: F64, places: Int) -> Text { (number.round_to(places) + 0.0).to_fixed(places) }
 
-pub fn unsolved_scenario(name: Str, reason: Unsolved) -> Text {
-  "{name} is not solved: {explain(reason)}"
+// A sentence for each scenario that isn't solved.
+pub fn explain_each(reasons: [(Text, Unsolved)]) -> Text {
+  reasons.map(((name, reason)) => "{name} is not solved: {explain(reason)}").join(". ")
 }
 
 pub fn explain(reason: Unsolved) -> Text {

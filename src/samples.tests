@@ -1,7 +1,8 @@
 // Networks for other modules' tests.
 import random
 import ./network { Bore, Formula, Network, Node, Pipe }
-import ./scope { Scenario, Scope }
+import ./scope { Scope }
+import ./solving { Scenario }
 import ./survey { Survey }
 import ./village { Village }
 

@@ -1,9 +1,7 @@
 // What a plan covers: some scenarios as they stand, and what can be bought for their pipes.
 import ./network { Pipe, Product }
 import ./ranking { ExtremeCost, Money, is_cost }
-import ./survey { Survey }
-
-pub data Scenario { name: Text, before: Survey }
+import ./solving { Scenario }
 
 // Pipes of the same name are one site. It has a cost for each product on the price list.
 pub data Site { longest: Pipe, costs: List<Money> }

@@ -3,7 +3,7 @@ import ./glibc { Glibc }
 import ./network { Bore, Product }
 import ./plan { Choices, changed, relaid }
 import ./samples { covering, random_network, random_village, scope_of, unit_bore }
-import ./scope { Scenario }
+import ./solving { Scenario }
 
 fn random_change(edit rng: random.Rng, scope: Scope, pipe: Str) -> Change {
   product = rng.below(scope.products.size + 1)

@@ -3,7 +3,8 @@
 import ./greedy
 import ./plan { Change, Choices, Merit, Plan, changed, is_allowed, is_changed }
 import ./ranking { ExtremeCost, Money }
-import ./scope { Scenario, Scope }
+import ./scope { Scope }
+import ./solving { Scenario }
 import ./screen { Screen }
 
 // Changes to different pipes, which are tried together.

@@ -25,6 +25,11 @@ pub type Unsolved =
   | extreme_pressure(name: Text)
   | bad_power(PowerError)
 
+// Whether the C library is at fault, and not the network.
+pub fn Unsolved.is_wrong_answer(self) -> Bool {
+  self is :bad_power(error) and error.is_wrong_answer()
+}
+
 // Flows are in litres a second. Losses and heads are in metres, and an isolated junction has no
 // head.
 pub type Solution {

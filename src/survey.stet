@@ -160,7 +160,7 @@ pub fn Survey.of(network: Network, minimum: Minimum) -> Survey {
 // answer can be trusted, and not just this one.
 pub fn Survey.if_solved(network: Network, minimum: Minimum) -> Survey? {
   Survey.of(network, minimum) catch reason {
-    if reason is :bad_power(error) and error.is_wrong_answer() { fail reason }
+    if reason.is_wrong_answer() { fail reason }
     return none
   }
 }
