@@ -2,6 +2,8 @@
 import random
 import system { FakeDisk, FakeEnv, FakeLog, FakeStdout }
 import ./glibc { Glibc }
+import ./plan { Choices }
+import ./ranking { Money }
 import ./rivals { unbeaten_score }
 import ./samples { hazen_williams, random_file, square_law, unit_bore }
 import ./survey { Survey }

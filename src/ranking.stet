@@ -4,6 +4,7 @@ import ./routes { Steps, has_route_within }
 import ./survey { Metres, Reading, Survey, blocks }
 
 pub type Money = Decimal(2)
+pub type Budget = Money where it >= 0
 
 // A price or a length, in the digits that the file gave for it.
 type Billionths = Decimal(9)

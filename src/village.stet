@@ -8,6 +8,13 @@ pub data Village { scenarios: Map<Text, Network>, minimum: Minimum, products: Li
 
 pub const base = "base"
 
+pub data EmptyPriceList {}
+
+// Only advice needs a price list.
+pub fn Village.refuse_empty_price_list(self) {
+  if @products.is_empty() { fail EmptyPriceList {} }
+}
+
 // Whether this is that scenario's network, judged by the village's minimum.
 pub spec fn is_survey_of(survey: Survey, village: Village, scenario: Str) -> Bool {
   village.scenarios.get(scenario) is some(network)
