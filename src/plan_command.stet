@@ -26,13 +26,16 @@ PlanOptions is cli.Cli {
 
 // Returns the report.
 pub fn run(village: Village, options: PlanOptions) -> Text {
+  claim before shopping.describe_all_ok(described) {
+    solving.are_named(described, village, options.scenarios)
+  }
+
   // What `find` guarantees is about the scenarios, the price list and the budget that were asked
   // for, and it's that plan which is shown.
   claim before shopping.describe(described, shown, percent, _) {
     last search.find(covered, budget, _) returned found
       and solving.are_named(covered.scenarios, village, options.scenarios)
-      and (identical(covered.products, village.products)
-        or every scenario in covered.scenarios { scenario.before.not_ok() == 0 })
+      and identical(covered.products, village.products)
       and budget
         == options.budget.map(all => contingency.left_for_pipes(all, options.contingency else 0))
       and identical(covered, described)
@@ -40,14 +43,13 @@ pub fn run(village: Village, options: PlanOptions) -> Text {
       and percent == options.contingency
   }
 
-  // It's found against the plan for all of the scenarios, unless there's nothing to cure.
+  // It's found against the plan for all of the scenarios.
   claim before shopping.describe(described, _, _, _) {
-    (every scenario in described.scenarios { scenario.before.not_ok() == 0 })
-      or (last search.find(_, _, rival) returned _
-        and last rival_for(whole, covered) returned known
-        and identical(whole, village)
-        and identical(covered, described)
-        and known == rival)
+    last search.find(_, _, rival) returned _
+      and last rival_for(whole, covered) returned known
+      and identical(whole, village)
+      and identical(covered, described)
+      and known == rival
   }
 
   // The report is handed that plan's warnings, from all of the other solved scenarios, unless
@@ -72,12 +74,13 @@ pub fn run(village: Village, options: PlanOptions) -> Text {
   village.refuse_empty_price_list()
   scenarios = solving.solve_named(village, options.scenarios)
 
-  // If every place is ok there's nothing to buy, so as in `suggest`, no cost is counted.
-  is_all_ok = scenarios.all(scenario => scenario.before.not_ok() == 0)
-  products = if is_all_ok { village.products[..0] } else { village.products[..] }
-  covered = Scope.of(scenarios, products)
+  // This comes before the scope, which would refuse a cost that's too large to count.
+  if scenarios.all(scenario => scenario.before.not_ok() == 0) {
+    return shopping.describe_all_ok(scenarios)
+  }
 
-  rival: Choices = if is_all_ok { Map() } else { rival_for(village, covered) }
+  covered = Scope.of(scenarios, village.products)
+  rival = rival_for(village, covered)
 
   // Dearer pipes always make a dearer total, so the search only needs to know what they may cost.
   for_pipes =
@@ -90,7 +93,7 @@ pub fn run(village: Village, options: PlanOptions) -> Text {
     solving.solve_others(village, except: names)
   }
 
-  warnings = harms.warnings("This plan", products, found.choices, others)
+  warnings = harms.warnings("This plan", covered.products, found.choices, others)
   shopping.describe(covered, found, options.contingency, warnings)
 }
 

@@ -1,48 +1,55 @@
 // Writes the report on a plan: the shopping list, and what it does for each scenario.
 import unicode
-import ./advice
+import ./advice { are_comparable }
 import ./bill { Bill }
 import ./contingency { Percent }
-import ./plan { Plan, is_solved }
+import ./plan { Choices, Plan, is_solved }
 import ./report
 import ./scope { Scope }
+import ./solving { Scenario }
+import ./survey { Survey }
 
+// The report for scenarios in which every place is ok as they stand.
+pub fn describe_all_ok(scenarios: [Scenario]) -> Text {
+  proved require every scenario in scenarios { scenario.before.not_ok() == 0 }
+
+  table = scenario_table(scenarios, scenarios.map(scenario => scenario.before))
+  "Nothing needs replacing.\n\n{table}{report.closing(already_replaced(scenarios, Map()))}"
+}
+
+// The report for scenarios that have some place to cure.
 pub fn describe(scope: Scope, shown: Plan, percent: Percent?, warnings: [Text]) -> Text {
   proved require is_solved(shown, scope)
 
-  purchases = if not shown.choices.is_empty() {
-    purchase_table(scope, Bill.of(scope, shown, percent))
-  } else if shown.merit.not_ok == 0 {
-    "Nothing needs replacing.\n"
-  } else {
+  purchases = if shown.choices.is_empty() {
     "No plan was found.\n"
+  } else {
+    purchase_table(scope, Bill.of(scope, shown, percent))
   }
 
-  var text = "{purchases}\n{scenario_table(scope, shown)}"
+  var text = "{purchases}\n{scenario_table(scope.scenarios, shown.after)}"
   if shown.after.any(survey => survey.is_below_zero()) { text += "\n{report.below_zero_warning}" }
-  text + report.closing(warnings + caveats(scope, shown))
-}
 
-fn caveats(scope: Scope, shown: Plan) -> List<Text> {
-  var lines = List<Text>()
+  var closing = copy warnings
   if shown.merit.not_ok > 0 {
-    lines.push("A plan that cures more may exist. For help that cures no place, try suggest.")
+    closing.push("A plan that cures more may exist. For help that cures no place, try suggest.")
   }
 
-  replaced = taken_as_replaced(scope, shown)
-  if not replaced.is_empty() {
-    lines.push("Taken as already replaced, at no cost: {replaced.join(", ")}")
-  }
-
-  lines
+  text + report.closing(closing + already_replaced(scope.scenarios, shown.choices))
 }
 
-// In the order that the scenarios first have the pipes, whether or not they're replaced there.
-fn taken_as_replaced(scope: Scope, shown: Plan) -> List<Text> {
-  pipes = scope.scenarios.flat_map(scenario => scenario.before.solution.network.pipes)
+// The line that names the replaced pipes that aren't bought, if there are any. They're in the order
+// that the scenarios first have the pipes, whether or not they're replaced there.
+fn already_replaced(scenarios: [Scenario], bought: Choices) -> List<Text> {
+  pipes = scenarios.flat_map(scenario => scenario.before.solution.network.pipes)
   replaced = Set.of(pipes.filter(pipe => pipe.is_replaced).map(pipe => pipe.name))
-  names = Set.of(pipes.map(pipe => pipe.name)).keys()
-  names.filter(name => replaced.has(name) and not shown.choices.has(name))
+  in_order = Set.of(pipes.map(pipe => pipe.name)).keys()
+  names = in_order.filter(name => replaced.has(name) and not bought.has(name))
+  if names.is_empty() {
+    []
+  } else {
+    ["Taken as already replaced, at no cost: {names.join(", ")}"]
+  }
 }
 
 fn purchase_table(scope: Scope, bill: Bill) -> Text {
@@ -56,15 +63,17 @@ fn purchase_table(scope: Scope, bill: Bill) -> Text {
   unicode.format_table(rows, [:left, :left, :right])
 }
 
-fn scenario_table(scope: Scope, shown: Plan) -> Text {
-  proved require is_solved(shown, scope)
+// `surveys` has each scenario once the plan is laid.
+fn scenario_table(scenarios: [Scenario], surveys: [Survey]) -> Text {
+  proved require surveys.size == scenarios.size
+  proved require every i, scenario in scenarios { are_comparable(scenario.before, surveys[i]) }
 
   var rows: List<List<Text>> = [
     ["Scenario", "Not ok", "After", "Shortfall m", "After", "Still short"],
   ]
-  for i, scenario in scope.scenarios {
+  for i, scenario in scenarios {
     before = scenario.before
-    after = shown.after[i]
+    after = surveys[i]
     rows.push([
       scenario.name,
       "{before.not_ok()}",
