@@ -4,12 +4,12 @@ import cli
 import ./bill { Bill }
 import ./contingency { Percent }
 import ./harms
-import ./plan { Choices }
-import ./ranking { Budget }
+import ./plan { Choices, Plan }
+import ./ranking { Budget, Money }
 import ./scope { Scope }
 import ./search
 import ./shopping
-import ./solving { Scenario }
+import ./solving { Scenario, are_named }
 import ./village { Village }
 
 pub data PlanOptions {
@@ -27,43 +27,16 @@ PlanOptions is cli.Cli {
 // Returns the report.
 pub fn run(village: Village, options: PlanOptions) -> Text {
   claim before shopping.describe_all_ok(described) {
-    solving.are_named(described, village, options.scenarios)
+    are_named(described, village, options.scenarios)
   }
 
-  // What `find` guarantees is about the scenarios, the price list and the budget that were asked
-  // for, and it's that plan which is shown.
-  claim before shopping.describe(described, shown, percent, _) {
-    last search.find(covered, budget, _) returned found
-      and solving.are_named(covered.scenarios, village, options.scenarios)
-      and identical(covered.products, village.products)
-      and budget
-        == options.budget.map(all => contingency.left_for_pipes(all, options.contingency else 0))
-      and identical(covered, described)
-      and identical(found, shown)
+  // The report is handed the plan for just what was asked, and that plan's warnings.
+  claim before shopping.describe(scope, shown, percent, lines) {
+    are_named(scope.scenarios, village, options.scenarios)
+      and identical(scope.products, village.products)
       and percent == options.contingency
-  }
-
-  // It's found against the plan for all of the scenarios.
-  claim before shopping.describe(described, _, _, _) {
-    last search.find(_, _, rival) returned _
-      and last rival_for(whole, covered) returned known
-      and identical(whole, village)
-      and identical(covered, described)
-      and known == rival
-  }
-
-  // The report is handed that plan's warnings, from all of the other solved scenarios, unless
-  // there's nothing to buy.
-  claim before shopping.describe(described, shown, _, given) {
-    shown.choices.is_empty()
-      or (last harms.warnings(_, offered, choices, judged) returned lines
-        and identical(offered, described.products)
-        and choices == shown.choices
-        and lines == given
-        and last solving.solve_others(whole, skipped) returned others
-        and identical(whole, village)
-        and skipped == described.scenarios.map(scenario => scenario.name)
-        and identical(others, judged))
+      and was_found(shown, village, scope, options)
+      and are_warnings_for(lines, shown, village, scope)
   }
 
   // The total, with its contingency, is never over the budget.
@@ -72,48 +45,73 @@ pub fn run(village: Village, options: PlanOptions) -> Text {
   }
 
   village.refuse_empty_price_list()
-  scenarios = solving.solve_named(village, options.scenarios)
+  covered = solving.solve_named(village, options.scenarios)
 
   // This comes before the scope, which would refuse a cost that's too large to count.
-  if scenarios.all(scenario => scenario.before.not_ok() == 0) {
-    return shopping.describe_all_ok(scenarios)
+  if covered.all(scenario => scenario.before.not_ok() == 0) {
+    return shopping.describe_all_ok(covered)
   }
 
-  covered = Scope.of(scenarios, village.products)
-  rival = rival_for(village, covered)
-
-  // Dearer pipes always make a dearer total, so the search only needs to know what they may cost.
-  for_pipes =
-    options.budget.map(budget => contingency.left_for_pipes(budget, options.contingency else 0))
-  found = search.find(covered, for_pipes, rival)
-  names = scenarios.map(scenario => scenario.name)
-  others = if found.choices.is_empty() {
-    List<Scenario>()
-  } else {
-    solving.solve_others(village, except: names)
-  }
-
-  warnings = harms.warnings("This plan", covered.products, found.choices, others)
-  shopping.describe(covered, found, options.contingency, warnings)
+  scope = Scope.of(covered, village.products)
+  others = solving.solve_others(village, except: covered.map(scenario => scenario.name))
+  shown = search.find(scope, options.budget_for_pipes(), plan_for_all(village, scope, others))
+  shopping.describe(scope, shown, options.contingency, warnings_for(shown, scope, others))
 }
 
-// The plan for all of the scenarios that are solved. It's left empty if they're all covered, since
-// the search will then find it anyway.
-fn rival_for(village: Village, covered: Scope) -> Choices {
-  claim if succeeds {
-    covered.scenarios.size == village.scenarios.size
-      or (last solving.solve_others(whole, skipped) returned all
-        and identical(whole, village)
-        and skipped.is_empty()
-        and (all.size == covered.scenarios.size
-          or (last search.rival_from(planned, chosen_for) returned rival
-            and identical(planned, all)
-            and identical(chosen_for, covered)
-            and rival == result)))
+// Dearer pipes always make a dearer total, so the search only needs to know what they may cost.
+fn PlanOptions.budget_for_pipes(self) -> Money? {
+  @budget.map(budget => contingency.left_for_pipes(budget, @contingency else 0))
+}
+
+// The plan for all of the solved scenarios. With no others, that's the search's own job.
+fn plan_for_all(village: Village, scope: Scope, others: [Scenario]) -> Choices? {
+  claim if succeeds and not others.is_empty() {
+    last search.find_for_all(all, chosen_for) returned found
+      and is_permutation(all, scope.scenarios + others)
+      and identical(chosen_for, scope)
+      and found == result
   }
 
-  if covered.scenarios.size == village.scenarios.size { return Map() }
-  all = solving.solve_others(village, except: [])
-  if all.size == covered.scenarios.size { return Map() }
-  search.rival_from(all, covered)
+  if others.is_empty() { return none }
+
+  // Their order settles ties, so it has to be the one that plain `plan` would use.
+  search.find_for_all(solving.in_file_order(village, scope.scenarios + others), scope)
+}
+
+// The empty plan changes nothing, so there's no need to solve the others with it.
+fn warnings_for(shown: Plan, scope: Scope, others: [Scenario]) -> List<Text> {
+  if shown.choices.is_empty() { return [] }
+  harms.warnings("This plan", scope.products, shown.choices, others)
+}
+
+// Whether the search gave this plan, for the budget that was asked for, and was handed the plan for
+// all of the scenarios.
+spec fn was_found(shown: Plan, village: Village, scope: Scope, options: PlanOptions) -> Bool {
+  last search.find(searched, budget, for_all) returned found
+    and identical(searched, scope)
+    and budget
+      == options.budget.map(all => contingency.left_for_pipes(all, options.contingency else 0))
+    and identical(found, shown)
+    and last plan_for_all(whole, chosen_for, others) returned known
+    and identical(whole, village)
+    and identical(chosen_for, scope)
+    and are_uncovered(others, village, scope)
+    and known == for_all
+}
+
+// Whether these are that plan's warnings, from all of the solved scenarios that it doesn't cover.
+spec fn are_warnings_for(lines: [Text], shown: Plan, village: Village, scope: Scope) -> Bool {
+  shown.choices.is_empty()
+    or (last harms.warnings(_, offered, choices, others) returned given
+      and identical(offered, scope.products)
+      and choices == shown.choices
+      and are_uncovered(others, village, scope)
+      and given == lines)
+}
+
+spec fn are_uncovered(others: [Scenario], village: Village, scope: Scope) -> Bool {
+  last solving.solve_others(whole, skipped) returned solved
+    and identical(whole, village)
+    and skipped == scope.scenarios.map(scenario => scenario.name)
+    and identical(solved, others)
 }

@@ -10,15 +10,23 @@ import ./screen { Screen }
 // Changes to different pipes, which are tried together.
 type Move = List<Change>
 
-// `rival` is a plan that's known from elsewhere, which needn't be allowed.
-pub fn find(scope: Scope, budget: Money?, rival: Choices = Map()) -> Plan {
+// `for_all` is the plan for all of the scenarios, if the scope leaves some out. It needn't be
+// allowed.
+pub fn find(scope: Scope, budget: Money?, for_all: Choices? = none) -> Plan {
   claim if succeeds { is_allowed(result, scope, budget) }
 
-  // The rival has been tried, and either isn't allowed or isn't better.
+  // The empty plan isn't better.
   claim if succeeds {
+    any Plan.empty(covered) returned empty {
+      identical(covered, scope) and not empty.merit.beats(result.merit)
+    }
+  }
+
+  // The plan for all has been tried, and either isn't allowed or isn't better.
+  claim if succeeds and for_all is some(choices) {
     any Plan.of(covered, tried, limit) returned found {
       identical(covered, scope)
-        and tried == rival
+        and tried == choices
         and limit == budget
         and if found is some(allowed) { not allowed.merit.beats(result.merit) }
     }
@@ -39,12 +47,18 @@ pub fn find(scope: Scope, budget: Money?, rival: Choices = Map()) -> Plan {
   }
 
   // The claims don't rest on how the plan was proposed, so the search and its screen need no proof.
-  proposed = propose(scope, budget, rival)
-  allowed = Plan.of(scope, proposed.choices, budget) else panic("the search keeps to allowed plans")
-  trim(scope, budget, challenge(scope, budget, allowed, rival))
+  proposed = checked(scope, budget, propose(scope, budget, for_all).choices)
+  trim(scope, budget, challenge(scope, budget, proposed, for_all))
 }
 
-fn propose(scope: Scope, budget: Money?, rival: Choices) -> Plan {
+// Solves the proposal again, and takes it if it's better than buying nothing.
+fn checked(scope: Scope, budget: Money?, proposal: Choices) -> Plan {
+  allowed = Plan.of(scope, proposal, budget) else panic("the search keeps to allowed plans")
+  empty = Plan.empty(scope)
+  if allowed.merit.beats(empty.merit) { allowed } else { empty }
+}
+
+fn propose(scope: Scope, budget: Money?, for_all: Choices?) -> Plan {
   // A budget that this plan fits only takes away rivals, so it needs no search of its own.
   searched = search(scope, none, none)
   limited = if plan.is_within(budget, searched.merit.cents) {
@@ -54,47 +68,48 @@ fn propose(scope: Scope, budget: Money?, rival: Choices) -> Plan {
   }
 
   // This is the plan that's shown without a budget.
-  unlimited = challenge(scope, none, searched, rival)
+  unlimited = challenge(scope, none, searched, for_all)
   is_affordable = plan.is_within(budget, unlimited.merit.cents)
   if is_affordable and unlimited.merit.beats(limited.merit) { unlimited } else { limited }
 }
 
 // The plan that's shown for all of these scenarios with no budget, less any pipe that the scope
-// can't choose. It's empty if one of their costs is too large to count, since no plan is shown
-// then.
-pub fn rival_from(all: [Scenario], scope: Scope) -> Choices {
-  claim if succeeds {
-    Scope.of failed _ or any find(whole, limit, known) returned found {
+// can't choose. There's none if one of their costs is too large to count.
+pub fn find_for_all(all: [Scenario], scope: Scope) -> Choices? {
+  claim if succeeds and result is none { Scope.of failed _ }
+  claim if succeeds and result is some(choices) {
+    any find(whole, limit, for_all) returned found {
       identical(whole.scenarios, all)
         and identical(whole.products, scope.products)
         and limit is none
-        and known.is_empty()
+        and for_all is none
         and every pipe: Text {
-          result.get(pipe) == if scope.sites.has(pipe) { found.choices.get(pipe) } else { none }
+          choices.get(pipe) == if scope.sites.has(pipe) { found.choices.get(pipe) } else { none }
         }
     }
   }
 
-  whole = Scope.of(all, scope.products) catch ExtremeCost(_) { return Map() }
+  whole = Scope.of(all, scope.products) catch ExtremeCost(_) { return none }
   var choices = copy find(whole, none).choices
   choices.retain((pipe, _) => scope.sites.has(pipe))
   choices
 }
 
-// Goes on from the rival if it's allowed and better. It isn't one of the search's starts, since a
-// better start can end in a worse plan.
-fn challenge(scope: Scope, budget: Money?, take best: Plan, rival: Choices) -> Plan {
+// Goes on from the plan for all if it's allowed and better. It isn't one of the search's starts,
+// since a better start can end in a worse plan.
+fn challenge(scope: Scope, budget: Money?, take best: Plan, for_all: Choices?) -> Plan {
   claim if succeeds { is_no_worse(result, old best, scope, budget) }
-  claim if succeeds {
+  claim if succeeds and for_all is some(choices) {
     any Plan.of(covered, tried, limit) returned found {
       identical(covered, scope)
-        and tried == rival
+        and tried == choices
         and limit == budget
         and if found is some(allowed) { not allowed.merit.beats(result.merit) }
     }
   }
 
-  found = Plan.of(scope, rival, budget) else return best
+  choices = for_all else return best
+  found = Plan.of(scope, choices, budget) else return best
   if found.merit.beats(best.merit) { improve(scope, budget, found) } else { best }
 }
 

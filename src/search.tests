@@ -99,7 +99,7 @@ test "the plan for all of the scenarios loses the pipes that the covered ones ca
     """
   all = scope_of("{lines}\n{later}")
   expect bought(all) == ["Main Wide", "New Wide", "Spare Wide"]
-  expect rival_from(all.scenarios, scope_of(lines)) == Map.of_pairs([("Main", 1)])
+  expect find_for_all(all.scenarios, scope_of(lines)) == Map.of_pairs([("Main", 1)])
 }
 
 fn expect_unbeaten(

@@ -78,6 +78,16 @@ pub fn refuse_unsolved(attempts: [Attempt]) {
   if not reasons.is_empty() { fail UnsolvedScenarios { reasons } }
 }
 
+pub fn in_file_order(village: Village, take scenarios: List<Scenario>) -> List<Scenario> {
+  claim is_permutation(result, old scenarios)
+
+  scenarios.sort_by(scenario => {
+    village.scenarios.position(scenario.name) else panic("it's one of the village's")
+  })
+
+  scenarios
+}
+
 fn refuse_unknown(village: Village, name: Str) {
   if not village.scenarios.has(name) {
     fail UnknownScenario { name, known: village.scenarios.keys() }
