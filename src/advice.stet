@@ -1,7 +1,8 @@
 // Writes the report on which pipe to replace.
 import decimal
 import unicode
-import ./ranking { Money, Ranking, Replacement }
+import ./money { Money }
+import ./ranking { Ranking, Replacement }
 import ./report
 import ./survey { Metres, Survey }
 

@@ -1,7 +1,7 @@
 // The figures on a shopping list.
 import ./contingency { Percent, is_contingency }
+import ./money { Money }
 import ./plan { Plan, is_solved }
-import ./ranking { Money }
 import ./scope { Scope }
 
 // The plan's total is too large to count.

@@ -1,5 +1,5 @@
 // The share that's added to the pipes' cost, for what an estimate can't foresee.
-import ./ranking { Money }
+import ./money { Money }
 
 pub type Percent = Decimal(2) where 0 <= it <= 100
 

@@ -1,7 +1,7 @@
 // Finds plans to start from, by always making the change that's the best value for money. They can
 // cure a place that takes several pipes, when the widest product is over the budget or does harm.
+import ./money { Money }
 import ./plan { Change, Plan, changed }
-import ./ranking { Money }
 import ./scope { Scope }
 
 // The value is what the change was worth when it was last tried.
@@ -22,7 +22,7 @@ pub fn build(scope: Scope, budget: Money?) -> Plan {
 // Makes the savings that leave the fewest more places not ok, until the plan is within the budget.
 pub fn cut_back(scope: Scope, budget: Money?, take dear: Plan) -> Plan? {
   var offers = all_offers(scope), current = dear
-  while not plan.is_within(budget, current.merit.cents) {
+  while not money.is_within(budget, current.merit.cents) {
     current = try advance(edit offers, current, scope, none, cures_per_cent_saved)
   }
 

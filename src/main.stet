@@ -5,9 +5,9 @@ import system
 import ./bill { ExtremeTotal }
 import ./comparison { Comparison }
 import ./glibc { Glibc }
+import ./money { ExtremeCost }
 import ./plan_command { PlanOptions }
 import ./powers
-import ./ranking { ExtremeCost }
 import ./report
 import ./solution { Unsolved }
 import ./solving { UnknownScenario, UnsolvedScenarios }

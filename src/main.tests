@@ -1,9 +1,8 @@
 // These tests run the real main, and the real C library, on a fake disk.
 import random
 import system { FakeDisk, FakeEnv, FakeLog, FakeStdout }
-import ./glibc { Glibc }
+import ./money { Money }
 import ./plan { Choices }
-import ./ranking { Money }
 import ./rivals { unbeaten_score }
 import ./samples { hazen_williams, random_file, square_law, unit_bore }
 import ./survey { Survey }

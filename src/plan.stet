@@ -1,6 +1,7 @@
 // Judges a choice of replacements by solving every covered scenario with all of them together.
+import ./money { Money }
 import ./network { Network, Pipe, Product }
-import ./ranking { Money, harms_nobody, least_gain, stays_ok }
+import ./ranking { harms_nobody, least_gain, stays_ok }
 import ./scope { Scope }
 import ./solving { Scenario }
 import ./survey { Survey }
@@ -86,7 +87,7 @@ pub fn Plan.of(scope: Scope, choices: Choices, budget: Money?) -> Plan? {
 
   if choices.is_empty() { return Plan.empty(scope) }
   cents = cents_of(scope, choices)
-  if not is_within(budget, cents) { return none }
+  if not money.is_within(budget, cents) { return none }
 
   var after = List<Survey>()
   for at, scenario in scope.scenarios {
@@ -113,10 +114,6 @@ pub fn cents_of(scope: Scope, choices: Choices) -> i128 {
   var cents: i128 = 0
   for choice in choices.entry_list() { cents += scope.sites[choice.key].costs[choice.value].units }
   cents
-}
-
-pub fn is_within(budget: Money?, cents: i128) -> Bool {
-  if budget is some(limit) { cents <= limit.units } else { true }
 }
 
 // Returns none if the scenario isn't solved with the choices, or is harmed by them.

@@ -4,8 +4,8 @@ import cli
 import ./bill { Bill }
 import ./contingency { Percent }
 import ./harms
+import ./money { Budget, Money }
 import ./plan { Choices, Plan }
-import ./ranking { Budget, Money }
 import ./scope { Scope }
 import ./search
 import ./shopping

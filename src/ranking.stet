@@ -1,13 +1,8 @@
 // Tries every product in place of every open pipe, and ranks the replacements that help.
+import ./money { ExtremeCost, Money, is_cost }
 import ./network { Bore, Network, Pipe, Product }
 import ./routes { Steps, has_route_within }
 import ./survey { Metres, Reading, Survey, blocks }
-
-pub type Money = Decimal(2)
-pub type Budget = Money where it >= 0
-
-// A price or a length, in the digits that the file gave for it.
-type Billionths = Decimal(9)
 
 // `after` is the whole network, solved with the new pipe, and `gain` is the shortfall that's gone.
 pub data Replacement { pipe: Size, product: Product, cost: Money, gain: Metres, after: Survey }
@@ -24,9 +19,6 @@ pub data Ranking {
   over_budget: Size = 0,
   not_solved: Size = 0,
 }
-
-// The cost of this replacement is too large to count.
-pub data ExtremeCost { pipe: Text, product: Text }
 
 type Trial = helpful(Replacement) | useless | harmful | over_budget | not_solved
 
@@ -155,9 +147,9 @@ fn try_replacing(before: Survey, pipe: Size, product: Product, budget: Money?) -
   }
 
   replaced = before.solution.network.pipes[pipe]
-  cost = cost_of(replaced, product)
+  cost = money.cost_of(replaced, product)
     else fail ExtremeCost { pipe: replaced.name, product: product.name }
-  if budget is some(limit) and cost > limit { return :over_budget }
+  if not money.is_within(budget, cost.units) { return :over_budget }
 
   var network = copy before.solution.network
   network.set_bore(pipe, product.bore)
@@ -170,16 +162,6 @@ fn try_replacing(before: Survey, pipe: Size, product: Product, budget: Money?) -
   if worsens_any(before, after) { return :harmful }
   proof harmless_stays_ok(before, after)
   :helpful(Replacement { pipe, product, cost, gain, after })
-}
-
-// This multiplies decimals, since a product of floats can fall just short of a half cent.
-pub fn cost_of(pipe: Pipe, product: Product) -> Money? {
-  claim if result is some(cost) { is_cost(pipe, product, cost) and cost >= 0 }
-
-  price = try Billionths.from_float(product.price, :half_up)
-  length = try Billionths.from_float(pipe.length, :half_up)
-  if price < 0 or length < 0 { panic("a price or a length is never negative") }
-  Money.units(try price.units.mul_div(length.units, 10_000_000_000_000_000, :half_up))
 }
 
 // A wider pipe draws more water its way, which can take pressure from taps elsewhere.
@@ -227,14 +209,6 @@ spec fn is_sound(replacement: Replacement, before: Survey, budget: Money?) -> Bo
 spec fn really_gains(before: Survey, after: Survey) -> Bool {
   before.missing_unrounded(before.readings.size) - after.missing_unrounded(after.readings.size)
     >= 0.005
-}
-
-// The cost is the price times the length, to the nearest cent, and a half cent goes up.
-pub spec fn is_cost(pipe: Pipe, product: Product, cost: Money) -> Bool {
-  some(price) = Billionths.from_float(product.price, :half_up) else return false
-  some(length) = Billionths.from_float(pipe.length, :half_up) else return false
-  cent = 10.power(16)
-  -cent < 2 * (cost.units * cent - price.units * length.units) <= cent
 }
 
 // Whether the two networks differ only in that this pipe has this bore.

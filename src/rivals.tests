@@ -1,8 +1,8 @@
 // A slow model of the rules on which plan is shown. It's written from the rules alone, and uses
 // neither Scope nor Plan.
 import ./contingency { Percent }
+import ./money { Money }
 import ./plan { Choices }
-import ./ranking { Money }
 import ./survey { Survey }
 import ./village { Village }
 

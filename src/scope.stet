@@ -1,6 +1,6 @@
 // What a plan covers: some scenarios as they stand, and what can be bought for their pipes.
+import ./money { ExtremeCost, Money, is_cost }
 import ./network { Pipe, Product }
-import ./ranking { ExtremeCost, Money, is_cost }
 import ./solving { Scenario }
 
 // Pipes of the same name are one site. It has a cost for each product on the price list.
@@ -98,7 +98,7 @@ fn costs_of(pipe: Pipe, products: [Product]) -> List<Money> {
 
   var costs = List<Money>()
   for product in products {
-    cost = ranking.cost_of(pipe, product)
+    cost = money.cost_of(pipe, product)
       else fail ExtremeCost { pipe: pipe.name, product: product.name }
     costs.push(cost)
   }

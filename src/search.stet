@@ -1,11 +1,11 @@
 // Looks for the best plan. There are too many to try, so it starts from a few likely ones, and
 // improves each by small changes until none helps.
 import ./greedy
+import ./money { ExtremeCost, Money }
 import ./plan { Change, Choices, Merit, Plan, changed, is_allowed, is_changed }
-import ./ranking { ExtremeCost, Money }
 import ./scope { Scope }
-import ./solving { Scenario }
 import ./screen { Screen }
+import ./solving { Scenario }
 
 // Changes to different pipes, which are tried together.
 type Move = List<Change>
@@ -61,7 +61,7 @@ fn checked(scope: Scope, budget: Money?, proposal: Choices) -> Plan {
 fn propose(scope: Scope, budget: Money?, for_all: Choices?) -> Plan {
   // A budget that this plan fits only takes away rivals, so it needs no search of its own.
   searched = search(scope, none, none)
-  limited = if plan.is_within(budget, searched.merit.cents) {
+  limited = if money.is_within(budget, searched.merit.cents) {
     searched
   } else {
     search(scope, budget, greedy.cut_back(scope, budget, searched))
@@ -69,7 +69,7 @@ fn propose(scope: Scope, budget: Money?, for_all: Choices?) -> Plan {
 
   // This is the plan that's shown without a budget.
   unlimited = challenge(scope, none, searched, for_all)
-  is_affordable = plan.is_within(budget, unlimited.merit.cents)
+  is_affordable = money.is_within(budget, unlimited.merit.cents)
   if is_affordable and unlimited.merit.beats(limited.merit) { unlimited } else { limited }
 }
 
@@ -214,7 +214,7 @@ fn make_best_move(edit screen: Screen, moves: [Move], scope: Scope, budget: Mone
     choices = changed(screen.plan.choices, move)
     level = Merit { ..best.merit, cents: plan.cents_of(scope, choices), pipes: choices.size }
     most_not_ok = if level.beats(best.merit) { level.not_ok } else { level.not_ok - 1 }
-    if most_not_ok < 0 or not plan.is_within(budget, level.cents) { continue }
+    if most_not_ok < 0 or not money.is_within(budget, level.cents) { continue }
     if screen.rules_out(scope, move, most_not_ok) { continue }
     found = Plan.of(scope, choices, budget) else continue
     if found.merit.beats(best.merit) { best = found }

@@ -2,7 +2,8 @@
 import cli
 import ./advice
 import ./harms
-import ./ranking { Budget }
+import ./money { Budget }
+import ./ranking
 import ./report
 import ./solving
 import ./village { Village, is_survey_of }
