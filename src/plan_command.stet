@@ -3,7 +3,6 @@
 import cli
 import ./bill { Bill }
 import ./contingency { Percent }
-import ./harms
 import ./money { Budget, Money }
 import ./plan { Choices, Plan }
 import ./scope { Scope }
@@ -11,6 +10,7 @@ import ./search
 import ./shopping
 import ./solving { Scenario, are_named }
 import ./village { Village }
+import ./warnings
 
 pub data PlanOptions {
   scenarios: List<Text>,  // a scenario to cover, if not all of them
@@ -81,7 +81,7 @@ fn plan_for_all(village: Village, scope: Scope, others: [Scenario]) -> Choices? 
 // The empty plan changes nothing, so there's no need to solve the others with it.
 fn warnings_for(shown: Plan, scope: Scope, others: [Scenario]) -> List<Text> {
   if shown.choices.is_empty() { return [] }
-  harms.warnings("This plan", scope.products, shown.choices, others)
+  warnings.for_choices("This plan", scope.products, shown.choices, others)
 }
 
 // Whether the search gave this plan, for the budget that was asked for, and was handed the plan for
@@ -102,7 +102,7 @@ spec fn was_found(shown: Plan, village: Village, scope: Scope, options: PlanOpti
 // Whether these are that plan's warnings, from all of the solved scenarios that it doesn't cover.
 spec fn are_warnings_for(lines: [Text], shown: Plan, village: Village, scope: Scope) -> Bool {
   shown.choices.is_empty()
-    or (last harms.warnings(_, offered, choices, others) returned given
+    or (last warnings.for_choices(_, offered, choices, others) returned given
       and identical(offered, scope.products)
       and choices == shown.choices
       and are_uncovered(others, village, scope)

@@ -1,12 +1,12 @@
 // The `suggest` command: ranks the replacements for one scenario, and warns of harm in the others.
 import cli
 import ./advice
-import ./harms
 import ./money { Budget }
 import ./ranking
 import ./report
 import ./solving
 import ./village { Village, is_survey_of }
+import ./warnings
 
 pub data SuggestOptions {
   scenario: Text = village.base,  // the scenario to improve
@@ -37,7 +37,7 @@ pub fn run(village: Village, options: SuggestOptions) -> Text {
 
   // The report is handed the warnings for what it lists, from all of the other solved scenarios.
   claim before advice.advise(_, advised, given) {
-    last harms.warnings_for_each(listed, judged) returned lines
+    last warnings.for_replacements(listed, judged) returned lines
       and identical(listed, advised.best)
       and lines == given
       and last solving.solve_others(whole, skipped) returned others
@@ -52,6 +52,5 @@ pub fn run(village: Village, options: SuggestOptions) -> Text {
 
   ranked = ranking.rank(before, village.products, options.budget, options.top)
   others = solving.solve_others(village, except: [options.scenario])
-  warnings = harms.warnings_for_each(ranked.best, others)
-  advice.advise(before, ranked, warnings)
+  advice.advise(before, ranked, warnings.for_replacements(ranked.best, others))
 }

@@ -10,10 +10,10 @@ import ./survey { Survey }
 type Harm = unsolved | places(List<Text>)
 
 // Each replacement is judged as a plan of one pipe. The lines go in the list's order.
-pub fn warnings_for_each(listed: [Replacement], others: [Scenario]) -> List<Text> {
+pub fn for_replacements(listed: [Replacement], others: [Scenario]) -> List<Text> {
   claim if succeeds {
     every replacement in listed {
-      any warnings(_, products, choices, judged) returned lines {
+      any for_choices(_, products, choices, judged) returned lines {
         products is [only]
           and identical(only, replacement.product)
           and (every name: Text {
@@ -30,14 +30,14 @@ pub fn warnings_for_each(listed: [Replacement], others: [Scenario]) -> List<Text
     (pipe, product) = (replacement.pipe_name(), replacement.product)
     var choices: Choices = Map()
     choices[pipe] = 0
-    lines += warnings("{pipe} in {product.name}", [product], choices, others)
+    lines += for_choices("{pipe} in {product.name}", [product], choices, others)
   }
 
   lines
 }
 
 // A line for each scenario that the choices would harm. The subject is what the line calls them.
-pub fn warnings(
+pub fn for_choices(
   subject: Str,
   products: [Product],
   choices: Choices,
