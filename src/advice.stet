@@ -4,7 +4,7 @@ import unicode
 import ./money { Money }
 import ./ranking { Ranking, Replacement }
 import ./report
-import ./survey { Metres, Survey }
+import ./survey { Metres, Survey, are_comparable }
 
 // If more places than this are still short, only those that lose pressure are named.
 const max_named = 3
@@ -106,11 +106,6 @@ fn short_list(before: Survey, after: Survey) -> ShortList {
   count = places.size
   if count > max_named { places.retain(place => place.fall is not none) }
   ShortList { count, named: places }
-}
-
-pub spec fn are_comparable(before: Survey, after: Survey) -> Bool {
-  identical(after.solution.network.nodes, before.solution.network.nodes)
-    and after.minimum == before.minimum
 }
 
 fn tally(ranking: Ranking) -> Text {

@@ -1,7 +1,8 @@
 // Judges a choice of replacements by solving every covered scenario with all of them together.
+import ./harms { harms_nobody, stays_ok }
 import ./money { Money }
 import ./network { Network, Pipe, Product }
-import ./ranking { harms_nobody, least_gain, stays_ok }
+import ./ranking { least_gain }
 import ./scope { Scope }
 import ./solving { Scenario }
 import ./survey { Survey }
@@ -135,8 +136,7 @@ fn harmless_survey(scope: Scope, scenario: Scenario, choices: Choices) -> Survey
   before = scenario.before
   after =
     try Survey.if_solved(relaid(scope.products, choices, before.solution.network), before.minimum)
-  if ranking.worsens_any(before, after) { return none }
-  proof ranking.harmless_stays_ok(before, after)
+  if harms.is_harmful(before, after) { return none }
   after
 }
 

@@ -1,8 +1,8 @@
 // Tries every product in place of every open pipe, and ranks the replacements that help.
+import ./harms { harms_nobody, stays_ok }
 import ./money { ExtremeCost, Money, is_cost }
 import ./network { Bore, Network, Pipe, Product }
-import ./routes { Steps, has_route_within }
-import ./survey { Metres, Reading, Survey, blocks }
+import ./survey { Metres, Survey }
 
 // `after` is the whole network, solved with the new pipe, and `gain` is the shortfall that's gone.
 pub data Replacement { pipe: Size, product: Product, cost: Money, gain: Metres, after: Survey }
@@ -159,31 +159,8 @@ fn try_replacing(before: Survey, pipe: Size, product: Product, budget: Money?) -
   gain = before.shortfall() - after.shortfall()
   unrounded_gain = before.unrounded_shortfall() - after.unrounded_shortfall()
   if not (gain > 0 and unrounded_gain >= least_gain) { return :useless }
-  if worsens_any(before, after) { return :harmful }
-  proof harmless_stays_ok(before, after)
+  if harms.is_harmful(before, after) { return :harmful }
   :helpful(Replacement { pipe, product, cost, gain, after })
-}
-
-// A wider pipe draws more water its way, which can take pressure from taps elsewhere.
-pub fn worsens_any(before: Survey, after: Survey) -> Bool {
-  require after.readings.size == before.readings.size
-
-  proved require identical(after.solution.network.nodes, before.solution.network.nodes)
-  proved require after.minimum == before.minimum
-
-  claim result == not harms_nobody(before, after)
-
-  worsens(before.readings, after.readings)
-}
-
-pub fn worsens(before: [Reading?], after: [Reading?]) -> Bool {
-  for i, found in before {
-    was = found else continue
-    now = after[i] else panic("a new bore doesn't cut anything off")
-    if now.status.severity > was.status.severity { return true }
-  }
-
-  false
 }
 
 spec fn is_sound(replacement: Replacement, before: Survey, budget: Money?) -> Bool {
@@ -222,41 +199,6 @@ spec fn is_replaced(before: Network, pipe: Int, bore: Bore, after: Network) -> B
     }
 }
 
-// Whether the same pipes join the same nodes, whatever their bores.
-spec fn has_same_layout(before: Network, after: Network) -> Bool {
-  identical(after.nodes, before.nodes)
-    and after.pipes.size == before.pipes.size
-    and every i, was in before.pipes {
-      now = after.pipes[i]
-      now.from == was.from and now.to == was.to and now.is_open == was.is_open
-    }
-}
-
-// A tap that had the minimum still has it, one that ran still runs, and a junction that wasn't
-// under suction still isn't.
-pub spec fn harms_nobody(before: Survey, after: Survey) -> Bool {
-  after.readings.size == before.readings.size and every i, node in before.solution.network.nodes {
-    if before.readings[i] is some(was) {
-      after.readings[i] is some(now)
-        and if node.kind is :tap(_) {
-          (was.pressure < before.minimum or now.pressure >= before.minimum)
-            and (was.pressure <= 0 or now.pressure > 0)
-        } else {
-          was.pressure < 0 or now.pressure >= 0
-        }
-    }
-  }
-}
-
-// Every place that was ok still is, so no ok tap has become doubtful.
-pub spec fn stays_ok(before: Survey, after: Survey) -> Bool {
-  after.readings.size == before.readings.size and every i, found in before.readings {
-    if found is some(was) and was.status is :ok {
-      after.readings[i] is some(now) and now.status is :ok
-    }
-  }
-}
-
 spec fn ranks_as_high(a: Replacement, b: Replacement) -> Bool {
   a.gain > b.gain or (a.gain == b.gain and a.cost <= b.cost)
 }
@@ -264,36 +206,4 @@ spec fn ranks_as_high(a: Replacement, b: Replacement) -> Bool {
 spec fn is_listed_or_beaten(found: Replacement, best: [Replacement], top: Int) -> Bool {
   (any listed in best { identical(listed, found) })
     or (best.size == top and every listed in best { ranks_as_high(listed, found) })
-}
-
-// No code has to look for new doubtful taps, since it takes a new dry tap or new suction to block a
-// route that was clear.
-pub proof fn harmless_stays_ok(before: Survey, after: Survey) {
-  require has_same_layout(before.solution.network, after.solution.network)
-  require after.minimum == before.minimum, harms_nobody(before, after)
-
-  claim stays_ok(before, after)
-
-  prove every steps: Steps { stays_clear(before, after, steps.count) } by {
-    harmless_stays_clear(before, after, steps.count)
-  }
-}
-
-// A node that had a clear route of this length had water, and still has such a route.
-spec fn stays_clear(before: Survey, after: Survey, steps: Int) -> Bool {
-  every node, head in before.solution.heads {
-    if has_route_within(before.solution.network, blocks(before.readings), node, steps) {
-      head is not none
-        and has_route_within(after.solution.network, blocks(after.readings), node, steps)
-    }
-  }
-}
-
-proof fn harmless_stays_clear(before: Survey, after: Survey, steps: Int) {
-  require has_same_layout(before.solution.network, after.solution.network)
-  require after.minimum == before.minimum, harms_nobody(before, after)
-
-  claim stays_clear(before, after, steps)
-
-  if steps > 0 { harmless_stays_clear(before, after, steps - 1) }
 }

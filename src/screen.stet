@@ -5,13 +5,13 @@
 // Nothing here can get a plan accepted.
 import ./balance { Rough }
 import ./friction { Friction }
+import ./harms
 import ./linear
 import ./plan { Change, Plan }
 import ./powers { PowerError }
 import ./scope { Scope }
 import ./solution { Solution, Unsolved, head_tolerance }
 import ./survey { Survey }
-import ./ranking
 
 // These only affect the speed. A move that's still in doubt after so many corrections gets solved.
 const max_rounds = 4
@@ -59,7 +59,7 @@ fn Screen.is_hopeless(edit self, scope: Scope, changes: [Change], most_not_ok: I
       at_best = before.readings_at(guess.heads(1.0)) else continue
       count = survey.count_not_ok(at_best)
       not_ok += count - replace(edit guess.least_not_ok, count)
-      if not_ok > most_not_ok or ranking.worsens(before.readings, at_best) { return true }
+      if not_ok > most_not_ok or harms.is_harmful_at(before, at_best) { return true }
     }
   }
 

@@ -1,7 +1,7 @@
 import random
 import ./glibc { Glibc }
 import ./network { Bore, Product }
-import ./plan { Choices, changed, relaid }
+import ./plan { changed, relaid }
 import ./samples { covering, random_network, random_village, scope_of, unit_bore }
 import ./solving { Scenario }
 
@@ -25,7 +25,7 @@ fn expect_sound(scope: Scope, seed: u32, must_be_sharp: Bool) {
       before = scenario.before
       after = Survey.of(relaid(scope.products, choices, before.solution.network), before.minimum)
       not_ok += after.not_ok()
-      if ranking.worsens_any(before, after) { is_harmful = true }
+      if harms.is_harmful(before, after) { is_harmful = true }
     }
 
     if not is_harmful { expect not screen.rules_out(scope, changes, not_ok) }

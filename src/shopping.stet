@@ -1,13 +1,13 @@
 // Writes the report on a plan: the shopping list, and what it does for each scenario.
 import unicode
-import ./advice { are_comparable }
+import ./advice
 import ./bill { Bill }
 import ./contingency { Percent }
 import ./plan { Choices, Plan, is_solved }
 import ./report
 import ./scope { Scope }
 import ./solving { Scenario }
-import ./survey { Survey }
+import ./survey { Survey, are_comparable }
 
 // The report for scenarios in which every place is ok as they stand.
 pub fn describe_all_ok(scenarios: [Scenario]) -> Text {

@@ -84,6 +84,12 @@ pub spec fn blocks(readings: [Reading?]) -> [Bool] {
   readings.map(found => found is some(reading) and reading.status is :dry | :suction)
 }
 
+// Whether the same places are judged by the same minimum.
+pub spec fn are_comparable(before: Survey, after: Survey) -> Bool {
+  identical(after.solution.network.nodes, before.solution.network.nodes)
+    and after.minimum == before.minimum
+}
+
 // In centimetres.
 spec fn missing_at(kind: Kind, pressure: Pressure, minimum: Minimum) -> Int {
   match kind {

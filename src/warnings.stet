@@ -1,5 +1,5 @@
 // Warns of what advice would do to the scenarios that it wasn't chosen for.
-import ./advice { are_comparable }
+import ./harms { are_harmed, harms_nobody, stays_ok }
 import ./network { Product }
 import ./plan { Choices, is_solved_with }
 import ./ranking { Replacement }
@@ -76,8 +76,8 @@ fn harm_to(before: Survey, products: [Product], choices: Choices) -> Harm? {
     match result {
       none => any Survey.of(_, _) returned after {
         is_solved_with(products, choices, before, after)
-          and ranking.harms_nobody(before, after)
-          and ranking.stays_ok(before, after)
+          and harms_nobody(before, after)
+          and stays_ok(before, after)
       }
       some(:places(names)) => any Survey.of(_, _) returned after {
         is_solved_with(products, choices, before, after) and are_harmed(names, before, after)
@@ -88,48 +88,6 @@ fn harm_to(before: Survey, products: [Product], choices: Choices) -> Harm? {
 
   network = plan.relaid(products, choices, before.solution.network)
   after = Survey.if_solved(network, before.minimum) else return :unsolved
-  names = harmed_places(before, after)
+  names = harms.harmed_places(before, after)
   if names.is_empty() { none } else { :places(names) }
-}
-
-fn harmed_places(before: Survey, after: Survey) -> List<Text> {
-  proved require are_comparable(before, after)
-
-  claim are_harmed(result, before, after)
-  claim if result.is_empty() {
-    ranking.harms_nobody(before, after) and ranking.stays_ok(before, after)
-  }
-
-  var names = List<Text>()
-  for i, node in before.solution.network.nodes {
-    was = before.readings[i] else continue
-    now = after.readings[i] else panic("a new bore doesn't cut anything off")
-    is_doubted = was.status is :ok and now.status is :doubtful
-    if is_doubted or now.status.severity > was.status.severity { names.push(node.name) }
-  }
-
-  names
-}
-
-// Whether these are the names of all of the places that are harmed, and of no others.
-spec fn are_harmed(names: [Text], before: Survey, after: Survey) -> Bool {
-  nodes = before.solution.network.nodes
-  (every i, node in nodes {
-    if is_harmed(before, after, i) { names.has(node.name) }
-  })
-    and every name in names {
-      any i, node in nodes { node.name == name and is_harmed(before, after, i) }
-    }
-}
-
-// A tap loses the minimum, stops running or goes from ok to doubtful, or a junction comes under
-// suction.
-spec fn is_harmed(before: Survey, after: Survey, place: Int) -> Bool {
-  some(node) = before.solution.network.nodes.get(place) else return false
-  some(some(was)) = before.readings.get(place) else return false
-  some(some(now)) = after.readings.get(place) else return false
-  if node.kind is not :tap(_) { return now.pressure < 0 <= was.pressure }
-  now.pressure < before.minimum <= was.pressure
-    or now.pressure <= 0 < was.pressure
-    or (was.status is :ok and now.status is :doubtful)
 }
