@@ -1,8 +1,8 @@
 // Judges a choice of replacements by solving every covered scenario with all of them together.
+import ./gain { Gain }
 import ./harms { harms_nobody, stays_ok }
 import ./money { Money }
 import ./network { Network, Pipe, Product }
-import ./ranking { least_gain }
 import ./scope { Scope }
 import ./solving { Scenario }
 import ./survey { Survey }
@@ -159,24 +159,23 @@ pub fn relaid(products: [Product], choices: Choices, network: Network) -> Networ
   changed
 }
 
-// Rounding each pressure can make a loss look like a gain, so the heads have to show it too.
+// One scenario may lose, if the others gain more.
 fn gains(scope: Scope, after: [Survey]) -> Bool {
   require after.size == scope.scenarios.size
 
-  claim result == really_gains(scope, after)
+  claim result == gains_in_all(scope, after)
 
-  var gain = 0, unrounded_gain = 0.0
+  var total = Gain {}
   for i, scenario in scope.scenarios {
-    invariant gain
+    invariant total.printed.units
       == scope.scenarios[..i].sum(each => each.before.missing())
         - after[..i].sum(survey => survey.missing())
-    invariant identical(unrounded_gain, unrounded_gain_of(scope, after, i))
+    invariant identical(total.unrounded, unrounded_gain_of(scope, after, i))
 
-    gain += scenario.before.shortfall().units - after[i].shortfall().units
-    unrounded_gain += scenario.before.unrounded_shortfall() - after[i].unrounded_shortfall()
+    total = total.plus(Gain.between(scenario.before, after[i]))
   }
 
-  gain > 0 and unrounded_gain >= least_gain
+  total.is_enough()
 }
 
 pub spec fn is_allowed(plan: Plan, scope: Scope, budget: Money?) -> Bool {
@@ -186,7 +185,7 @@ pub spec fn is_allowed(plan: Plan, scope: Scope, budget: Money?) -> Bool {
     })
     and if plan.choices.size > 0 {
       (if budget is some(limit) { plan.merit.cents <= limit.units })
-        and really_gains(scope, plan.after)
+        and gains_in_all(scope, plan.after)
     }
 }
 
@@ -235,7 +234,7 @@ spec fn is_chosen(products: [Product], choices: Choices, was: Pipe, now: Pipe) -
 
 // The scenarios' shortfall falls as it's printed, and by half a centimetre or more before any
 // pressure is rounded.
-spec fn really_gains(scope: Scope, after: [Survey]) -> Bool {
+spec fn gains_in_all(scope: Scope, after: [Survey]) -> Bool {
   after.sum(survey => survey.missing()) < scope.scenarios.sum(scenario => scenario.before.missing())
     and unrounded_gain_of(scope, after, after.size) >= 0.005
 }

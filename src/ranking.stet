@@ -1,4 +1,5 @@
 // Tries every product in place of every open pipe, and ranks the replacements that help.
+import ./gain { Gain }
 import ./harms { harms_nobody, stays_ok }
 import ./money { ExtremeCost, Money, is_cost }
 import ./network { Bore, Network, Pipe, Product }
@@ -21,9 +22,6 @@ pub data Ranking {
 }
 
 type Trial = helpful(Replacement) | useless | harmful | over_budget | not_solved
-
-// The least that rounds to a centimetre, in metres.
-pub const least_gain = 0.005
 
 // Keeps the `top` best: those that gain most, and of two that gain as much, the cheaper.
 pub fn rank(before: Survey, products: [Product], budget: Money?, top: Int) -> Ranking {
@@ -136,7 +134,7 @@ fn try_replacing(before: Survey, pipe: Size, product: Product, budget: Money?) -
       }
       :not_solved => Survey.of failed _
       :useless => any Survey.of(_, _) returned after {
-        after.missing() >= before.missing() or not really_gains(before, after)
+        after.missing() >= before.missing() or not gains_unrounded(before, after)
       }
       :harmful => any Survey.of(_, _) returned after { not harms_nobody(before, after) }
     }
@@ -155,12 +153,10 @@ fn try_replacing(before: Survey, pipe: Size, product: Product, budget: Money?) -
   network.set_bore(pipe, product.bore)
   after = Survey.if_solved(network, before.minimum) else return :not_solved
 
-  // Rounding each pressure can make a loss look like a gain of a centimetre or two.
-  gain = before.shortfall() - after.shortfall()
-  unrounded_gain = before.unrounded_shortfall() - after.unrounded_shortfall()
-  if not (gain > 0 and unrounded_gain >= least_gain) { return :useless }
+  gain = Gain.between(before, after)
+  if not gain.is_enough() { return :useless }
   if harms.is_harmful(before, after) { return :harmful }
-  :helpful(Replacement { pipe, product, cost, gain, after })
+  :helpful(Replacement { pipe, product, cost, gain: gain.printed, after })
 }
 
 spec fn is_sound(replacement: Replacement, before: Survey, budget: Money?) -> Bool {
@@ -176,14 +172,14 @@ spec fn is_sound(replacement: Replacement, before: Survey, budget: Money?) -> Bo
     and after.minimum == before.minimum
     and replacement.gain > 0
     and replacement.gain.units == before.missing() - after.missing()
-    and really_gains(before, after)
+    and gains_unrounded(before, after)
     and harms_nobody(before, after)
     and stays_ok(before, after)
     and if budget is some(limit) { replacement.cost <= limit }
 }
 
 // The gain isn't an accident of rounding: the heads themselves gain half a centimetre or more.
-spec fn really_gains(before: Survey, after: Survey) -> Bool {
+spec fn gains_unrounded(before: Survey, after: Survey) -> Bool {
   before.missing_unrounded(before.readings.size) - after.missing_unrounded(after.readings.size)
     >= 0.005
 }
