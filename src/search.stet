@@ -24,26 +24,13 @@ pub fn find(scope: Scope, budget: Money?, for_all: Choices? = none) -> Plan {
 
   // The plan for all has been tried, and either isn't allowed or isn't better.
   claim if succeeds and for_all is some(choices) {
-    any Plan.of(covered, tried, limit) returned found {
-      identical(covered, scope)
-        and tried == choices
-        and limit == budget
-        and if found is some(allowed) { not allowed.merit.beats(result.merit) }
-    }
+    was_held_against(result, scope, choices, budget)
   }
 
   // No money is wasted: each replacement has been dropped, and bought in each cheaper way, and that
   // wasn't allowed or left more places not ok.
   claim if succeeds {
-    every pipe, _ in result.choices {
-      any cheapened(judged, covered, tried, limit) returned found {
-        identical(judged, result)
-          and identical(covered, scope)
-          and tried == pipe
-          and limit == budget
-          and found is none
-      }
-    }
+    every pipe, _ in result.choices { has_no_saving(result, scope, pipe, budget) }
   }
 
   // The claims don't rest on how the plan was proposed, so the search and its screen need no proof.
@@ -100,12 +87,7 @@ pub fn find_for_all(all: [Scenario], scope: Scope) -> Choices? {
 fn challenge(scope: Scope, budget: Money?, take best: Plan, for_all: Choices?) -> Plan {
   claim if succeeds { is_no_worse(result, old best, scope, budget) }
   claim if succeeds and for_all is some(choices) {
-    any Plan.of(covered, tried, limit) returned found {
-      identical(covered, scope)
-        and tried == choices
-        and limit == budget
-        and if found is some(allowed) { not allowed.merit.beats(result.merit) }
-    }
+    was_held_against(result, scope, choices, budget)
   }
 
   choices = for_all else return best
@@ -233,15 +215,7 @@ fn trim(scope: Scope, budget: Money?, take start: Plan) -> Plan {
   }
 
   claim if succeeds {
-    every pipe, _ in result.choices {
-      any cheapened(judged, covered, tried, limit) returned found {
-        identical(judged, result)
-          and identical(covered, scope)
-          and tried == pipe
-          and limit == budget
-          and found is none
-      }
-    }
+    every pipe, _ in result.choices { has_no_saving(result, scope, pipe, budget) }
   }
 
   var best = start
@@ -251,15 +225,8 @@ fn trim(scope: Scope, budget: Money?, take start: Plan) -> Plan {
     spec untrimmed = best
     for at, pipe in pipes {
       invariant if not is_improved {
-        identical(best, untrimmed) and every earlier in pipes[..at] {
-          any cheapened(judged, covered, tried, limit) returned found {
-            identical(judged, best)
-              and identical(covered, scope)
-              and tried == earlier
-              and limit == budget
-              and found is none
-          }
-        }
+        identical(best, untrimmed)
+          and every earlier in pipes[..at] { has_no_saving(best, scope, earlier, budget) }
       }
 
       if cheapened(best, scope, pipe, budget) is some(better) {
@@ -283,12 +250,7 @@ fn cheapened(current: Plan, scope: Scope, pipe: Str, budget: Money?) -> Plan? {
   claim if succeeds and result is none {
     every product: Size? {
       if is_saving(scope.sites[pipe].costs, current.choices[pipe], product) {
-        any Plan.of(covered, tried, limit) returned found {
-          identical(covered, scope)
-            and is_changed(current.choices, pipe, product, tried)
-            and limit == budget
-            and if found is some(rival) { rival.merit.not_ok > current.merit.not_ok }
-        }
+        was_saving_refused(current, scope, pipe, product, budget)
       }
     }
   }
@@ -296,12 +258,7 @@ fn cheapened(current: Plan, scope: Scope, pipe: Str, budget: Money?) -> Plan? {
   products = savings(scope.sites[pipe].costs, current.choices[pipe])
   for at, product in products {
     invariant every earlier in products[..at] {
-      any Plan.of(covered, tried, limit) returned found {
-        identical(covered, scope)
-          and is_changed(current.choices, pipe, earlier, tried)
-          and limit == budget
-          and if found is some(rival) { rival.merit.not_ok > current.merit.not_ok }
-      }
+      was_saving_refused(current, scope, pipe, earlier, budget)
     }
 
     found =
@@ -331,6 +288,44 @@ fn savings(costs: [Money], chosen: Size) -> List<Size?> {
 
   cheaper.sort_by(product => -costs[product])
   cheaper.map(product => some(product)) + [none]
+}
+
+// Whether these choices have been tried, and either aren't allowed or aren't better than the plan.
+spec fn was_held_against(best: Plan, scope: Scope, choices: Choices, budget: Money?) -> Bool {
+  any Plan.of(covered, tried, limit) returned found {
+    identical(covered, scope)
+      and tried == choices
+      and limit == budget
+      and if found is some(allowed) { not allowed.merit.beats(best.merit) }
+  }
+}
+
+// Whether `cheapened` has looked for a saving on this pipe of the plan, and found none.
+spec fn has_no_saving(best: Plan, scope: Scope, pipe: Str, budget: Money?) -> Bool {
+  any cheapened(judged, covered, tried, limit) returned found {
+    identical(judged, best)
+      and identical(covered, scope)
+      and tried == pipe
+      and limit == budget
+      and found is none
+  }
+}
+
+// Whether the plan has been tried with this product in this pipe, or with none, and that either
+// isn't allowed or leaves more places not ok.
+spec fn was_saving_refused(
+  current: Plan,
+  scope: Scope,
+  pipe: Str,
+  product: Size?,
+  budget: Money?,
+) -> Bool {
+  any Plan.of(covered, tried, limit) returned found {
+    identical(covered, scope)
+      and is_changed(current.choices, pipe, product, tried)
+      and limit == budget
+      and if found is some(cheaper) { cheaper.merit.not_ok > current.merit.not_ok }
+  }
 }
 
 spec fn is_no_worse(after: Plan, before: Plan, scope: Scope, budget: Money?) -> Bool {
