@@ -54,7 +54,7 @@ fn advance(
     if choices == current.choices { continue }
     next = Plan.of(scope, choices, budget) else continue
     value = value_of(current, next) else continue
-    if not (offers.peek() is some(rival) and rival.value > value) { return next }
+    if not (offers.peek() is some(runner_up) and runner_up.value > value) { return next }
     offers.push(Offer { ..offer, value }, comes_first)
   }
 

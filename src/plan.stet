@@ -53,6 +53,17 @@ pub fn Merit.beats(self, other: Merit) -> Bool {
   (@not_ok, @cents, @pipes) < (other.not_ok, other.cents, other.pipes)
 }
 
+// The most places that a plan of this cost and this many pipes may leave not ok, and still beat
+// this one. It's -1 if no such plan can.
+pub fn Merit.most_not_ok_to_beat(self, cents: i128, pipes: Int) -> Int {
+  claim every not_ok: Int {
+    Merit { not_ok, cents, pipes }.beats(self) == (not_ok <= result)
+  }
+
+  wins_a_tie = Merit { not_ok: @not_ok, cents, pipes }.beats(self)
+  if wins_a_tie { @not_ok } else { @not_ok - 1 }
+}
+
 // `after` has each covered scenario, solved with the choices.
 pub type Plan {
   pub readonly choices: Choices,

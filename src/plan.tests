@@ -35,6 +35,11 @@ test "fewer places not ok come first, then the lower total, and then fewer pipes
   expect ranked[i].beats(ranked[j]) == (i < j)
 }
 
+test "only a plan that's cheaper, or as cheap with fewer pipes, can win without curing more" {
+  (cents, pipes, expected) = each((99, 9, 3), (100, 1, 3), (100, 2, 2), (101, 1, 2))
+  expect Merit { not_ok: 3, cents: 100, pipes: 2 }.most_not_ok_to_beat(cents, pipes) == expected
+}
+
 test "every scenario is solved with all of the replacements together" {
   scope = scope_of("{weak_tap}scenario full from=base\nlevel A to=101", formula)
   plan = Plan.of(scope, giving(0, ["Long", "Short"]), none)

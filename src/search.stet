@@ -2,7 +2,7 @@
 // improves each by small changes until none helps.
 import ./greedy
 import ./money { ExtremeCost, Money }
-import ./plan { Change, Choices, Merit, Plan, changed, is_allowed, is_changed }
+import ./plan { Change, Choices, Plan, changed, is_allowed, is_changed }
 import ./scope { Scope }
 import ./screen { Screen }
 import ./solving { Scenario }
@@ -33,8 +33,12 @@ pub fn find(scope: Scope, budget: Money?, for_all: Choices? = none) -> Plan {
     every pipe, _ in result.choices { has_no_saving(result, scope, pipe, budget) }
   }
 
-  // The claims don't rest on how the plan was proposed, so the search and its screen need no proof.
+  // Nothing about `propose` is proved, since its plan is checked here. What follows has claims that
+  // it keeps the plan allowed and makes it no worse, whatever the screen rules out.
   proposed = checked(scope, budget, propose(scope, budget, for_all).choices)
+
+  // `propose` only challenges with no budget. There the plan for all may lose to a plan that's too
+  // dear, or improve into one, so it needs another chance within the budget.
   trim(scope, budget, challenge(scope, budget, proposed, for_all))
 }
 
@@ -46,7 +50,7 @@ fn checked(scope: Scope, budget: Money?, proposal: Choices) -> Plan {
 }
 
 fn propose(scope: Scope, budget: Money?, for_all: Choices?) -> Plan {
-  // A budget that this plan fits only takes away rivals, so it needs no search of its own.
+  // A budget that this plan fits only rules out other plans, so it needs no search of its own.
   searched = search(scope, none, none)
   limited = if money.is_within(budget, searched.merit.cents) {
     searched
@@ -54,7 +58,8 @@ fn propose(scope: Scope, budget: Money?, for_all: Choices?) -> Plan {
     search(scope, budget, greedy.cut_back(scope, budget, searched))
   }
 
-  // This is the plan that's shown without a budget.
+  // This is the plan that's shown without a budget, so it's challenged as `find` would challenge it
+  // then. A budget that it fits mustn't give a worse one.
   unlimited = challenge(scope, none, searched, for_all)
   is_affordable = money.is_within(budget, unlimited.merit.cents)
   if is_affordable and unlimited.merit.beats(limited.merit) { unlimited } else { limited }
@@ -194,10 +199,14 @@ fn make_best_move(edit screen: Screen, moves: [Move], scope: Scope, budget: Mone
   var best = copy screen.plan
   for move in moves {
     choices = changed(screen.plan.choices, move)
-    level = Merit { ..best.merit, cents: plan.cents_of(scope, choices), pipes: choices.size }
-    most_not_ok = if level.beats(best.merit) { level.not_ok } else { level.not_ok - 1 }
-    if most_not_ok < 0 or not money.is_within(budget, level.cents) { continue }
-    if screen.rules_out(scope, move, most_not_ok) { continue }
+    cents = plan.cents_of(scope, choices)
+    if not money.is_within(budget, cents) { continue }
+
+    // Solving is slow. The cost is known without it, and says how much the move has to cure to be
+    // the best so far. The screen can usually tell that it won't.
+    most_not_ok = best.merit.most_not_ok_to_beat(cents, choices.size)
+    if most_not_ok < 0 or screen.rules_out(scope, move, most_not_ok) { continue }
+
     found = Plan.of(scope, choices, budget) else continue
     if found.merit.beats(best.merit) { best = found }
   }
