@@ -2,7 +2,7 @@ import ./network { Bore }
 
 fn cost_for(price: F64, length: F64) -> Money? {
   sold = Product { name: "Any", bore: Bore { diameter: 1000.0, roughness: 1.0 }, price }
-  cost_of(Pipe { name: "P", from: 0, to: 1, length, bore: sold.bore }, sold)
+  cost_of(Pipe("P", 0, 1, length, sold.bore), sold)
 }
 
 test cost_for {

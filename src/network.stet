@@ -37,17 +37,23 @@ pub data Bore { diameter: Positive, roughness: Positive }
 pub data Product { name: Text, bore: Bore, price: NonNegative }
 
 // The ends are positions in the network's nodes, and a flow is positive if it runs from `from` to
-// `to`. The length is in metres. A pipe is replaced if the file's `replace` has left it with
-// another bore than its own line gave it.
+// `to`. The length is in metres. The original bore is the one that the pipe's own line gave it.
 pub data Pipe {
   name: Text,
   from: Size,
   to: Size,
   length: Positive,
   bore: Bore,
+  original_bore: Bore,
   is_open: Bool = true,
-  is_replaced: Bool = false,
 }
+
+pub fn Pipe.new(take name: Text, from: Size, to: Size, length: Positive, bore: Bore) -> Pipe {
+  Pipe { name, from, to, length, bore, original_bore: bore }
+}
+
+// Whether a scenario's `replace`, or some advice, has left it with another bore.
+pub fn Pipe.is_replaced(self) -> Bool { @bore != @original_bore }
 
 pub type Network {
   pub readonly formula: Formula,
@@ -72,10 +78,6 @@ pub fn Network.add_pipe(edit self, take pipe: Pipe) {
 pub fn Network.set_open(edit self, pipe: Size, is_open: Bool) { @pipes[pipe].is_open = is_open }
 
 pub fn Network.set_bore(edit self, pipe: Size, bore: Bore) { @pipes[pipe].bore = bore }
-
-pub fn Network.set_replaced(edit self, pipe: Size, is_replaced: Bool) {
-  @pipes[pipe].is_replaced = is_replaced
-}
 
 pub fn Network.set_height(edit self, node: Size, height: Finite) { @nodes[node].height = height }
 

@@ -141,7 +141,8 @@ fn try_replacing(before: Survey, pipe: Size, product: Product, budget: Money?) -
   }
 
   claim before Survey.of(changed, minimum) {
-    is_replaced(before.solution.network, pipe, product.bore, changed) and minimum == before.minimum
+    has_one_new_bore(before.solution.network, pipe, product.bore, changed)
+      and minimum == before.minimum
   }
 
   replaced = before.solution.network.pipes[pipe]
@@ -161,7 +162,7 @@ fn try_replacing(before: Survey, pipe: Size, product: Product, budget: Money?) -
 
 spec fn is_sound(replacement: Replacement, before: Survey, budget: Money?) -> Bool {
   after = replacement.after
-  is_replaced(
+  has_one_new_bore(
     before.solution.network, replacement.pipe, replacement.product.bore, after.solution.network,
   )
     and is_cost(
@@ -185,7 +186,7 @@ spec fn gains_unrounded(before: Survey, after: Survey) -> Bool {
 }
 
 // Whether the two networks differ only in that this pipe has this bore.
-spec fn is_replaced(before: Network, pipe: Int, bore: Bore, after: Network) -> Bool {
+spec fn has_one_new_bore(before: Network, pipe: Int, bore: Bore, after: Network) -> Bool {
   identical(after.formula, before.formula)
     and identical(after.nodes, before.nodes)
     and after.pipes.size == before.pipes.size

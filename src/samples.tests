@@ -69,13 +69,11 @@ pub fn random_network(seed: u32, max_nodes: Size) -> Network {
   for i in 1..node_count + rng.below(2 * node_count) {
     to = if i < node_count { i } else { 1 + rng.below(node_count - 1) }
     from = rng.below(to)
-    is_reversed = rng.chance(0.5)
+    ends = if rng.chance(0.5) { (to, from) } else { (from, to) }
+    length = 5000.0.pow(rng.float())
+    bore = Bore { diameter: 12.0 * 42.0.pow(rng.float()), roughness: 80.0 + 70.0 * rng.float() }
     network.add_pipe(Pipe {
-      name: "P{i}",
-      from: if is_reversed { to } else { from },
-      to: if is_reversed { from } else { to },
-      length: 5000.0.pow(rng.float()),
-      bore: Bore { diameter: 12.0 * 42.0.pow(rng.float()), roughness: 80.0 + 70.0 * rng.float() },
+      ..Pipe("P{i}", ends.0, ends.1, length, bore),
       is_open: rng.chance(0.9),
     })
   }

@@ -42,7 +42,7 @@ pub fn describe(scope: Scope, shown: Plan, percent: Percent?, warnings: [Text]) 
 // that the scenarios first have the pipes, whether or not they're replaced there.
 fn already_replaced(scenarios: [Scenario], bought: Choices) -> List<Text> {
   pipes = scenarios.flat_map(scenario => scenario.before.solution.network.pipes)
-  replaced = Set.of(pipes.filter(pipe => pipe.is_replaced).map(pipe => pipe.name))
+  replaced = Set.of(pipes.filter(pipe => pipe.is_replaced()).map(pipe => pipe.name))
   in_order = Set.of(pipes.map(pipe => pipe.name)).keys()
   names = in_order.filter(name => replaced.has(name) and not bought.has(name))
   if names.is_empty() {

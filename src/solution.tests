@@ -226,7 +226,7 @@ test "twin stubs carry the same flow, anywhere in any network" (seed: u32, choic
   end = 1 + Int(choice) % (network.nodes.size - 1)
   network.add_node(Node { name: "New", height: 0.0, kind: :tap(each(0.002, 0.05, 2.0)) })
   bore = Bore { diameter: each(200.0, 2000.0), roughness: 140.0 }
-  stub = Pipe { name: "Stub", from: end, to: network.nodes.size - 1, length: 0.1, bore }
+  stub = Pipe("Stub", end, network.nodes.size - 1, 0.1, bore)
   network.add_pipe(stub)
   network.add_pipe(stub)
 

@@ -105,14 +105,12 @@ fn add_product(edit products: Map<Text, Product>, line: Statement) {
   products[name] = Product { name, bore: read_bore(line), price: line.non_negative("price") }
 }
 
-// A scenario that's being read, with the position of each name in its network, and the bore that
-// each pipe's own line gave it.
+// A scenario that's being read, with the position of each name in its network.
 type Draft {
   name: Text,
   network: Network,
   nodes: Map<Text, Size> = Map(),
   pipes: Map<Text, Size> = Map(),
-  first_bores: List<Bore> = [],
 }
 
 fn Draft.find_node(self, line: Statement, name: Str) -> Size {
@@ -140,9 +138,7 @@ fn Draft.add_pipe(edit self, line: Statement) {
   to = @find_node(line, line.names[2])
   if from == to { fail line.mistake("a pipe can't end where it starts") }
   @pipes[name] = @network.pipes.size
-  pipe = Pipe { name, from, to, length: line.positive("length"), bore: read_bore(line) }
-  @first_bores.push(pipe.bore)
-  @network.add_pipe(pipe)
+  @network.add_pipe(Pipe(name, from, to, line.positive("length"), read_bore(line)))
 }
 
 fn Draft.replace_pipe(edit self, line: Statement, products: Map<Text, Product>) {
@@ -150,7 +146,6 @@ fn Draft.replace_pipe(edit self, line: Statement, products: Map<Text, Product>) 
   name = line.names[1]
   product = products.get(name) else fail line.mistake("no product above is named {name}")
   @network.set_bore(pipe, product.bore)
-  @network.set_replaced(pipe, product.bore != @first_bores[pipe])
 }
 
 fn Draft.scale_demands(edit self, line: Statement) {

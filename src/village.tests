@@ -40,8 +40,8 @@ test "a village is read as it's written" {
   main = Bore { diameter: 50.0, roughness: 140.0 }
   lane = Bore { diameter: 25.0, roughness: 120.0 }
   expect network.pipes == [
-    Pipe { name: "Main", from: 0, to: 1, length: 400.0, bore: main },
-    Pipe { name: "Lane", from: 2, to: 1, length: 80.5, bore: lane, is_open: false },
+    Pipe { name: "Main", from: 0, to: 1, length: 400.0, bore: main, original_bore: main },
+    Pipe { ..Pipe("Lane", 2, 1, 80.5, lane), is_open: false },
   ]
 }
 
@@ -172,7 +172,9 @@ test "a scenario can replace a pipe from the price list" {
   expect village.products == [Product { name: "PE63", bore, price: 4.2 }]
 
   pipes = village.scenarios[base].pipes
-  expect village.scenarios["new"].pipes == [Pipe { ..pipes[0], bore, is_replaced: true }, pipes[1]]
+  expect village.scenarios["new"].pipes == [Pipe { ..pipes[0], bore }, pipes[1]]
+  expect village.scenarios["new"].pipes.map(pipe => pipe.is_replaced()) == [true, false]
+  expect not pipes.any(pipe => pipe.is_replaced())
 }
 
 test "a closed pipe stays closed when it's replaced" {
