@@ -104,7 +104,9 @@ fn Problem.meets_goals(self, state: State) -> Bool {
   // Each imbalance has to be so small that adding `flow_goal` to its link's flow would outweigh it.
   nudged = @friction.losses(state.flows.map(flow => flow.abs() + flow_goal))
   for i, link in @forest.links {
-    if state.imbalances[i].abs() > nudged[link] - state.losses[link].abs() { return false }
+    if state.imbalances[i].abs() > nudged[link.pipe] - state.losses[link.pipe].abs() {
+      return false
+    }
   }
 
   true
@@ -139,13 +141,13 @@ fn Problem.corrected(self, state: State) -> State? {
 fn Problem.correction(self, state: State) -> List<F64> {
   least_loss = least_loss_share * state.worst_imbalance() / F64(state.flows.size)
   slopes = @friction.slopes(state.flows, state.losses, least_loss)
-  link_slopes = @forest.links.map(link => slopes[link])
+  link_slopes = @forest.links.map(link => slopes[link.pipe])
 
   // A correction changes no demand and no level.
   zeros = List.filled(@network.nodes.size, 0.0)
   linear.solve(state.imbalances, link_slopes, correction_precision, link_changes => {
     changes = @forest.flows(@network, zeros, link_changes)
     losses_saved = List.filled_by(changes.size, pipe => -slopes[pipe] * changes[pipe])
-    @forest.imbalances(@network, zeros, losses_saved)
+    @forest.imbalances(zeros, losses_saved)
   })
 }

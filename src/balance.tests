@@ -94,7 +94,7 @@ test "from any flows, each head settles within the error, which shrinks to nothi
   friction = Friction.of(network)
   var rng = random.new(seed)
   spread = 10.0.pow(1.0 - 5.0 * rng.float())
-  start = solved.forest.links.map(link => solved.flows[link] + spread * (rng.float() - 0.5))
+  start = solved.forest.links.map(link => solved.flows[link.pipe] + spread * (rng.float() - 0.5))
   for rounds in [0, 1, 2, 200] {
     rough = rough_out(network, solved.forest, friction, copy start, Size(rounds))
     for i, found in solved.heads {

@@ -9,13 +9,17 @@ import ./network { Network, is_fed }
 // How a node hangs from its parent. The direction is 1 if the pipe points at the node, or else -1.
 data Branch { node: Size, parent: Size, pipe: Size, direction: F64 }
 
+// It has its pipe's ends, as a branch has, since the solver's busiest loops would be slower if they
+// looked them up among the network's pipes.
+pub data Link { pipe: Size, from: Size, to: Size }
+
 pub type Forest {
   // The number of pipes between each node and its tank, or none if the node is cut off.
   pub readonly depths: List<Size?>,
 
   // A parent's branch comes before its children's.
   branches: List<Branch>,
-  pub readonly links: List<Size>,
+  pub readonly links: List<Link>,
 }
 
 // The trees take the pipes of least resistance first. That keeps the first flows out of the narrow
@@ -62,9 +66,11 @@ pub fn Forest.grow(network: Network, resistances: [F64]) -> Forest {
     offer(edit frontier, pipes_at[branch.node], resistances)
   }
 
-  var links = List<Size>()
+  var links = List<Link>()
   for index, pipe in network.pipes {
-    if pipe.is_open and not is_branch[index] and depths[pipe.from] is not none { links.push(index) }
+    if pipe.is_open and not is_branch[index] and depths[pipe.from] is not none {
+      links.push(Link { pipe: index, from: pipe.from, to: pipe.to })
+    }
   }
 
   Forest { depths, branches, links }
@@ -82,9 +88,9 @@ fn is_easier(a: Size, b: Size, resistances: [F64]) -> Bool {
 pub fn Forest.flows(self, network: Network, demands: [F64], link_flows: [F64]) -> List<F64> {
   var flows = List.filled(network.pipes.size, 0.0), needs = copy demands
   for i, link in @links {
-    flows[link] = link_flows[i]
-    needs[network.pipes[link].from] += link_flows[i]
-    needs[network.pipes[link].to] -= link_flows[i]
+    flows[link.pipe] = link_flows[i]
+    needs[link.from] += link_flows[i]
+    needs[link.to] -= link_flows[i]
   }
 
   for branch in reverse @branches {
@@ -108,9 +114,9 @@ pub fn Forest.heads(self, levels: [F64], losses: [F64]) -> List<F64> {
 
 // For each link's circuit, the head that's left over after its losses. It's positive if more water
 // should run the way that the link points.
-pub fn Forest.imbalances(self, network: Network, levels: [F64], losses: [F64]) -> List<F64> {
+pub fn Forest.imbalances(self, levels: [F64], losses: [F64]) -> List<F64> {
   heads = @heads(levels, losses)
-  @links.map(link => heads[network.pipes[link].from] - heads[network.pipes[link].to] - losses[link])
+  @links.map(link => heads[link.from] - heads[link.to] - losses[link.pipe])
 }
 
 // The same, even for losses so small that taking them from a head rounds them away. Whatever the
@@ -126,7 +132,7 @@ pub fn Forest.precise_imbalances(
     losses[i] - (heads[network.pipes[i].from] - heads[network.pipes[i].to])
   })
 
-  @imbalances(network, List.filled(levels.size, 0.0), left_out)
+  @imbalances(List.filled(levels.size, 0.0), left_out)
 }
 
 // A pipe on a walk. The direction is 1 if the walk goes the way that the pipe points, or else -1.
@@ -141,7 +147,7 @@ pub fn Forest.circuits(self, network: Network) -> List<Circuit> {
   for branch in @branches { branch_to[branch.node] = branch }
 
   @links.map(link => {
-    var start = network.pipes[link].from, end = network.pipes[link].to
+    var start = link.from, end = link.to
     var down = List<Leg>(), up = List<Leg>()
     while start != end {
       if @depth(start) > @depth(end) {
@@ -155,7 +161,7 @@ pub fn Forest.circuits(self, network: Network) -> List<Circuit> {
       }
     }
 
-    Circuit { start, legs: down.reversed() + [Leg { pipe: link, direction: 1.0 }] + up, end }
+    Circuit { start, legs: down.reversed() + [Leg { pipe: link.pipe, direction: 1.0 }] + up, end }
   })
 }
 

@@ -25,7 +25,7 @@ const resistances = [1.0, 2.0, 9.0, 8.0, 1.0, 1.0, 1.0]
 test "the trees take the easiest open pipes, and the rest are links" {
   forest = Forest.grow(sample(), resistances)
   expect forest.depths == [0, 1, 2, 0, none, none]
-  expect forest.links == [2, 3]
+  expect forest.links.map(link => link.pipe) == [2, 3]
 }
 
 test "the trees carry whatever the links leave of the demand" {
@@ -40,7 +40,7 @@ test "a loop's losses should cancel, and a path's should match its tanks' levels
   levels = [100.0, 0.0, 0.0, 90.0, 0.0, 0.0]
   losses = [1.0, -2.0, 4.0, 5.0, 0.0, 0.0, 0.0]
   expect forest.heads(levels, losses) == [100.0, 99.0, 97.0, 90.0, 0.0, 0.0]
-  expect forest.imbalances(sample(), levels, losses) == [-1.0, 2.0]
+  expect forest.imbalances(levels, losses) == [-1.0, 2.0]
 }
 
 test "the circuits are a loop and a path between the tanks" {

@@ -86,7 +86,7 @@ fn Guess.correct(edit self, solved: Solution) {
 }
 
 fn Model.of(solved: Solution) -> Model {
-  link_flows = solved.forest.links.map(link => solved.flows[link])
+  link_flows = solved.forest.links.map(link => solved.flows[link.pipe])
   Model { friction: Friction.of(solved.network), link_flows }
 }
 
