@@ -14,13 +14,7 @@ type Move = List<Change>
 // allowed.
 pub fn find(scope: Scope, budget: Money?, for_all: Choices? = none) -> Plan {
   claim if succeeds { is_allowed(result, scope, budget) }
-
-  // The empty plan isn't better.
-  claim if succeeds {
-    any Plan.empty(covered) returned empty {
-      identical(covered, scope) and not empty.merit.beats(result.merit)
-    }
-  }
+  claim if succeeds { was_held_against_empty(result, scope) }
 
   // The plan for all has been tried, and either isn't allowed or isn't better.
   claim if succeeds and for_all is some(choices) {
@@ -44,6 +38,10 @@ pub fn find(scope: Scope, budget: Money?, for_all: Choices? = none) -> Plan {
 
 // Solves the proposal again, and takes it if it's better than buying nothing.
 fn checked(scope: Scope, budget: Money?, proposal: Choices) -> Plan {
+  claim if succeeds {
+    is_allowed(result, scope, budget) and was_held_against_empty(result, scope)
+  }
+
   allowed = Plan.of(scope, proposal, budget) else panic("the search keeps to allowed plans")
   empty = Plan.empty(scope)
   if allowed.merit.beats(empty.merit) { allowed } else { empty }
@@ -306,6 +304,13 @@ spec fn was_held_against(best: Plan, scope: Scope, choices: Choices, budget: Mon
       and tried == choices
       and limit == budget
       and if found is some(allowed) { not allowed.merit.beats(best.merit) }
+  }
+}
+
+// Whether the empty plan has been found to be no better.
+spec fn was_held_against_empty(best: Plan, scope: Scope) -> Bool {
+  any Plan.empty(covered) returned empty {
+    identical(covered, scope) and not empty.merit.beats(best.merit)
   }
 }
 

@@ -70,6 +70,10 @@ pub fn attempt_each(village: Village, names: [Text]) -> List<Attempt> {
 }
 
 pub fn refuse_unsolved(attempts: [Attempt]) {
+  claim if succeeds {
+    every attempt in attempts { attempt.outcome is :solved(_) }
+  }
+
   var reasons = List<(Text, Unsolved)>()
   for attempt in attempts {
     if attempt.outcome is :not_solved(reason) { reasons.push((attempt.name, reason)) }
@@ -95,6 +99,17 @@ fn refuse_unknown(village: Village, name: Str) {
 }
 
 fn keep_solved(take attempts: List<Attempt>) -> List<Scenario> {
+  claim every scenario in result {
+    any attempt in old attempts {
+      attempt.name == scenario.name
+        and attempt.outcome is :solved(survey)
+        and identical(survey, scenario.before)
+    }
+  }
+
+  claim result.map(scenario => scenario.name)
+    == (old attempts).filter(attempt => attempt.outcome is :solved(_)).map(attempt => attempt.name)
+
   var scenarios = List<Scenario>()
   for attempt in take attempts {
     Attempt { name, outcome } = take attempt
