@@ -6,22 +6,16 @@ import ./plan { Choices }
 import ./rivals { unbeaten_score }
 import ./samples { hazen_williams, random_file, square_law, unit_bore }
 import ./survey { Survey }
+import ./villages {
+  burst_saddle, dry_clinic, dry_hilltop, hillside, long_valley, mill_farm, mill_lane, mill_seasons,
+  price_list, random_heirs, random_hillside, random_seasons, repair, saddle, scenarios, school_spur,
+  spring_and_store, stub, two_extensions, two_tanks, vast_valley, weak_clinic,
+}
 
 with Env = FakeEnv.new(),
   Fs, Disk = FakeDisk.new(),
   Log = FakeLog.new(),
   Stdout, Console = FakeStdout.new()
-
-// By hand: High sends 3 L/s to Well, which draws 1 and passes 2 on to Low.
-const two_tanks = """
-  {square_law}
-  pressure minimum=7
-  tank High level=100
-  tank Low level=83
-  tap Well height=86 demand=1
-  pipe In High Well length=1 {unit_bore}
-  pipe Out Low Well length=2 {unit_bore}
-  """
 
 // Runs the command on a file named v, which holds `two_tanks` and then `more`.
 fn run_on(command: Str, more: Str = "") -> u8 { run_on_file(command, "{two_tanks}\n{more}") }
@@ -127,14 +121,6 @@ test "solve takes a scenario" {
   expect Log.lines == ["balancer: no scenario is named open, only: base, shut"]
 }
 
-const scenarios = """
-  scenario shut from=base
-    close Out
-  scenario longer from=shut
-    tap Top height=97 demand=1
-    pipe Up Well Top length=1 {unit_bore}
-  """
-
 test "compare sets the scenarios side by side" {
   expect run_on("compare v", scenarios) == 0
   expect Stdout.out == """
@@ -152,12 +138,6 @@ test "compare sets the scenarios side by side" {
 
     {report.below_zero_warning}
     """
-}
-
-// A dead end off Well, so its head is Well's: 91 m, or 99 m with Out closed.
-fn stub(place: Str, name: Str, height: Int) -> Text {
-  demand = if place == "tap" { "demand=0" } else { "" }
-  "{place} {name} height={height} {demand}\npipe To{name} Well {name} length=1 {unit_bore}\n"
 }
 
 test "compare counts the weak taps, the dry taps and the junctions under suction apart" {
@@ -248,11 +228,6 @@ test "loops takes a scenario" {
   expect run_on("loops v -s shut", scenarios) == 0
   expect Stdout.out == "There are no loops, and no paths between tanks.\n"
 }
-
-const price_list = """
-  product Wide diameter=2000 roughness=1 price=30
-  product Same diameter=1000 roughness=1 price=5
-  """
 
 test "suggest ranks the replacements" {
   // A wide In loses 1/32 as much, which leaves Well with plenty. A wide Out only drains it.
@@ -428,29 +403,6 @@ test "a tap behind a ridge that no water can climb is doubtful" {
     """
 }
 
-// Mill is beyond a dry tap, and Market has a clear route from the other tank.
-const dry_hilltop = """
-  {hazen_williams}
-  pressure minimum=7
-  tank Spring level=130
-  tank Well level=118
-  tap Hilltop height=129 demand=0.1
-  tap School height=122 demand=0.1
-  junction Bend height=105
-  tap Mill height=100 demand=0.1
-  tap Market height=98 demand=0.2
-  tap Farm height=95 demand=0.1
-  pipe Climb Spring Hilltop length=500 diameter=40 roughness=140
-  pipe School-Rd Hilltop School length=100 diameter=32 roughness=140
-  pipe Descent Hilltop Bend length=200 diameter=32 roughness=140
-  pipe Mill-Rd Mill Bend length=150 diameter=25 roughness=140
-  pipe Link Hilltop Market length=600 diameter=20 roughness=140
-  pipe Well-Rd Well Market length=300 diameter=32 roughness=140
-  pipe Farm-Rd Market Farm length=200 diameter=25 roughness=140
-  pipe Bypass Farm Mill length=400 diameter=25 roughness=140
-  close Bypass
-  """
-
 test "only a tap that has the minimum, and no clear route from any tank, is doubtful" {
   expect run_on_file("solve v", dry_hilltop) == 0
   expect Stdout.out == """
@@ -590,23 +542,6 @@ test "compare marks the doubtful taps, and counts them" {
     == ["balancer: burst is not solved: these taps are cut off from every tank: Farm"]
 }
 
-// A wider Link waters Upper and Lower at the clinic's expense.
-const weak_clinic = """
-  {hazen_williams}
-  pressure minimum=7
-  tank Spring level=140
-  tank Pond level=121
-  tap Clinic height=129 demand=0.2
-  tap Upper height=120 demand=0.3
-  tap Lower height=119.5 demand=0.2
-  pipe Main Spring Clinic length=900 diameter=40 roughness=140
-  pipe Link Clinic Upper length=400 diameter=20 roughness=140
-  pipe Pond-Rd Pond Upper length=600 diameter=25 roughness=140
-  pipe Street Upper Lower length=100 diameter=32 roughness=140
-  product PE32 diameter=28 roughness=140 price=2.10
-  product PE50 diameter=44 roughness=140 price=4.20
-  """
-
 test "suggest says how much pressure a short place would lose" {
   expect run_on_file("suggest v", weak_clinic) == 0
   expect Stdout.out == """
@@ -649,24 +584,6 @@ test "suggest shows every fall, even when there are too many short places to nam
 const more_may_exist =
   "A plan that cures more may exist. For help that cures no place, try suggest."
 
-const long_valley = """
-  {hazen_williams}
-  pressure minimum=7
-  tank Spring level=130
-  junction Ford height=80
-  junction Bend height=75
-  junction Gate height=70
-  tap School height=116 demand=0.25
-  tap Lookout height=128 demand=0.1
-  pipe First Spring Ford length=200 diameter=20 roughness=140
-  pipe Second Ford Bend length=220 diameter=20 roughness=140
-  pipe Third Bend Gate length=240 diameter=20 roughness=140
-  pipe Fourth Gate School length=30 diameter=25 roughness=140
-  pipe Path Spring Lookout length=30 diameter=20 roughness=140
-  product PE32 diameter=28 roughness=140 price=2.10
-  product PE40 diameter=35 roughness=140 price=2.90
-  """
-
 test "plan finds three pipes that only cure a tap together" {
   expect run_on_file("plan v", long_valley) == 0
   expect Stdout.out == """
@@ -683,25 +600,6 @@ test "plan finds three pipes that only cure a tap together" {
 
     """
 }
-
-const dry_clinic = """
-  {hazen_williams}
-  pressure minimum=7
-  tank Spring level=130
-  tap Clinic height=112 demand=0.2
-  tap Upper height=100 demand=0.2
-  tap Lower height=101 demand=0.2
-  tap Farm height=112 demand=0.1
-  pipe North Spring Clinic length=600 diameter=25 roughness=140
-  pipe South Spring Lower length=700 diameter=25 roughness=140
-  pipe Link Clinic Upper length=250 diameter=15 roughness=140
-  pipe Street Upper Lower length=50 diameter=20 roughness=140
-  pipe Track Clinic Farm length=150 diameter=15 roughness=140
-  product PE32 diameter=28 roughness=140 price=2.10
-  product PE40 diameter=35 roughness=140 price=2.90
-  scenario dry-season from=base
-    level Spring to=127
-  """
 
 test "plan shows who loses, and warns of a pressure below zero" {
   expect run_on_file("plan v --budget 1000", dry_clinic) == 0
@@ -720,22 +618,6 @@ test "plan shows who loses, and warns of a pressure below zero" {
     """
 }
 
-const saddle = """
-  friction factor=10.29 flow=2 diameter=5.33 roughness=-2
-  pressure minimum=5
-  tank     Source level=1460
-  junction Saddle height=1448
-  tap      Upper  height=1415 demand=0.3
-  tap      Lower  height=1390 demand=0.3
-  pipe Climb   Source Saddle length=500 diameter=35 roughness=0.012
-  pipe Descent Saddle Upper  length=300 diameter=35 roughness=0.012
-  pipe Street  Upper  Lower  length=220 diameter=25 roughness=0.012
-  product PE40 diameter=35 roughness=0.009 price=2.90
-  product PE50 diameter=44 roughness=0.009 price=4.20
-  scenario night from=base
-    scale demand=0
-  """
-
 test "plan says so if it finds nothing" {
   expect run_on_file("plan v --budget 1449.99", saddle) == 0
   expect Stdout.out == """
@@ -750,8 +632,6 @@ test "plan says so if it finds nothing" {
 
     """
 }
-
-const burst_saddle = "{saddle}\nscenario burst from=base\nclose Street"
 
 test "plan covers only the named scenarios, and each of them once" {
   expect run_on_file("plan v -s night -s night", burst_saddle) == 0
@@ -798,18 +678,6 @@ test "plan counts no costs if every place is ok" {
   expect Stdout.out.starts_with("Nothing needs replacing.\n")
 }
 
-// Both pipes have to be replaced, and in Gold each costs more than half of what can be counted.
-const vast_valley = """
-  {hazen_williams}
-  pressure minimum=7
-  tank A level=100
-  junction B height=0
-  tap C height=90 demand=0.001
-  pipe First A B length=1e7 diameter=25 roughness=140
-  pipe Second B C length=1e7 diameter=25 roughness=140
-  product Gold diameter=100 roughness=140 price=5e9
-  """
-
 test "plan refuses a total that's too large to count" {
   expect run_on_file("plan v", vast_valley) == 2 and Stdout.out == ""
   expect Log.lines == ["balancer: the plan's total is too large to count"]
@@ -821,42 +689,6 @@ test "such a total doesn't matter if it's over the budget, or another plan is be
   expect run_on_file("plan v", "{vast_valley}\nproduct PE diameter=90 roughness=140 price=1") == 0
   expect Stdout.out.contains("Total            20000000.00\n")
 }
-
-const hillside = """
-  {hazen_williams}
-  pressure minimum=7
-  tank Spring level=142
-  tank Ridge  level=134
-  junction Fork     height=112
-  junction Bridge   height=96
-  tap      Market   height=101 demand=0.45
-  tap      Mill     height=94  demand=0.20
-  tap      Clinic   height=108 demand=0.25
-  tap      Chapel   height=109 demand=0.15
-  tap      Terraces height=110 demand=0.15
-  tap      School   height=112 demand=0.20
-  pipe Main      Spring   Fork     length=620 diameter=50 roughness=140
-  pipe High-St   Fork     Market   length=240 diameter=40 roughness=140
-  pipe Mill-Lane Market   Mill     length=180 diameter=25 roughness=100
-  pipe Riverside Mill     Bridge   length=150 diameter=25 roughness=140
-  pipe Back-Lane Clinic   Bridge   length=210 diameter=25 roughness=140
-  pipe Clinic-Rd Fork     Clinic   length=300 diameter=32 roughness=140
-  pipe Chapel-Rd Clinic   Chapel   length=160 diameter=32 roughness=140
-  pipe Ridge-Rd  Ridge    Market   length=540 diameter=25 roughness=100
-  pipe Steps     Chapel   Terraces length=140 diameter=25 roughness=100
-  pipe Spur      Terraces School   length=190 diameter=25 roughness=140
-  product PE32 diameter=28 roughness=140 price=2.10
-  product PE40 diameter=35 roughness=140 price=2.90
-  product PE50 diameter=44 roughness=140 price=4.20
-  product PE63 diameter=55 roughness=140 price=6.30
-  scenario growth from=base
-    scale demand=1.25
-  scenario repair from=base
-    close Mill-Lane
-  scenario extension from=base
-    tap  Orchard height=116 demand=0.10
-    pipe Orchard-Rd Chapel Orchard length=260 diameter=25 roughness=140
-  """
 
 test "plan finds the pair that cures every scenario" {
   expect run_on_file("plan v", hillside) == 0
@@ -893,28 +725,6 @@ test "plan cures as many places as the budget allows" {
     """
 }
 
-const two_extensions = """
-  {hazen_williams}
-  pressure minimum=7
-  tank Spring level=130
-  tap Market height=108 demand=0.3
-  pipe Main Spring Market length=400.5 diameter=25 roughness=140
-  pipe Bypass Spring Market length=100 diameter=15 roughness=100
-  product PE20 diameter=16 roughness=140 price=1.15
-  product PE32 diameter=28 roughness=140 price=2.10
-  product PE40 diameter=35 roughness=140 price=2.90
-  scenario repair from=base
-    close Bypass
-    demand Market to=0.45
-  scenario east from=base
-    tap Orchard height=112 demand=0.2
-    pipe New-Rd Market Orchard length=250 diameter=25 roughness=140
-    replace New-Rd PE20
-  scenario west from=base
-    tap Farm height=95 demand=0.1
-    pipe New-Rd Market Farm length=310.25 diameter=20 roughness=140
-  """
-
 test "plan pays once for pipes of the same name, at the longest length" {
   expect run_on_file("plan v --budget 1492.58", two_extensions) == 0
   expect Stdout.out == """
@@ -949,18 +759,6 @@ test "a contingency has a row of its own, and is in the total" {
 
     """
 }
-
-// Both pipes have to be replaced, for 725.55.
-const school_spur = """
-  {hazen_williams}
-  pressure minimum=7
-  tank Spring level=130
-  junction Fork height=100
-  tap School height=115 demand=0.3
-  pipe Main Spring Fork length=200.2 diameter=20 roughness=100
-  pipe Spur Fork School length=145.3 diameter=20 roughness=100
-  product PE32 diameter=28 roughness=140 price=2.10
-  """
 
 test "a contingency is rounded once, on the sum of the pipes" {
   expect run_on_file("plan v --contingency 10", school_spur) == 0
@@ -1091,23 +889,6 @@ test "a total is refused if it's the contingency that makes it too large to coun
   expect Stdout.out.contains("Total                 92232000000000000.00\n")
 }
 
-// With Back closed, Mill needs a wider Lane. With Back open, that drains School into Low.
-const mill_lane = """
-  {hazen_williams}
-  pressure minimum=7
-  tank Spring level=130
-  tank Low level=100
-  tap School height=118 demand=0.1
-  tap Mill height=90 demand=0.4
-  pipe Main Spring School length=300 diameter=32 roughness=140
-  pipe Lane School Mill length=400 diameter=20 roughness=140
-  pipe Back Low Mill length=100 diameter=40 roughness=140
-  product PE40 diameter=35 roughness=140 price=2.90
-
-  """
-
-const repair = "scenario repair from=base\nclose Back\n"
-
 test "suggest says whom a replacement would harm in another scenario" {
   expect run_on_file("suggest v -s repair", mill_lane + repair) == 0
   expect Stdout.out == """
@@ -1140,25 +921,6 @@ test "plan says whom it would harm in a scenario that it doesn't cover" {
 
     """
 }
-
-// Farm is beyond School, so it's doubtful if School is dry. Burst isn't solved.
-const mill_farm = """
-  {mill_lane}
-  tap Farm height=95 demand=0.02
-  pipe Track School Farm length=150 diameter=25 roughness=140
-
-  """
-
-const mill_seasons = """
-  {repair}
-  scenario burst from=base
-    close Track
-  scenario drought from=base
-    level Spring to=128
-  scenario wet from=base
-    level Low to=128
-
-  """
 
 test "each harmed scenario has a line, which names a tap that would be doubtful too" {
   trial = "scenario trial from=repair\nreplace Main PE40\ndemand Mill to=0.6"
@@ -1346,25 +1108,6 @@ test "loops lists a loop and a path together, in a scenario that opens a pipe" {
     """
 }
 
-// At night the spring fills Store. In burst, Farm is beyond a closed pipe.
-const spring_and_store = """
-  {hazen_williams}
-  pressure minimum=7
-  tank Spring level=130
-  tank Store level=118
-  tap Market height=105 demand=0.3
-  junction Stub height=100
-  pipe Main Spring Market length=400 diameter=32 roughness=140
-  pipe Feed Store Market length=250 diameter=25 roughness=140
-  pipe Spare Market Stub length=60 diameter=20 roughness=140
-  close Spare
-  scenario night from=base
-    scale demand=0.1
-  scenario burst from=base
-    tap Farm height=95 demand=0
-    pipe Track Stub Farm length=90 diameter=20 roughness=140
-  """
-
 test "solve shows a scenario in which a tank fills, though another scenario isn't solved" {
   expect run_on_file("solve v --scenario night", spring_and_store) == 0
   expect Stdout.out == """
@@ -1515,8 +1258,6 @@ test "plan is still shown if it would leave another scenario unsolved" {
     """
 }
 
-// The rest compare what's printed for random villages with slow models, written from the rules.
-
 // Thousands of solves would spend most of their time calling into C's sandbox.
 type StetPowers {}
 
@@ -1579,21 +1320,6 @@ fn model_warnings(text: Str, named: Str, subject: Str, listed: [(Text, Text)]) -
   warnings
 }
 
-// It adds a scenario that isn't solved, and two in which a wider pipe is likely to do harm.
-fn random_seasons(seed: u32) -> Text {
-  """
-    {random_file(seed, 6)}
-    scenario burst from=base
-      tap Stranded height=0 demand=0
-    scenario drought from=base
-      level Pond to={90 + seed % 25}
-    scenario relaid from=base
-      product Wide diameter=60 roughness=140 price=9
-      replace P1 Wide
-      replace P2 Wide
-    """
-}
-
 test "in any village, advice names just the places that it would harm in other scenarios" (
   seed: u32,
   choice: u8,
@@ -1637,14 +1363,6 @@ fn expect_no_worse_than_for_all(text: Str, names: [Text], percent_of_cost: Int) 
   _ = unbeaten_score(covered, limited, [for_all, unlimited], budget)
 }
 
-// In a village like hillside, the search for one scenario often misses what the one for all finds.
-fn random_hillside(edit rng: random.Rng) -> Text {
-  hillside
-    .replace("scale demand=1.25", "scale demand={1.15 + 0.2 * rng.float()}")
-    .replace("School   height=112", "School height={110.0 + 4.0 * rng.float()}")
-    .replace("length=260 diameter=25", "length=260 diameter={12 + rng.below(14)}")
-}
-
 test "in any village, naming fewer scenarios gives no worse a plan than the one for all" (seed: u32)
     with Glibc = StetPowers {} {
   set_time_limit(120s)
@@ -1680,21 +1398,6 @@ fn model_replaced(text: Str, names: [Text]) -> Set<Text> {
   }
 
   replaced
-}
-
-// It adds three scenarios, each of which starts from any before it and replaces a pipe. That one
-// may be closed, or its own.
-fn random_heirs(seed: u32, edit rng: random.Rng) -> Text {
-  var text = random_file(seed, 6)
-  for i in 0..3 {
-    names = Village.read(text).scenarios.keys()
-    text += "\nscenario H{i} from={names[rng.below(names.size)]}"
-    if rng.chance(0.5) { text += "\nclose L0" }
-    text += "\npipe Own{i} N0 N1 length=900 diameter=12 roughness=100"
-    text += "\nreplace {["P1", "P2", "L0", "Own{i}"][rng.below(4)]} S0"
-  }
-
-  text
 }
 
 test "in any village, plan names just the replaced pipes that it relies on and doesn't buy" (
