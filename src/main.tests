@@ -1,11 +1,11 @@
 // These tests run the real main, and the real C library, on a fake disk.
 import random
 import system { FakeDisk, FakeEnv, FakeLog, FakeStdout }
+import ./models { model_replaced, model_warnings }
 import ./money { Money }
-import ./plan { Choices }
+import ./printed { choices_in, lines_with, listed_in }
 import ./rivals { unbeaten_score }
 import ./samples { hazen_williams, random_file, square_law, unit_bore }
-import ./survey { Survey }
 import ./villages {
   burst_saddle, dry_clinic, dry_hilltop, hillside, long_valley, mill_farm, mill_lane, mill_seasons,
   price_list, random_heirs, random_hillside, random_seasons, repair, saddle, scenarios, school_spur,
@@ -1271,55 +1271,6 @@ fn output_of(command: Str, text: Str) -> Text {
   Stdout.out.utf8_lossy()
 }
 
-fn lines_with(output: Str, words: Str) -> List<Text> {
-  output.lines().filter(line => line.contains(words)).map(line => copy line)
-}
-
-// The pipe and the product in each row of the report's table of replacements.
-fn listed_in(output: Str) -> List<(Text, Text)> {
-  var listed = List<(Text, Text)>()
-  lines = output.lines()
-  header = lines.find_where(line => line.starts_with("Pipe ")) else return listed
-  for line in lines[header + 1..] {
-    [pipe, product, _, ..] = line.words().list() else break
-    listed.push((pipe, product))
-  }
-
-  listed
-}
-
-// It makes the replacements as the engineer would by hand, in a new scenario at the end of the
-// file.
-fn model_warnings(text: Str, named: Str, subject: Str, listed: [(Text, Text)]) -> List<Text> {
-  whole = Village.read(text)
-  var warnings = List<Text>()
-  for name, network in whole.scenarios {
-    if name == named { continue }
-    before = Survey.of(network, whole.minimum) catch _ { continue }
-    var by_hand = "{text}\nscenario tried from={name}"
-    for (pipe, product) in listed {
-      if network.pipes.any(each => each.name == pipe) { by_hand += "\nreplace {pipe} {product}" }
-    }
-
-    after = Survey.of(Village.read(by_hand).scenarios["tried"], whole.minimum)
-    var harmed = List<Text>()
-    for i, node in network.nodes {
-      (some(was), some(now)) = (before.readings[i], after.readings[i]) else continue
-      if (was.status, now.status) is (:ok, :doubtful | :weak | :dry | :suction)
-          | (:doubtful, :weak | :dry)
-          | (:weak, :dry) {
-        harmed.push(node.name)
-      }
-    }
-
-    if not harmed.is_empty() {
-      warnings.push("{subject} would harm {name}: {harmed.join(", ")}")
-    }
-  }
-
-  warnings
-}
-
 test "in any village, advice names just the places that it would harm in other scenarios" (
   seed: u32,
   choice: u8,
@@ -1337,12 +1288,6 @@ test "in any village, advice names just the places that it would harm in other s
   planned = output_of("plan v -s {name}", text)
   expect lines_with(planned, " would harm ")
     == model_warnings(text, name, "This plan", listed_in(planned))
-}
-
-fn choices_in(output: Str, whole: Village) -> Choices {
-  Map.of(listed_in(output), ((pipe, name)) => {
-    (pipe, whole.products.find_where(product => product.name == name) else panic("it's on sale"))
-  })
 }
 
 // Plans for just these scenarios, with no budget, and then with this share of what that costs.
@@ -1384,20 +1329,6 @@ test "in any village, plan says that more may be cured just when a place is left
   (not_ok, _, _) =
     unbeaten_score(whole, choices_in(output, whole), [], Money.units(100 * Int(budget)))
   expect output.contains("\n\n{more_may_exist}\n") == (not_ok > 0)
-}
-
-// The pipes that would be different in one of these scenarios if the file had no `replace` lines.
-fn model_replaced(text: Str, names: [Text]) -> Set<Text> {
-  whole = Village.read(text)
-  bare = Village.read(text.lines().filter(line => not line.starts_with("replace ")).join("\n"))
-  var replaced = Set<Text>()
-  for name in names {
-    for i, pipe in whole.scenarios[name].pipes {
-      if pipe.bore != bare.scenarios[name].pipes[i].bore { replaced.add(pipe.name) }
-    }
-  }
-
-  replaced
 }
 
 test "in any village, plan names just the replaced pipes that it relies on and doesn't buy" (
