@@ -1,97 +1,25 @@
 // These tests run the real main, and the real C library, on a fake disk.
 import random
-import system { FakeDisk, FakeEnv, FakeLog, FakeStdout }
 import ./models { model_replaced, model_warnings }
 import ./money { Money }
 import ./printed { choices_in, lines_with, listed_in }
 import ./rivals { unbeaten_score }
 import ./samples { hazen_williams, random_file, square_law, unit_bore }
 import ./villages {
-  burst_saddle, dry_clinic, dry_hilltop, hillside, long_valley, mill_farm, mill_lane, mill_seasons,
-  price_list, random_heirs, random_hillside, random_seasons, repair, saddle, scenarios, school_spur,
-  spring_and_store, stub, two_extensions, two_tanks, vast_valley, weak_clinic,
+  burst_saddle, dry_clinic, hillside, long_valley, mill_farm, mill_lane, mill_seasons, price_list,
+  random_heirs, random_hillside, random_seasons, repair, saddle, scenarios, school_spur, stub,
+  two_extensions, two_tanks, vast_valley, weak_clinic,
 }
 
-with Env = FakeEnv.new(),
-  Fs, Disk = FakeDisk.new(),
-  Log = FakeLog.new(),
-  Stdout, Console = FakeStdout.new()
+with main
 
 // Runs the command on a file named v, which holds `two_tanks` and then `more`.
-fn run_on(command: Str, more: Str = "") -> u8 { run_on_file(command, "{two_tanks}\n{more}") }
+pub fn run_on(command: Str, more: Str = "") -> u8 { run_on_file(command, "{two_tanks}\n{more}") }
 
-fn run_on_file(command: Str, text: Str) -> u8 {
+pub fn run_on_file(command: Str, text: Str) -> u8 {
   Fs.files["v"] = copy text.bytes
   Env.arguments = command.words().map(word => "{word}")
   main()
-}
-
-test "solve shows the flows, the pressures and the weak taps" {
-  expect run_on(
-    "solve v",
-    "junction Stub height=0\npipe Spare Well Stub length=1 {unit_bore}\nclose Spare",
-  ) == 0
-  expect Stdout.out.lines()[0].starts_with("Solved after")
-  expect Stdout.out.lines()[2..].join("\n") == """
-    Tank  Level m  Outflow L/s
-    High   100.00        3.000
-    Low     83.00       -2.000  filling
-
-    Place  Height m  Demand L/s  Head m  Pressure m
-    Well      86.00       1.000   91.00        5.00  WEAK
-    Stub       0.00           -       -           -  isolated
-
-    Pipe   From  To    Bore mm  Flow L/s  Speed m/s  Loss m
-    In     High  Well     1000     3.000       0.00    9.00
-    Out    Well  Low      1000     2.000       0.00    8.00
-    Spare  Well  Stub     1000    closed
-
-    Weak taps, under 7.00 m: Well
-    """
-}
-
-test "solve states the tolerances" {
-  expect run_on("solve v", "close Out") == 0
-  expect Stdout.out.lines()[0]
-    == "Solved after 0 corrections. Flows balance within 0.000001 L/s, and heads within 0.000001 m."
-}
-
-test "a village with enough pressure is told so" {
-  expect run_on("solve v", "close Out") == 0
-  expect Stdout.out.ends_with("\nEvery tap has at least 7.00 m of pressure.\n")
-}
-
-test "a tank supplies its taps though its feed is closed, and its outflow shows that" {
-  text = """
-    {hazen_williams}
-    pressure minimum=7
-    tank Spring level=200
-    tank Break level=140
-    tap School height=110 demand=0.5
-    pipe Feed Spring Break length=900 diameter=15 roughness=140
-    pipe Main Break School length=300 diameter=32 roughness=140
-    """
-  (more, outflow) = each(("", "0.356"), ("close Feed", "0.500"))
-  expect run_on_file("solve v", "{text}\n{more}") == 0
-  expect Stdout.out.contains("Break    140.00        {outflow}\n")
-  expect Stdout.out.ends_with("\nEvery tap has at least 7.00 m of pressure.\n")
-}
-
-test "a pressure below zero comes with a warning" {
-  expect run_on("solve v", "junction Crest height=95\npipe Up Well Crest length=1 {unit_bore}") == 0
-  expect Stdout.out.contains("Junctions under suction: Crest\nGravity can't deliver these demands.")
-}
-
-test "a network with a tap that's cut off prints no figures" {
-  expect run_on("solve v", "close In\nclose Out") == 1 and Stdout.out == ""
-  expect Log.lines == ["balancer: not solved: these taps are cut off from every tank: Well"]
-}
-
-test "a wrong power from C prints no figures" {
-  Glibc.pow.answer_next([1.0, 2.0])
-  expect run_on("solve v") == 1 and Stdout.out == ""
-  expect Log.lines
-    == ["balancer: not solved: the C library says that pow(1, 5) is 2, which isn't plausible"]
 }
 
 test "a mistake is reported with its file and line" {
@@ -112,121 +40,6 @@ test "no command prints figures for a network that isn't solved" {
   trouble = each("close In\nclose Out", "level High to=1e300")
   expect run_on("{command} v", "{price_list}\n{trouble}") == 1 and Stdout.out == ""
   expect Log.lines.size == 1 and Log.lines[0].starts_with("balancer: not solved: ")
-}
-
-test "solve takes a scenario" {
-  expect run_on("solve v --scenario shut", "scenario shut from=base\nclose Out") == 0
-  expect Stdout.out.contains("Well      86.00       1.000   99.00       13.00  ok\n")
-  expect run_on("solve v -s open", "scenario shut from=base") == 2
-  expect Log.lines == ["balancer: no scenario is named open, only: base, shut"]
-}
-
-test "compare sets the scenarios side by side" {
-  expect run_on("compare v", scenarios) == 0
-  expect Stdout.out == """
-    Pressure m      base         shut    longer
-    Well            5.00  WEAK  13.00     10.00
-    Top                -            -     -2.00  DRY
-
-    Solved           yes          yes       yes
-    Demand L/s     1.000        1.000     2.000
-    Weak taps          1            0         0
-    Dry taps           0            0         1
-    Doubtful taps      0            0         0
-    Under suction      0            0         0
-    Shortfall m     2.00         0.00      9.00
-
-    {report.below_zero_warning}
-    """
-}
-
-test "compare counts the weak taps, the dry taps and the junctions under suction apart" {
-  taps = stub("tap", "Farm", 88) + stub("tap", "Top", 92)
-  junctions = stub("junction", "A", 92) + stub("junction", "B", 95) + stub("junction", "C", 100)
-  expect run_on("compare v", "{taps}{junctions}scenario shut from=base\nclose Out") == 0
-  expect Stdout.out == """
-    Pressure m      base         shut
-    Well            5.00  WEAK  13.00
-    Farm            3.00  WEAK  11.00
-    Top            -1.00  DRY    7.00
-
-    Solved           yes          yes
-    Demand L/s     1.000        1.000
-    Weak taps          2            0
-    Dry taps           1            0
-    Doubtful taps      0            0
-    Under suction      3            1
-    Shortfall m    28.00         1.00
-
-    {report.below_zero_warning}
-    """
-}
-
-test "compare adds up the taps' demands" {
-  expect run_on("compare v", "{stub("tap", "Farm", 0)}demand Farm to=0.125") == 0
-  expect Stdout.out.contains("Demand L/s     1.125\n")
-}
-
-test "compare names every scenario that isn't solved, and goes on to those after it" {
-  more = """
-    scenario burst from=base
-      close In
-      close Out
-    scenario flood from=base
-      demand Well to=1e200
-    scenario mended from=burst
-      open In
-    """
-  expect run_on("compare v", more) == 1
-  expect Stdout.out == """
-    Pressure m      base        burst    flood    mended
-    Well            5.00  WEAK      ?        ?     13.00
-
-    Solved           yes           NO       NO       yes
-    Demand L/s     1.000            ?        ?     1.000
-    Weak taps          1            ?        ?         0
-    Dry taps           0            ?        ?         0
-    Doubtful taps      0            ?        ?         0
-    Under suction      0            ?        ?         0
-    Shortfall m     2.00            ?        ?      0.00
-
-    """
-  expect Log.lines[0].contains("burst is not solved")
-    and Log.lines[0].contains("flood is not solved")
-}
-
-test "compare has no figures for a scenario that isn't solved" {
-  expect run_on("compare v", "scenario burst from=base\nclose In\nclose Out") == 1
-  expect Stdout.out.starts_with("""
-    Pressure m      base        burst
-    Well            5.00  WEAK      ?
-
-    Solved           yes           NO
-    Demand L/s     1.000            ?
-    """)
-  expect Log.lines
-    == ["balancer: burst is not solved: these taps are cut off from every tank: Well"]
-}
-
-test "loops shows the losses along each circuit" {
-  expect run_on("loops v", "pipe Twin High Well length=1 {unit_bore}\nclose Out") == 0
-  expect run_on("loops v") == 0
-  expect run_on("loops v", "close Out") == 0
-  expect Stdout.out == """
-    Loop from High, where the losses add up to 0 m:
-      Twin   0.250
-      In    -0.250
-    Path from Low to High, where the losses add up to -17.000 m:
-      Out  -8.000
-      In   -9.000
-    There are no loops, and no paths between tanks.
-
-    """
-}
-
-test "loops takes a scenario" {
-  expect run_on("loops v -s shut", scenarios) == 0
-  expect Stdout.out == "There are no loops, and no paths between tanks.\n"
 }
 
 test "suggest ranks the replacements" {
@@ -354,128 +167,6 @@ test "suggest needs a price list, a solved network and sensible options" {
   expect Stdout.out == ""
 }
 
-test "each reason for not being solved has its message" {
-  far = "tap Far height=0 demand=1\npipe Up Well Far length=1"
-  (more, reason) = each(
-    ("{far} diameter=1e-90 roughness=1", "the friction in pipe Up is beyond"),
-    ("{far} diameter=10 roughness=1", "the head at Far is beyond"),
-    (stub("tap", "Deep", -2_000_000_000), "the pressure at Deep is beyond"),
-    ("demand Well to=1e200", "pow(1e+197, 2) isn't finite"),
-    ("level High to=1e300", "the head along pipe"),
-  )
-  expect run_on("solve v", more) == 1 and Stdout.out == ""
-  expect Log.lines[0].starts_with("balancer: not solved: {reason}")
-}
-
-test "a dry tap is named" {
-  expect run_on("solve v", "tap Top height=95 demand=0\npipe Up Well Top length=1 {unit_bore}") == 0
-  expect Stdout.out.ends_with("Dry taps, with no pressure: Top\n{report.below_zero_warning}")
-}
-
-test "a tap behind a ridge that no water can climb is doubtful" {
-  text = """
-    {hazen_williams}
-    pressure minimum=7
-    tank Spring level=130
-    junction Ridge height=145
-    tap Clinic height=100 demand=0.2
-    pipe Climb Spring Ridge length=300 diameter=40 roughness=140
-    pipe Descent Ridge Clinic length=400 diameter=40 roughness=140
-    """
-  expect run_on_file("solve v", text) == 0
-  expect Stdout.out == """
-    Solved after 0 corrections. Flows balance within 0.000001 L/s, and heads within 0.000001 m.
-
-    Tank    Level m  Outflow L/s
-    Spring   130.00        0.200
-
-    Place   Height m  Demand L/s  Head m  Pressure m
-    Ridge     145.00           -  129.69      -15.31  SUCTION
-    Clinic    100.00       0.200  129.28       29.28  DOUBTFUL
-
-    Pipe     From    To      Bore mm  Flow L/s  Speed m/s  Loss m
-    Climb    Spring  Ridge        40     0.200       0.16    0.31
-    Descent  Ridge   Clinic       40     0.200       0.16    0.41
-
-    Junctions under suction: Ridge
-    Doubtful taps, beyond a dry tap or suction: Clinic
-    {report.below_zero_warning}
-    """
-}
-
-test "only a tap that has the minimum, and no clear route from any tank, is doubtful" {
-  expect run_on_file("solve v", dry_hilltop) == 0
-  expect Stdout.out == """
-    Solved after 5 corrections. Flows balance within 0.000001 L/s, and heads within 0.000001 m.
-
-    Tank    Level m  Outflow L/s
-    Spring   130.00        0.448
-    Well     118.00        0.152
-
-    Place    Height m  Demand L/s  Head m  Pressure m
-    Hilltop    129.00       0.100  127.72       -1.28  DRY
-    School     122.00       0.100  127.63        5.63  WEAK
-    Bend       105.00           -  127.55       22.55  ok
-    Mill       100.00       0.100  127.13       27.13  DOUBTFUL
-    Market      98.00       0.200  117.45       19.45  ok
-    Farm        95.00       0.100  116.89       21.89  ok
-
-    Pipe       From     To       Bore mm  Flow L/s  Speed m/s  Loss m
-    Climb      Spring   Hilltop       40     0.448       0.36    2.28
-    School-Rd  Hilltop  School        32     0.100       0.12    0.08
-    Descent    Hilltop  Bend          32     0.100       0.12    0.17
-    Mill-Rd    Bend     Mill          25     0.100       0.20    0.42
-    Link       Hilltop  Market        20     0.148       0.47   10.27
-    Well-Rd    Well     Market        32     0.152       0.19    0.55
-    Farm-Rd    Market   Farm          25     0.100       0.20    0.56
-    Bypass     Farm     Mill          25    closed
-
-    Weak taps, under 7.00 m: School
-    Dry taps, with no pressure: Hilltop
-    Doubtful taps, beyond a dry tap or suction: Mill
-    {report.below_zero_warning}
-    """
-}
-
-test "a tap at 0.00 m blocks a route, and a junction at 0.00 m doesn't" {
-  text = """
-    {hazen_williams}
-    pressure minimum=7
-    tank Spring level=130
-    junction Level height=130
-    tap Brim height=130 demand=0
-    tap East height=100 demand=0
-    tap West height=123 demand=0
-    pipe A Spring Level length=100 diameter=40 roughness=140
-    pipe B Level East length=100 diameter=40 roughness=140
-    pipe C Spring Brim length=100 diameter=40 roughness=140
-    pipe D Brim West length=100 diameter=40 roughness=140
-    """
-  expect run_on_file("solve v", text) == 0
-  expect Stdout.out == """
-    Solved after 0 corrections. Flows balance within 0.000001 L/s, and heads within 0.000001 m.
-
-    Tank    Level m  Outflow L/s
-    Spring   130.00        0.000
-
-    Place  Height m  Demand L/s  Head m  Pressure m
-    Level    130.00           -  130.00        0.00  ok
-    Brim     130.00       0.000  130.00        0.00  DRY
-    East     100.00       0.000  130.00       30.00  ok
-    West     123.00       0.000  130.00        7.00  DOUBTFUL
-
-    Pipe  From    To     Bore mm  Flow L/s  Speed m/s  Loss m
-    A     Spring  Level       40     0.000       0.00    0.00
-    B     Level   East        40     0.000       0.00    0.00
-    C     Spring  Brim        40     0.000       0.00    0.00
-    D     Brim    West        40     0.000       0.00    0.00
-
-    Dry taps, with no pressure: Brim
-    Doubtful taps, beyond a dry tap or suction: West
-
-    """
-}
-
 test "suggest names the doubtful taps, and doesn't count them as short" {
   text = """
     {hazen_williams}
@@ -507,39 +198,6 @@ test "suggest names the doubtful taps, and doesn't count them as short" {
       4 would gain nothing
 
     """
-}
-
-test "compare marks the doubtful taps, and counts them" {
-  more = """
-    scenario bypass from=base
-      open Bypass
-    scenario night from=base
-      scale demand=0
-      close Link
-    scenario burst from=base
-      close Farm-Rd
-    """
-  expect run_on_file("compare v", "{dry_hilltop}\n{more}") == 1
-  expect Stdout.out == """
-    Pressure m      base            bypass        night        burst
-    Hilltop        -1.28  DRY        -3.07  DRY    1.00  WEAK      ?
-    School          5.63  WEAK        3.84  WEAK   8.00            ?
-    Mill           27.13  DOUBTFUL   21.87        30.00            ?
-    Market         19.45             20.01        20.00            ?
-    Farm           21.89             23.41        23.00            ?
-
-    Solved           yes               yes          yes           NO
-    Demand L/s     0.600             0.600        0.000            ?
-    Weak taps          1                 1            1            ?
-    Dry taps           1                 1            0            ?
-    Doubtful taps      1                 0            0            ?
-    Under suction      0                 0            0            ?
-    Shortfall m     9.65             13.23         6.00            ?
-
-    {report.below_zero_warning}
-    """
-  expect Log.lines
-    == ["balancer: burst is not solved: these taps are cut off from every tank: Farm"]
 }
 
 test "suggest says how much pressure a short place would lose" {
@@ -1080,60 +738,6 @@ test "a plan's closing lines go together, and inherited replacements are in the 
     Taken as already replaced, at no cost: Main, Track
 
     """
-}
-
-test "loops lists a loop and a path together, in a scenario that opens a pipe" {
-  text = """
-    {square_law}
-    pressure minimum=7
-    tank High level=100
-    tank Low level=76
-    tap Well height=80 demand=1
-    pipe In High Well length=1 {unit_bore}
-    pipe Twin High Well length=4 {unit_bore}
-    pipe Out Well Low length=5 {unit_bore}
-    close Out
-    scenario joined from=base
-      open Out
-    """
-  expect run_on_file("loops v -s joined", text) == 0
-  expect Stdout.out == """
-    Loop from High, where the losses add up to 0 m:
-      Twin   4.000
-      In    -4.000
-    Path from High to Low, where the losses add up to 24.000 m:
-      In    4.000
-      Out  20.000
-
-    """
-}
-
-test "solve shows a scenario in which a tank fills, though another scenario isn't solved" {
-  expect run_on_file("solve v --scenario night", spring_and_store) == 0
-  expect Stdout.out == """
-    Solved after 4 corrections. Flows balance within 0.000001 L/s, and heads within 0.000001 m.
-
-    Tank    Level m  Outflow L/s
-    Spring   130.00        0.395
-    Store    118.00       -0.365  filling
-
-    Place   Height m  Demand L/s  Head m  Pressure m
-    Market    105.00       0.030  125.71       20.71  ok
-    Stub      100.00           -       -           -  isolated
-
-    Pipe   From    To      Bore mm  Flow L/s  Speed m/s  Loss m
-    Main   Spring  Market       32     0.395       0.49    4.29
-    Feed   Market  Store        25     0.365       0.74    7.71
-    Spare  Market  Stub         20    closed
-
-    Every tap has at least 7.00 m of pressure.
-
-    """
-}
-
-test "a scenario isn't solved if it adds a tap that's cut off, even one that draws nothing" {
-  expect run_on_file("solve v -s burst", spring_and_store) == 1 and Stdout.out == ""
-  expect Log.lines == ["balancer: not solved: these taps are cut off from every tank: Farm"]
 }
 
 test "a mistake's line number counts blank lines and comments" {
