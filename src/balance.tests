@@ -1,6 +1,6 @@
 // Each answer here is worked out by hand.
 import random
-import ./samples { are_near, network_of, random_network, square_law, unit_bore }
+import ./samples { are_near, network_of, parallel_pipes, random_network, square_law, unit_bore }
 import ./solution
 
 fn estimate_for(lines: Str, max_rounds: Size = 20) -> Estimate {
@@ -8,13 +8,6 @@ fn estimate_for(lines: Str, max_rounds: Size = 20) -> Estimate {
   friction = Friction.of(network)
   settle(network, Forest.grow(network, friction.resistances), friction, max_rounds)
 }
-
-const parallel_pipes = """
-  tank A level=100
-  tap B height=0 demand=3
-  pipe Short A B length=1 {unit_bore}
-  pipe Long B A length=4 {unit_bore}
-  """
 
 test "a network without loops needs no correction" {
   estimate = estimate_for("""

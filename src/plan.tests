@@ -1,22 +1,15 @@
 import ./glibc { Glibc }
-import ./samples { scope_of }
+import ./samples { near_and_far, scope_of, square_law_by_roughness, unit_bore, weak_tap }
 import ./solution { Unsolved }
 
-// A pipe loses its length times the square of its flow, divided by its roughness number.
-const formula = "friction factor=1e6 flow=2 diameter=5 roughness=1"
-const worn = "diameter=1000 roughness=1"
-
-// The pipes lose 8 m and 2 m, which leaves the tap 6 m short.
-const weak_tap = """
-  tank A level=100
-  junction B height=0
-  tap C height=89 demand=1
-  pipe Long A B length=8 {worn}
-  pipe Short B C length=2 {worn}
+const price_list = """
   product Fair diameter=1000 roughness=2 price=1.5
   product Best diameter=1000 roughness=10 price=9
-
   """
+
+fn weak_tap_with(more: Str = "") -> Scope {
+  scope_of("{weak_tap}\n{price_list}\n{more}", square_law_by_roughness)
+}
 
 fn giving(product: Size, pipes: [Str]) -> Choices { Map.of(pipes, pipe => ("{pipe}", product)) }
 
@@ -41,44 +34,40 @@ test "only a plan that's cheaper, or as cheap with fewer pipes, can win without 
 }
 
 test "every scenario is solved with all of the replacements together" {
-  scope = scope_of("{weak_tap}scenario full from=base\nlevel A to=101", formula)
+  scope = weak_tap_with("scenario full from=base\nlevel A to=101")
   plan = Plan.of(scope, giving(0, ["Long", "Short"]), none)
   expect shortfalls(plan) == "[1.00, 0.00]"
   expect plan?.merit == Merit { not_ok: 1, cents: 1500, pipes: 2 }
 }
 
 test "a budget is for the total, and can be spent to the last cent" {
-  scope = scope_of(weak_tap, formula)
+  scope = weak_tap_with()
   expect Plan.of(scope, giving(0, ["Long", "Short"]), 15) is not none
   expect Plan.of(scope, giving(0, ["Long", "Short"]), 14.99) is none
 }
 
 test "the empty plan is allowed, though it gains nothing" {
-  expect shortfalls(Plan.of(scope_of(weak_tap, formula), Map(), 0)) == "[6.00]"
+  expect shortfalls(Plan.of(weak_tap_with(), Map(), 0)) == "[6.00]"
 }
 
 test "a pipe stays closed where it's closed" {
-  more = "pipe Spare A C length=1 {worn}\nscenario shut from=base\nclose Spare"
-  expect shortfalls(Plan.of(scope_of(weak_tap + more, formula), giving(1, ["Spare"]), none))
-    == "refused"
-  expect shortfalls(Plan.of(scope_of(weak_tap + more, formula), giving(0, ["Spare", "Long"]), none))
+  more = "pipe Spare A C length=1 {unit_bore}\nscenario shut from=base\nclose Spare"
+  expect shortfalls(Plan.of(weak_tap_with(more), giving(1, ["Spare"]), none)) == "refused"
+  expect shortfalls(Plan.of(weak_tap_with(more), giving(0, ["Spare", "Long"]), none))
     == "[0.00, 2.00]"
 }
 
 test "a plan overrides a scenario's replace, and that may not harm the scenario" {
   (level, expected) = each((102, "[2.00, 0.00]"), (101.99, "refused"))
   more = "scenario mended from=base\nreplace Long Best\nlevel A to={level}"
-  expect shortfalls(Plan.of(scope_of(weak_tap + more, formula), giving(0, ["Long"]), none))
-    == expected
+  expect shortfalls(Plan.of(weak_tap_with(more), giving(0, ["Long"]), none)) == expected
 }
 
 test "one scenario may lose, if the shortfall of them all falls" {
   // Base gains 4 m. Each mended scenario loses 3.2 m, and is dry either way.
   mended = "scenario mended from=base\nreplace Long Best\nlevel A to=90\n"
   (again, expected) = each(("", "[2.00, 12.00]"), ("scenario again from=mended", "refused"))
-  expect shortfalls(
-    Plan.of(scope_of(weak_tap + mended + again, formula), giving(0, ["Long"]), none)
-  ) == expected
+  expect shortfalls(Plan.of(weak_tap_with(mended + again), giving(0, ["Long"]), none)) == expected
 }
 
 test "the scenarios together have to gain half a centimetre, and that's enough" {
@@ -87,11 +76,12 @@ test "the scenarios together have to gain half a centimetre, and that's enough" 
   lines = """
     tank A level=100
     tap B height=92.006 demand=1
-    pipe P A B length=1 {worn}
+    pipe P A B length=1 {unit_bore}
     product New diameter=1000 roughness={1.0 / loss} price=1
     scenario same from=base
     """
-  expect (Plan.of(scope_of(lines, formula), giving(0, ["P"]), none) is not none) == is_enough
+  expect (Plan.of(scope_of(lines, square_law_by_roughness), giving(0, ["P"]), none) is not none)
+    == is_enough
 }
 
 test "a plan is refused for any harm in any scenario" {
@@ -105,28 +95,23 @@ test "a plan is refused for any harm in any scenario" {
     ("junction Near height=96.44", true),
   )
   lines = """
-    tank High level=100
-    tank Low level=50
-    {near}
-    tap Far height=79 demand=0
-    pipe Feed High Near length=1 {worn}
-    pipe Across Near Far length=40 {worn}
-    pipe Drain Far Low length=9 {worn}
+    {near_and_far(near)}
     product Best diameter=1000 roughness=10 price=9
     close Across
     scenario joined from=base
       open Across
     """
-  expect (Plan.of(scope_of(lines, formula), giving(0, ["Across"]), none) is none) == is_harmed
+  expect (Plan.of(scope_of(lines, square_law_by_roughness), giving(0, ["Across"]), none) is none)
+    == is_harmed
 }
 
 test "a plan that can't be solved isn't allowed" {
-  scope = scope_of("{weak_tap}product Blocked diameter=1000 roughness=1e-30 price=1", formula)
+  scope = weak_tap_with("product Blocked diameter=1000 roughness=1e-30 price=1")
   expect Plan.of(scope, giving(2, ["Short"]), none) is none
 }
 
 test "a wrong power from C is a failure, and not just a refusal" {
-  scope = scope_of(weak_tap, formula)
+  scope = weak_tap_with()
   Glibc.pow.answer_next([1.0, 2.0])
   expect Plan.of(scope, giving(0, ["Long"]), none) fails Unsolved.bad_power(_)
 }

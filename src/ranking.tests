@@ -1,11 +1,9 @@
 import ./glibc { Glibc }
-import ./samples { network_of, random_network }
+import ./samples {
+  near_and_far, network_of, random_network, square_law_by_roughness, unit_bore, weak_tap,
+}
 import ./solution { Unsolved }
 import ./survey { Minimum }
-
-// A pipe loses its length times the square of its flow, divided by its roughness number.
-const formula = "friction factor=1e6 flow=2 diameter=5 roughness=1"
-const worn = "diameter=1000 roughness=1"
 
 fn product(name: Str, roughness: F64, price: F64) -> Product {
   Product { name, bore: Bore { diameter: 1000.0, roughness }, price }
@@ -18,18 +16,11 @@ const price_list: List<Product> = [
   product("Poor", 0.5, 0.1),
 ]
 
-// The pipes lose 8 m and 2 m, which leaves the tap 6 m short.
-fn weak_tap() -> Survey {
-  lines = """
-    tank A level=100
-    junction B height=0
-    tap C height=89 demand=1
-    pipe Long A B length=8 {worn}
-    pipe Short B C length=2 {worn}
-    pipe Spare A C length=1 {worn}
-    close Spare
-    """
-  Survey.of(network_of(formula, lines), 7)
+fn survey_of(lines: Str) -> Survey { Survey.of(network_of(square_law_by_roughness, lines), 7) }
+
+// Spare is closed, so it's never tried.
+fn weak_survey() -> Survey {
+  survey_of("{weak_tap}\npipe Spare A C length=1 {unit_bore}\nclose Spare")
 }
 
 fn summary(ranking: Ranking) -> List<Text> {
@@ -37,7 +28,7 @@ fn summary(ranking: Ranking) -> List<Text> {
 }
 
 test "the most gain comes first, and then the lower cost" {
-  ranking = rank(weak_tap(), price_list, none, 10)
+  ranking = rank(weak_survey(), price_list, none, 10)
   expect summary(ranking) == [
     "0 Good gains 6.00 for 40.00",
     "0 Best gains 6.00 for 72.00",
@@ -50,26 +41,14 @@ test "the most gain comes first, and then the lower cost" {
 }
 
 test "a budget can be spent to the last cent" {
-  ranking = rank(weak_tap(), price_list, 12, 2)
+  ranking = rank(weak_survey(), price_list, 12, 2)
   expect summary(ranking) == ["0 Fair gains 4.00 for 12.00", "1 Good gains 1.50 for 10.00"]
   expect ranking.helpful == 3 and ranking.over_budget == 3
-  expect summary(rank(weak_tap(), price_list, 11.99, 1)) == ["1 Good gains 1.50 for 10.00"]
+  expect summary(rank(weak_survey(), price_list, 11.99, 1)) == ["1 Good gains 1.50 for 10.00"]
 }
 
-// Near's head is 99 m, and Far is 27 m short. A better pipe to Far would leave it 4 m short, but
-// would draw more through Feed, and take Near's head down to 96.43 m.
 fn rank_with_near(near: Str, more: Str = "") -> Ranking {
-  lines = """
-    tank High level=100
-    tank Low level=50
-    {near}
-    tap Far height=79 demand=0
-    pipe Feed High Near length=1 {worn}
-    pipe Across Near Far length=40 {worn}
-    pipe Drain Far Low length=9 {worn}
-    {more}
-    """
-  rank(Survey.of(network_of(formula, lines), 7), [product("Best", 10.0, 9.0)], none, 10)
+  rank(survey_of("{near_and_far(near)}\n{more}"), [product("Best", 10.0, 9.0)], none, 10)
 }
 
 test "a replacement that helps one tap by making another weak isn't recommended" {
@@ -105,8 +84,8 @@ test "a replacement may no more take a doubtful tap below the minimum than an ok
   more = """
     junction Crest height=101
     tap Beyond height={height} demand=0
-    pipe Up Near Crest length=1 {worn}
-    pipe Down Crest Beyond length=1 {worn}
+    pipe Up Near Crest length=1 {unit_bore}
+    pipe Down Crest Beyond length=1 {unit_bore}
     """
   ranking = rank_with_near("junction Near height=0", more)
   expect ranking.harmful == harmful
@@ -118,8 +97,8 @@ test "a replacement that would make an ok tap doubtful isn't recommended" {
   more = """
     {each("junction Crest height=96.44", "tap Crest height=96.43 demand=0")}
     tap Beyond height=0 demand=0
-    pipe Up Near Crest length=1 {worn}
-    pipe Down Crest Beyond length=1 {worn}
+    pipe Up Near Crest length=1 {unit_bore}
+    pipe Down Crest Beyond length=1 {unit_bore}
     """
   ranking = rank_with_near("junction Near height=0", more)
   expect ranking.harmful == 1 and ranking.best.map(each => each.pipe) == [0]
@@ -129,8 +108,8 @@ test "a replacement may lift a short tap to the minimum, though that leaves it d
   more = """
     junction Crest height=101
     tap Beyond height=92.5 demand=0
-    pipe Up Near Crest length=1 {worn}
-    pipe Down Crest Beyond length=1 {worn}
+    pipe Up Near Crest length=1 {unit_bore}
+    pipe Down Crest Beyond length=1 {unit_bore}
     """
   ranking = rank_with_near("junction Near height=0", more)
   expect ranking.best.first_where(each => each.pipe == 0)?.after.count(:doubtful) == 1
@@ -139,36 +118,36 @@ test "a replacement may lift a short tap to the minimum, though that leaves it d
 test "a replacement has to gain half a centimetre, and that's enough" {
   // The tap has 6.9940 m, and the new pipe adds 0.0049 m or 0.0051 m.
   (loss, helpful) = each((0.9951, 0), (0.9949, 1))
-  lines = "tank A level=100\ntap B height=92.006 demand=1\npipe P A B length=1 {worn}"
-  before = Survey.of(network_of(formula, lines), 7)
+  lines = "tank A level=100\ntap B height=92.006 demand=1\npipe P A B length=1 {unit_bore}"
+  before = survey_of(lines)
   expect rank(before, [product("New", 1.0 / loss, 1.0)], none, 10).helpful == helpful
 }
 
 test "a replacement that can't be solved is counted, and never recommended" {
-  ranking = rank(weak_tap(), [product("Blocked", 1e-30, 1.0)], none, 10)
+  ranking = rank(weak_survey(), [product("Blocked", 1e-30, 1.0)], none, 10)
   expect ranking.best.is_empty() and ranking.not_solved == 2
 }
 
 test "a wrong power from C stops the ranking" {
-  before = weak_tap()
+  before = weak_survey()
   Glibc.pow.answer_next([1.0, 1.0, 2.0])
   expect rank(before, price_list, none, 10) fails Unsolved.bad_power(_)
 }
 
 test "a missing answer stops the ranking, and so does one that should have been finite" {
-  before = weak_tap()
+  before = weak_survey()
   Glibc.pow.answer_next(each([1.0, 1.0], [1.0, 1.0, F64.nan()], [1.0, 1.0, F64.infinity()]))
   expect rank(before, price_list, none, 10) fails Unsolved.bad_power(_)
 }
 
 test "a power that really is too large only leaves out that replacement" {
   vast = Product { name: "Vast", bore: Bore { diameter: 1e100, roughness: 1.0 }, price: 1.0 }
-  ranking = rank(weak_tap(), [vast, product("Fair", 2.0, 1.5)], none, 10)
+  ranking = rank(weak_survey(), [vast, product("Fair", 2.0, 1.5)], none, 10)
   expect ranking.not_solved == 2 and ranking.helpful == 2
 }
 
 test "a cost that can't be counted is refused" {
-  expect rank(weak_tap(), [product("Gold", 9.0, 1e300)], none, 10) fails ExtremeCost {
+  expect rank(weak_survey(), [product("Gold", 9.0, 1e300)], none, 10) fails ExtremeCost {
     pipe: "Long",
     product: "Gold",
   }
@@ -225,17 +204,17 @@ test "the best of any network is what solving every replacement would find" (see
 
 test "of two that gain as much for the same cost, both are listed, in the price list's order" {
   twins = [product("One", 2.0, 1.5), product("Two", 2.0, 1.5)]
-  expect summary(rank(weak_tap(), twins, none, 3))
+  expect summary(rank(weak_survey(), twins, none, 3))
     == ["0 One gains 4.00 for 12.00", "0 Two gains 4.00 for 12.00", "1 One gains 1.00 for 3.00"]
 }
 
 test "a free product fits a budget of nothing" {
-  ranking = rank(weak_tap(), [product("Gift", 2.0, 0.0), product("Fair", 2.0, 1.5)], 0, 10)
+  ranking = rank(weak_survey(), [product("Gift", 2.0, 0.0), product("Fair", 2.0, 1.5)], 0, 10)
   expect summary(ranking) == ["0 Gift gains 4.00 for 0.00", "1 Gift gains 1.00 for 0.00"]
   expect ranking.over_budget == 2
 }
 
-test "an empty price list ranks nothing" { expect rank(weak_tap(), [], none, 10) == Ranking {} }
+test "an empty price list ranks nothing" { expect rank(weak_survey(), [], none, 10) == Ranking {} }
 
 // With a slightly smoother Across, Near falls from 3.0040 m to 2.9968 m, which both print as 3.00.
 // Far only rises from 3.0045 m to 3.0053 m, but that prints as 3.00 and then 3.01.
@@ -245,10 +224,10 @@ test "a replacement that loses more pressure than it gains isn't recommended for
     tank Low level=50
     tap Near height=87.996 demand=0
     tap Far height=47.9955 demand=0
-    pipe Feed High Near length=9 {worn}
-    pipe Across Near Far length=40 {worn}
-    pipe Drain Far Low length=1 {worn}
+    pipe Feed High Near length=9 {unit_bore}
+    pipe Across Near Far length=40 {unit_bore}
+    pipe Drain Far Low length=1 {unit_bore}
     """
-  ranking = rank(Survey.of(network_of(formula, lines), 7), [product("New", 1.001, 1.0)], none, 10)
+  ranking = rank(survey_of(lines), [product("New", 1.001, 1.0)], none, 10)
   expect summary(ranking) == ["0 New gains 0.01 for 9.00"] and ranking.useless == 2
 }

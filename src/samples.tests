@@ -13,6 +13,41 @@ pub const hazen_williams = "friction factor=10.67 flow=1.852 diameter=4.87 rough
 pub const square_law = "friction factor=1e6 flow=2 diameter=5 roughness=0"
 pub const unit_bore = "diameter=1000 roughness=1"
 
+// The same, except that the loss is divided by the pipe's roughness number.
+pub const square_law_by_roughness = "friction factor=1e6 flow=2 diameter=5 roughness=1"
+
+// The pipes lose 8 m and 2 m, which leaves the tap 6 m short.
+pub const weak_tap = """
+  tank A level=100
+  junction B height=0
+  tap C height=89 demand=1
+  pipe Long A B length=8 {unit_bore}
+  pipe Short B C length=2 {unit_bore}
+  """
+
+// Its flows are 2 and -1, and the tap's head is 96.
+pub const parallel_pipes = """
+  tank A level=100
+  tap B height=0 demand=3
+  pipe Short A B length=1 {unit_bore}
+  pipe Long B A length=4 {unit_bore}
+  """
+
+// `near` is the line for the place named Near, whose head is 99 m. Far is 27 m short. An Across
+// that lost a tenth as much would leave it 4 m short, but would draw more through Feed, and take
+// Near's head down to 96.43 m.
+pub fn near_and_far(near: Str) -> Text {
+  """
+    tank High level=100
+    tank Low level=50
+    {near}
+    tap Far height=79 demand=0
+    pipe Feed High Near length=1 {unit_bore}
+    pipe Across Near Far length=40 {unit_bore}
+    pipe Drain Far Low length=9 {unit_bore}
+    """
+}
+
 pub fn network_of(formula: Str, lines: Str) -> Network {
   Village.read("{formula}\npressure minimum=7\n{lines}").scenarios[village.base]
 }

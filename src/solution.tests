@@ -1,14 +1,6 @@
 import ./network { Bore, Formula }
 import ./glibc { Glibc }
-import ./samples { are_near, network_of, random_network, square_law, unit_bore }
-
-// Its flows are 2 and -1, and the tap's head is 96.
-const parallel_pipes = """
-  tank A level=100
-  tap B height=0 demand=3
-  pipe Short A B length=1 {unit_bore}
-  pipe Long B A length=4 {unit_bore}
-  """
+import ./samples { are_near, network_of, parallel_pipes, random_network, square_law, unit_bore }
 
 fn village(more: Str = "") -> Network { network_of(square_law, "{parallel_pipes}\n{more}") }
 
