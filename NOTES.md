@@ -33,15 +33,11 @@
 - The flow's exponent has to be at least 1, which catches Hazen-Williams's 0.54 given by mistake.
 - `close` and the other changes also work above the first scenario, where they apply to base.
   `friction` and `pressure` can only go there. A product is on sale in every scenario.
-- A closed pipe stays closed when a scenario replaces it.
 
 ### Solving
 - A tap that's cut off leaves the network unsolved even if its demand is 0. A junction that's cut
   off doesn't, and is shown as isolated, with no pressure.
-- A tap at 0.00 m is dry, so it blocks a route. A junction at 0.00 m doesn't, and nor does a weak
-  tap. A junction is never doubtful.
 - A tank never overflows. Water may run into one, and the report marks it as filling.
-- There are no losses at fittings, and no pumps or pressure-reducing valves.
 - The solver gives up after 200 corrections. A head or a pressure beyond a billion metres either way
   counts as not solved, since floats that large can't be checked to the tolerance.
 - A network isn't solved if a pipe's resistance, or a part of it, is too large or too small for a
@@ -73,8 +69,6 @@
   the list, and for whether it's narrower than the widest product.
 - A pipe is only taken as already replaced if `replace` leaves it with another diameter or roughness
   than its own line gave it, even if it's closed.
-- A plan that cures no place is never shown, however much shortfall it removes, since the empty plan
-  is cheaper.
 
 ### Money
 - Prices and lengths count to nine decimals. If either is above about nine billion, `suggest` and

@@ -1,51 +1,136 @@
 # Village Water Network Balancer
 
-Finds the flows and pressures in a looped, gravity-fed pipe network, shows which taps run weak, and
-suggests which pipes to replace.
+This program is for an engineer who looks after a village's gravity-fed water supply, and wants to
+know whether the uphill taps will still run at the morning peak. You describe the tanks, pipes and
+taps in a text file. It finds the flows and the pressures, even where the pipes form loops, shows
+which taps run weak, and helps you choose which pipes to replace from your price list.
 
 Build it with `stet build`, which needs a C compiler and writes tmp/main. Keep the folder
-main.foreign beside the program.
+main.foreign beside the program, since it holds the C code that computes powers.
 
-    tmp/main solve samples/hillside.txt                     # flows, pressures and weak taps
-    tmp/main solve samples/saddle.txt --scenario night
-    tmp/main loops samples/hillside.txt                     # the losses around each loop
-    tmp/main compare samples/hillside.txt                   # every scenario, side by side
-    tmp/main suggest samples/hillside.txt -s growth --budget 1000 --top 5
-    tmp/main plan samples/hillside.txt                      # one shopping list for every scenario
-    tmp/main plan samples/hillside.txt -s growth -s extension --budget 1500
-    tmp/main plan samples/hillside.txt --contingency 10
+## From a village to a shopping list
 
-It exits with 0 if the network is solved, even if taps are weak, with 1 if it isn't solved (for
-`compare`, if any scenario isn't, and for `plan`, any that it covers), with 2 for a mistake in the
-input, and with 3 if output was lost.
+### Describe the village
 
-## A village file
+In samples/school.txt, a spring feeds a market and a school. The file also lists two sizes of pipe
+that are on sale, and a **scenario** in which the demand grows by half.
 
-    friction factor=10.67 flow=1.852 diameter=4.87 roughness=1.852   # Hazen-Williams
-    pressure minimum=7                      # a tap with less is weak
+```village
+friction factor=10.67 flow=1.852 diameter=4.87 roughness=1.852   # Hazen-Williams
+pressure minimum=7                      # a tap with less is weak
 
-    tank Spring level=130                   # the level of its water
-    junction Fork height=112
-    tap School height=115 demand=0.3
-    pipe Main Spring Fork length=600 diameter=40 roughness=140
-    pipe Spur Fork School length=400 diameter=25 roughness=140
+tank Spring level=130                   # the level of its water
+junction Fork height=112
+tap Market height=104 demand=0.25
+tap School height=115 demand=0.3
+pipe Main Spring Fork length=600 diameter=40 roughness=140
+pipe Lane Fork Market length=200 diameter=25 roughness=140
+pipe Spur Fork School length=400 diameter=25 roughness=140
 
-    product PE40 diameter=35 roughness=140 price=2.90    # the price of a metre
+product PE40 diameter=35 roughness=140 price=2.90    # the price of a metre
+product PE63 diameter=55 roughness=140 price=6.30
 
-    scenario growth from=base               # the lines above are the scenario "base"
-      scale demand=1.5
-    scenario mended from=growth
-      replace Spur PE40
+scenario growth from=base               # the lines above are the scenario "base"
+  scale demand=1.5
+```
 
-Heights, levels, lengths and pressures are in metres, diameters are the inside in millimetres, and
-demands are in litres a second. A name is one word, and is declared before it's used. A pipe loses
+### Find its weak taps
+
+`solve` shows the network as it stands. The school has 2.42 m of pressure, and needs 7 m.
+
+```console
+$ tmp/main solve samples/school.txt
+Solved after 0 corrections. Flows balance within 0.000001 L/s, and heads within 0.000001 m.
+
+Tank    Level m  Outflow L/s
+Spring   130.00        0.550
+
+Place   Height m  Demand L/s  Head m  Pressure m
+Fork      112.00           -  125.99       13.99  ok
+Market    104.00       0.250  122.93       18.93  ok
+School    115.00       0.300  117.42        2.42  WEAK
+
+Pipe  From    To      Bore mm  Flow L/s  Speed m/s  Loss m
+Main  Spring  Fork         40     0.550       0.44    4.01
+Lane  Fork    Market       25     0.250       0.51    3.06
+Spur  Fork    School       25     0.300       0.61    8.58
+
+Weak taps, under 7.00 m: School
+```
+
+### Choose pipes
+
+`suggest` ranks single replacements for one scenario. A wider Spur is enough to cure the school.
+
+```console
+$ tmp/main suggest samples/school.txt
+Weak taps, under 7.00 m: School
+The shortfall, which adds up all the pressure that's missing, is 4.58 m.
+
+Pipe  Product     Cost  Gain m  Cost per m gained  Still short
+Spur  PE40     1160.00    4.58             253.28  none
+Spur  PE63     2520.00    4.58             550.22  none
+Main  PE63     3780.00    3.15            1200.00  School
+
+Each replacement was tried alone, by solving the whole network again:
+  3 would help
+  3 would gain nothing
+```
+
+`plan` makes one shopping list for every scenario. Once the demand has grown, Main has to be
+replaced as well.
+
+```console
+$ tmp/main plan samples/school.txt
+Pipe   Product     Cost
+Main   PE63     3780.00
+Spur   PE40     1160.00
+Total           4940.00
+
+Scenario  Not ok  After  Shortfall m  After  Still short
+base           1      0         4.58   0.00  none
+growth         1      0        18.66   0.00  none
+```
+
+## The commands
+
+Each command is followed by the name of a village file. samples/hillside.txt is a larger one to try,
+with a loop, two tanks and four scenarios.
+
+| Command | What it does | Options |
+|-|-|-|
+| `solve` | Shows the flows, the pressures and the weak taps | `-s NAME` |
+| `loops` | Shows the losses around each loop and between tanks | `-s NAME` |
+| `compare` | Shows every scenario's pressures side by side | |
+| `suggest` | Ranks the single replacements that help | `-s NAME`, `--budget COST`, `--top N` |
+| `plan` | Chooses replacements that help together | `-s NAME`, `--budget COST`, `--contingency PERCENT` |
+
+`-s`, or `--scenario`, names the scenario to use in place of base. `plan` takes it as often as you
+like, and covers every scenario if none is named. `suggest` lists the best ten unless `--top` gives
+another number.
+
+| Exit code | What it means |
+|-|-|
+| 0 | The network is solved, even if some taps are weak. |
+| 1 | It isn't solved. For `compare` that means any scenario, and for `plan` any that it covers. |
+| 2 | There's a mistake in the input, or the folder main.foreign is missing. |
+| 3 | Some of the output was lost. |
+| 101 | Its C process was killed. One that's killed between calls may just be started again. |
+
+## The village file
+
+The example above has each kind of line that declares something. A name is one word, and is declared
+before it's used. A `#` starts a comment. Heights, levels, lengths and pressures are in metres,
+diameters are the inside in millimetres, and demands are in litres a second. A pipe loses
 
     factor × length × Q^flow / (D^diameter × R^roughness)
 
 metres of head, where R is its roughness, and **Q is in m³/s and D in metres,** as they are for
-published coefficients. samples/saddle.txt has Manning's formula.
+published coefficients. The example uses Hazen-Williams, and samples/saddle.txt has Manning's
+formula.
 
-A scenario starts as a copy of another. It can add tanks, junctions, taps and pipes, and can say:
+A scenario starts as a copy of another. It can add tanks, junctions, taps and pipes, and it can make
+these changes:
 
 | Line | What it does |
 |-|-|
@@ -53,44 +138,55 @@ A scenario starts as a copy of another. It can add tanks, junctions, taps and pi
 | `demand School to=0.5` | Sets one tap's demand |
 | `level Spring to=128` | Sets a tank's level |
 | `close Spur`, `open Spur` | Closes or opens a pipe |
-| `replace Spur PE40` | Gives a pipe a product's diameter and roughness |
+| `replace Spur PE40` | Gives a pipe a product's diameter and roughness, whether it's open or closed |
 
 ## Reading the results
 
-A tap is **weak** under the minimum, and **dry** with no pressure. A junction below zero is under
-**suction**. Every tap is assumed to draw its full demand, so a pressure below zero means that
-gravity can't deliver those demands, and the report says so.
+A tap is **weak** if it has less than the minimum pressure, and **dry** if it has 0.00 m or less. A
+junction below zero is under **suction**. Those places are **short**. The **shortfall** adds up the
+pressure that they're missing, up to the minimum at taps and up to zero at junctions.
 
 A tap is **doubtful** if it has the minimum, but every route of open pipes to it, from any tank,
-passes a dry tap or a junction under suction. Water may never reach it. The direction of the flow
-and the size of the demand don't matter, so **one clear route is enough for a tap to be ok, even if
-most of its water comes by another.**
+passes a dry tap or a junction under suction. Water may never reach it, so it isn't ok, though it
+isn't short and adds nothing to the shortfall. Only a tap can be doubtful.
 
-**Every tank has its own endless supply, even if the pipe that feeds it is closed.** So check a
-break-pressure tank's `Outflow` in `solve`, which is what leaves it less what enters. If that's above
-zero, the tank would really empty, though its taps are shown as ok.
+Keep these limits in mind:
+- Every tap is assumed to draw its full demand. So a pressure below zero means that gravity can't
+  deliver those demands, and the report says so.
+- **One clear route is enough for a tap to be ok, even if most of its water comes by another.** The
+  direction of the flow and the size of the demand don't matter.
+- **Every tank has its own endless supply, even if the pipe that feeds it is closed.** So check a
+  break-pressure tank's `Outflow` in `solve`, which is what leaves it less what enters. If that's
+  above zero, the tank would really empty, though its taps are shown as ok.
+- There are no losses at fittings, and no pumps or pressure-reducing valves.
 
-The **shortfall** adds up the pressure that's missing: up to the minimum at taps, and up to zero at
-junctions. A doubtful tap adds nothing to it, and doesn't count as short. `suggest` tries each
-product in place of each open pipe, and ranks them by the shortfall that they remove, and then by
-cost. Under `Still short`, a place that would lose pressure is followed by how much, as in
-`Clinic (down 3.81 m), Upper, Lower`. More than three places are counted, and then only those that
-lose are named: `5 places, including Clinic (down 3.81 m)`.
+## How pipes are chosen
 
-## Planning several replacements
+A wider pipe draws more water its way, which can hurt other places. So `suggest` and `plan` refuse
+four **harms** in the scenarios that they're run for: a tap loses the minimum, a running tap goes
+dry, an ok tap becomes doubtful, or a junction comes under suction. A replacement costs its price
+times the pipe's length, to the nearest cent with a half going up.
 
-`plan` covers the scenarios that are named, or all of them. It gives some pipes one product each,
-the same in every covered scenario, and overrides a scenario's `replace`. It may choose any pipe
-that's open in one of them, which stays closed where it's closed. Pipes of the same name are one
-pipe, paid for once, at the longest covered length.
+### One replacement
 
-The empty plan is always **allowed**. Any other has to be within the budget, solve in every covered
-scenario with none of the harms that `suggest` refuses, and lower their shortfall in all. A plan is
-**better** if it leaves fewer places not ok, counted in each scenario with the doubtful taps, then
-if it costs less, and then if it has fewer pipes.
+`suggest` tries each product in place of each open pipe. It ranks them by the shortfall that they
+remove, and then by cost. A place that's already short may lose more pressure, and `Still short` then
+says how much, as in `Clinic (down 3.81 m), Upper, Lower`. If more than three places are short,
+they're counted, and only those that lose are named: `5 places, including Clinic (down 3.81 m)`.
+
+### A plan
+
+`plan` gives some pipes one product each, which is the same in every covered scenario and overrides
+a scenario's `replace`. It may choose any pipe that's open in one of them, and that pipe stays closed
+where it's closed. Pipes of the same name are one pipe, paid for once, at the longest covered length.
+
+The empty plan is always **allowed**. Any other has to be within the budget, solve without harm in
+every covered scenario, and lower their shortfall in all. A plan is **better** if it leaves fewer
+places not ok, counted in each scenario, then if it costs less, and then if it has fewer pipes. So a
+plan that cures no place is never shown, however much shortfall it removes.
 
 There are too many plans to try, so **a better one may exist,** even after `No plan was found.` But
-none of these is both allowed and better than the one that's shown:
+none of these rivals is both allowed and better than the one that's shown:
 - the empty plan, or any single replacement;
 - the same plan with one pipe added, dropped or given another product;
 - the same plan with one of its own pipes changed like that, along with any one other pipe;
@@ -99,9 +195,10 @@ none of these is both allowed and better than the one that's shown:
 - the plan that's shown, with no budget, for all of the file's scenarios that are solved as they
   stand, less any pipe that the covered scenarios can't choose.
 
-The report lists what to buy. Then for each scenario it gives the places not ok and the shortfall,
-before and after, and who is still short. If a place is left not ok, by the empty plan or any other,
-it adds:
+That last rival is found with no budget, so it may be over yours. **With a tight budget, plain
+`plan` may find a better plan than `plan -s` does, so it's worth running both.**
+
+If a place is left not ok, by the empty plan or any other, the report adds this line:
 
     A plan that cures more may exist. For help that cures no place, try suggest.
 
@@ -111,25 +208,15 @@ them:
 
     Taken as already replaced, at no cost: Clinic-Rd
 
-`--contingency PERCENT` adds a **contingency** to the list. The percentage is from 0 to 100, with two
-decimals at most and no percent sign. It's taken of the sum of the pipes' costs, and rounded once, to
-the nearest cent with a half going up. The empty plan has no list, and so no contingency.
+`--contingency 10` adds a row to the list for 10% of the sum of the pipes' costs, rounded once, to
+the nearest cent with a half going up. The percentage is from 0 to 100, with two decimals at most and
+no percent sign. The empty plan has no list, and so no contingency. **The budget is for the
+`Total`,** so a contingency leaves less of it for pipes, and may change which plan is shown.
 
-    Pipe         Product     Cost
-    Clinic-Rd    PE50     1260.00
-    Steps        PE40      406.00
-    Contingency            166.60
-    Total                 1832.60
+### Harm in other scenarios
 
-**The budget is for the `Total`,** so a contingency leaves less of it for pipes, and may change which
-plan is shown.
-
-## Harm in other scenarios
-
-`suggest` and `plan` refuse four harms in the scenarios that they're run for: a tap loses the
-minimum, a running tap goes dry, an ok tap becomes doubtful, or a junction comes under suction.
-**Advice that does such harm in another scenario of the file may still be given,** but the report
-then has a line for each scenario that it would harm, or would stop being solved:
+**Advice may still be given if it does harm in a scenario that you didn't name.** The report then has
+a line for each scenario that it would harm, or that would no longer be solved:
 
     Lane in PE40 would harm base: School, Farm
     This plan would leave drought unsolved
@@ -138,108 +225,59 @@ Each listed replacement, or the whole plan, is applied there as a plan is: by th
 overriding `replace`, and leaving a closed pipe closed. A scenario that isn't solved as it stands is
 skipped.
 
-## How sure it is
-
-**Checked on every solve,** and proved to hold of every network that counts as solved:
-- At each junction and tap, water in equals water out or drawn, within 0.000001 L/s. The flows are
-  added up exactly.
-- A closed pipe carries nothing. Along an open pipe that has water, the head falls by its loss
-  within 0.000001 m, starting from the tanks' levels.
-
-Each power from C's `pow` is also checked on every call: it has to be finite, and agree to one part
-in ten billion with a logarithm that's computed without C. A power below about 1e-308, where
-floats lose digits, only has to be right within about 1e-318. It's proved that no power gets past
-without that check. The C code runs in a sandbox.
-
-**Proved of a solved network:**
-- Each pipe's loss is what the formula gives for its flow, from powers that passed the check, and
-  has the direction of that flow.
-- Open pipes join every tap to a tank, and every junction that has a pressure too.
-- A pressure is the head above the ground, to the nearest centimetre. By that figure, every tap is
-  rightly found to have the minimum, to be weak or to be dry, and every junction that has water is
-  rightly called ok or under suction.
-- A tap that has the minimum is ok if open pipes join it to a tank without passing a dry tap or a
-  junction under suction, and is doubtful if they don't.
-- The shortfall is exactly the sum that's described above, and is 0 only if every place is ok.
-- A scenario's name gets that scenario's network, judged by the file's minimum.
-
-**Proved of a ranking:**
-- It's for the scenario, the price list and the budget that were asked for.
-- Each recommendation puts a product from the price list in place of an open pipe. It comes with a
-  solution of the whole network, with only that pipe changed, which has less shortfall. Its gain is
-  the difference.
-- That gain isn't an accident of rounding: with no pressure rounded, the shortfall still falls by
-  half a centimetre or more. Anything less counts as gaining nothing.
-- With it, no tap that had the minimum loses it, no tap that ran goes dry, no junction comes
-  under suction, and no ok tap becomes doubtful.
-- A place that was already short may lose more pressure. If it does, it's among those to be named
-  under `Still short`, with the exact difference between its two rounded pressures. Writing that
-  list out is only tested.
-- Its cost is the price times the length, to the nearest cent with a half going up, and is within
-  the budget.
-- Every product is considered for every open pipe. One is only turned down if it's over the budget,
-  isn't solved, gains nothing or does one of those harms.
-- The list is in order of gain, and then of cost. One that helps is only left off if the list is
-  full of others that rank as high.
-
-**Proved of a plan,** which is solved and checked again once the search has proposed it:
-- It's for the scenarios, the price list and the budget that were asked for.
-- It comes with a solution of each covered scenario, with all of its replacements and no other
-  change. The report is handed that plan and those solutions.
-- Each of its pipes is open in some covered scenario. Each cost is rounded as above, for the longest
-  covered length.
-- A contingency is its percentage of the pipes' sum, rounded as above. That the list is given the
-  percentage that was asked for, and so has a contingency just when it should, is only tested.
-- The list's total is exactly the sum of its pipes' costs and any contingency, and is within the
-  budget. No more of the budget is held back than the contingency needs. That each pipe has just one
-  row, in the right order, is only tested.
-- In no covered scenario does a tap lose the minimum or go dry, a junction come under suction, or an
-  ok tap become doubtful.
-- Unless it's empty, the scenarios' shortfall in all falls, both as it's printed and by half a
-  centimetre or more with no pressure rounded.
-- No one replacement can be dropped or bought cheaper. Each such saving has been tried, and gave a
-  plan that leaves more places not ok, isn't solved, gains nothing or does one of those harms. A
-  different set of pipes may still do as well for much less.
-- If some place isn't ok and a solved scenario isn't covered, the plan for all of the solved ones has
-  been found, unless one of their costs can't be counted. Less the pipes that can't be chosen, it
-  has been tried, and isn't allowed or isn't better. That this is the very plan that another run
-  shows for them all is only tested.
-
-**Proved of the warnings of harm:**
-- Each listed replacement, or the whole plan, is tried in every other scenario of the file. One is
-  only skipped if solving it as it stands has failed.
-- Either the scenario has been solved with that change and suffers none of the four harms, or the
-  report is handed a line for it. The places for that line are just those that are harmed, and it
-  only counts as unsolved if a solve has failed.
-- The lines' wording and order, and printing them, are only tested, on random villages against a
-  slow model.
-
-**It isn't proved that the search finds a good plan, or any.** That none of the other rivals listed
-under "Planning several replacements" is better is only tested, on random villages, against a slow
-model that solves them all. So is the shortcut by which the search skips most of them.
-
-**Where the proofs stop:**
-- They start from the village and the options that a command is handed, and end before the reports
-  are written.
-- They cover the answers that are given, and don't say that there will be one. Refusing a sound
-  network, or a cost that could be counted, would break no proof.
-- The heads and the formula are worked in floats, as the program works them, and their rounding
-  isn't bounded against exact arithmetic.
-- They trust Stet's logarithm, exponential and exact sum, and its conversion of a price and a length
-  to nine decimals.
-
-**Only tested:** that a sound network does settle, that a flow is right to its last printed digit
-where a pipe loses too little for the tolerance on heads to pin it down, which taps are named as cut
-off, the loops and paths that `loops` lists, telling a wrong power from one that's just too large,
-that no replacement is listed twice, which pipes are named as already replaced, when `plan` says that
-more may be cured, the cost per metre gained, the counts in `compare` and `suggest`, reading the
-command line, the file and its scenarios, and printing the reports. The solver is tested against
-answers worked by hand, and against a separate model of the laws on random networks. So are the
-figures that `solve` prints.
+## How long it takes
 
 A grid of 40,000 taps solves in 4 to 8 seconds. `suggest` solves once for each pipe and product,
-which takes about 4 seconds for 570 pipes and 5 products, and grows with the square of the size. `plan`
-usually takes under 15 seconds for 60 pipes, 5 products and 4 scenarios. The slowest of about 250
-such villages takes about a minute, with many loops, most pipes to replace and a tight budget. With
-120 pipes, of which half have to be replaced, it takes minutes. Naming only some of the scenarios
-adds the time to plan for all of them.
+which takes about 4 seconds for 570 pipes and 5 products, and grows with the square of the size.
+
+`plan` usually takes under 15 seconds for 60 pipes, 5 products and 4 scenarios. The slowest of about
+250 such villages takes about a minute, with many loops, most pipes to replace and a tight budget.
+With 120 pipes, of which half have to be replaced, it takes minutes. Naming only some of the
+scenarios adds the time to plan for all of them.
+
+## What is proved and what is only tested
+
+**It's proved that a network that counts as solved does balance, and that any advice has been solved
+again, keeps to the budget and does none of the four harms in the scenarios that it's for.** It's
+only tested that a sound network gets an answer, that a plan is a good one, and that the file is read
+and the reports are printed correctly.
+
+These are checked on every solve, and it's proved that no answer gets past the checks:
+- Water in equals water out or drawn at each junction and tap, within 0.000001 L/s, and open pipes
+  join every tap to a tank. A closed pipe carries nothing. Along an open one that has water, the head
+  falls by what the formula gives, within 0.000001 m.
+- Each power from C, which runs in a sandbox, is finite and agrees to one part in ten billion with a
+  logarithm that's computed without C. One below about 1e-308 only has to be right within about
+  1e-318.
+
+These are proved too:
+- **Places.** Each is rightly called ok, doubtful, weak, dry or under suction, by its pressure to
+  the nearest centimetre, and the shortfall is the exact sum.
+- **All advice.** It's for the scenarios, the price list and the budget that were asked for, and its
+  costs are rounded as described. Unless it's the empty plan, the shortfall falls, both as it's
+  printed and by half a centimetre or more before any rounding.
+- **`suggest`.** Every product is considered for every open pipe, and the list has the best of those
+  that help, in order. No short place that loses pressure is left off the list for `Still short`.
+- **`plan`.** The total is exactly the sum of the rows. Dropping any one replacement, or buying it
+  cheaper, has been tried, and isn't allowed or leaves more places not ok. The empty plan isn't
+  better. If there's a place to cure, nor is an allowed plan that was found for all of the scenarios,
+  though it's only tested that this is the very plan that another run shows.
+- **Warnings.** The advice is tried in every other scenario that's solved, and just the places that
+  it harms there are found.
+
+These are only tested:
+- A sound network settles, and its flows are right to the last printed digit even where a pipe loses
+  next to nothing. The tests use answers worked by hand, and a separate model on random networks.
+- The search finds any plan at all, and none of the other rivals is better. A slow model solves them
+  all on random villages, where the search skips most of them by a shortcut.
+- The command line and the file are read correctly, and each report has the right rows, words and
+  order. That includes the counts, the cost per metre gained, the row for a contingency, the loops
+  and paths, the taps named as cut off, and the lines that end a report.
+- A wrong power from C is told apart from one that's just too large.
+
+The proofs start from the village and the options that a command is handed, and end before its report
+is written. They don't promise an answer, so refusing a sound network, or a cost that could be
+counted, would break none of them. They work the heads and the formula in floats, as the program
+does, with no bound against exact arithmetic. They trust Stet's logarithm, exponential and exact sum,
+and its conversion of a price and a length to nine decimals. `stet prove --list-claims` prints every
+claim.

@@ -59,6 +59,11 @@ test ! -s out
 expect_exit 2 "$PROGRAM" solve missing
 expect_text err 'no such file or folder'
 
+# This copy has no folder of C code beside it.
+cp "$PROGRAM" alone
+expect_exit 2 ./alone solve "$samples/hillside.txt"
+expect_text err 'alone.foreign'
+
 expect_exit 3 sh -c '"$0" solve "$1" > /dev/full' "$PROGRAM" "$samples/hillside.txt"
 
 expect_exit 0 "$PROGRAM" --help
