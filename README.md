@@ -271,8 +271,8 @@ These are only tested:
 - The search finds any plan at all, and none of the other rivals is better. A slow model solves them
   all on random villages, where the search skips most of them by a shortcut.
 - The command line and the file are read correctly, and each report has the right rows, words and
-  order. That includes the counts, the cost per metre gained, the row for a contingency, the loops
-  and paths, the taps named as cut off, and the lines that end a report.
+  order. That includes the counts, the cost per metre gained, the loops and paths, the taps named as
+  cut off, the lines that end a report, and that a list gets the contingency that was asked for.
 - A wrong power from C is told apart from one that's just too large.
 
 The proofs start from the village and the options that a command is handed, and end before its report
